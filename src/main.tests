@@ -1,0 +1,47 @@
+// These tests run the real main on a simulated network, disk and clock.
+import server/scenarios { checkpoint, send_sigterm, write_bytes }
+import ./samples { elm_plan }
+
+with scenarios
+
+fn with_server(scenario: fn()) {
+  scenarios.run(main, settings: ["--listen", "127.0.0.1:8090"], scenario)
+}
+
+// Sends a request on the named connection, which stays open, and returns the lines that arrive.
+fn send(connection: Str, request: Str) -> List<Text> { exchange(connection, "{request}\n") }
+
+fn receive(connection: Str) -> List<Text> { exchange(connection, "") }
+
+fn exchange(connection: Str, text: Str) -> List<Text> {
+  write_bytes(connection, text, 1s).bytes().utf8_lossy().lines().map(line => copy line)
+}
+
+fn load(connection: Str, building: Str, plan: Str) -> List<Text> {
+  send(connection, "LOAD {building}\n{plan}\nEND")
+}
+
+test "a wrong plan gets one reply, which names its first wrong line" {
+  with_server(() => {
+    expect load("office", "elm", "COLD a\n\nMAIN b\nMAIN c") == ["ERR no-point b line 3"]
+    expect load("office", "elm", elm_plan()) == ["OK 0"]
+  })
+}
+
+test "a line that isn't a command closes the connection" {
+  with_server(() => {
+    reply = write_bytes("stranger", "HELLO\nLOAD elm\nEND\n", 1s)
+    expect reply.bytes() == "ERR unknown-command\n" and reply.is_closed()
+    expect send("rambler", "x".repeat(5_000)) == ["BYE too-long"]
+  })
+}
+
+test "a shutdown doesn't wait for an idle client" {
+  with_server(() => {
+    expect load("office", "elm", elm_plan()) == ["OK 0"]
+    since = checkpoint()
+    send_sigterm()
+    expect since.exit_codes() == [0]
+    expect receive("office") == ["BYE stopping"]
+  })
+}

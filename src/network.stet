@@ -1,0 +1,21 @@
+// One building's plumbing, as staff loaded it.
+import ./names { Name }
+
+pub type Side = cold | hot
+
+// A place where pipes meet or end. A building's points are numbered as its plan declares them.
+pub type Point = distinct Int
+
+// Water runs either way through a pipe or an open valve, but only from `from` to `to` through a
+// heater.
+pub type LinkKind = pipe | valve(Name) | heater
+pub data Link { kind: LinkKind, from: Point, to: Point }
+
+// An apartment's cold water, or its hot water.
+pub data Tap { apartment: Name, side: Side }
+
+pub data Network {
+  mains: List<Point> = [],  // where water enters from the street
+  links: List<Link> = [],
+  taps: Map<Tap, Point> = Map(),
+}

@@ -1,0 +1,30 @@
+// Why a request was refused. A refused request changes nothing.
+import ./names { Name }
+
+pub type Quota = buildings | points | links | apartments
+
+pub type Refusal =
+  | unknown_command
+  | syntax  // A line doesn't have the words that it should.
+  | bad_name
+  | too_many(Quota)
+  | duplicate(Name)   // A plan gives a name twice, or joins a point to itself.
+  | no_point(Name)    // A plan uses a point that it hasn't declared.
+  | wrong_side(Name)  // A plan has a hot point where a cold one belongs, or the reverse.
+  | no_apartments
+  | on_line(Int, Refusal)  // Which line of a plan is wrong, counting from 1.
+
+// What the client is sent after "ERR".
+pub fn Refusal.words(self) -> Text {
+  match self {
+    :unknown_command => "unknown-command"
+    :syntax => "syntax"
+    :bad_name => "bad-name"
+    :too_many(quota) => "too-many {quota.name}"
+    :duplicate(name) => "duplicate {name}"
+    :no_point(name) => "no-point {name}"
+    :wrong_side(name) => "wrong-side {name}"
+    :no_apartments => "no-apartments"
+    :on_line(number, reason) => "{reason.words()} line {number}"
+  }
+}
