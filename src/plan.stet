@@ -3,6 +3,7 @@
 import ./names { Name }
 import ./network { Link, LinkKind, Network, Point, Side, Tap }
 import ./refusal { Refusal }
+import ./supply
 
 const max_points = 20_000
 const max_links = 20_000
@@ -45,6 +46,13 @@ pub fn Plan.add_line(edit self, line: Str) fails Refusal {
 
 pub fn Plan.finish(take self) -> Network fails Refusal {
   if @apartment_count == 0 { fail Refusal.no_apartments }
+
+  // A point that's dry with every valve open means that a pipe or a main has been left out.
+  wet = supply.wet_points(@network, Set())
+  for name, declared in @points {
+    if not wet.has(declared.point) { fail Refusal.unconnected(name) }
+  }
+
   take @network
 }
 

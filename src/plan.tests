@@ -39,6 +39,8 @@ test "a doubtful line is refused" {
     ("HEATER h west east", "wrong-side east"),
     ("APARTMENT 3 hot-west", "wrong-side hot-west"),
     ("APARTMENT 3 west east", "wrong-side east"),
+    ("COLD attic", "unconnected attic"),
+    ("HOT attic", "unconnected attic"),
   ] {
     expect network_of(elm_plan() + line) fails reason and reason.words() == expected
   }

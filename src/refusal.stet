@@ -8,9 +8,10 @@ pub type Refusal =
   | syntax  // A line doesn't have the words that it should.
   | bad_name
   | too_many(Quota)
-  | duplicate(Name)   // A plan gives a name twice, or joins a point to itself.
-  | no_point(Name)    // A plan uses a point that it hasn't declared.
-  | wrong_side(Name)  // A plan has a hot point where a cold one belongs, or the reverse.
+  | duplicate(Name)    // A plan gives a name twice, or joins a point to itself.
+  | no_point(Name)     // A plan uses a point that it hasn't declared.
+  | wrong_side(Name)   // A plan has a hot point where a cold one belongs, or the reverse.
+  | unconnected(Name)  // A point would have no water even with every valve open.
   | no_apartments
   | on_line(Int, Refusal)  // Which line of a plan is wrong, counting from 1.
 
@@ -24,6 +25,7 @@ pub fn Refusal.words(self) -> Text {
     :duplicate(name) => "duplicate {name}"
     :no_point(name) => "no-point {name}"
     :wrong_side(name) => "wrong-side {name}"
+    :unconnected(name) => "unconnected {name}"
     :no_apartments => "no-apartments"
     :on_line(number, reason) => "{reason.words()} line {number}"
   }

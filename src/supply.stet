@@ -1,0 +1,180 @@
+// Traces where water gets to.
+import graph
+import ./names { Name }
+import ./network { Link, Network, Point }
+
+// ## What it means to have a supply
+
+spec fn carries(link: Link, shut: Set<Name>, from: Point, to: Point) -> Bool {
+  forward = link.from == from and link.to == to
+  backward = link.from == to and link.to == from
+  match link.kind {
+    :pipe => forward or backward
+    :valve(name) => (forward or backward) and not shut.has(name)
+    :heater => forward
+  }
+}
+
+spec fn flows(links: [Link], shut: Set<Name>, from: Point, to: Point) -> Bool {
+  any link in links { carries(link, shut, from, to) }
+}
+
+spec data Route { points: List<Point> }
+
+// Whether water can run along these points, from a main to the last of them.
+spec fn is_route(network: Network, shut: Set<Name>, points: [Point], end: Point) -> Bool {
+  points.size > 0
+    and network.mains.has(points[0])
+    and points[points.size - 1] == end
+    and every i in 1..points.size { flows(network.links, shut, points[i - 1], points[i]) }
+}
+
+pub spec fn has_route(network: Network, shut: Set<Name>, point: Point) -> Bool {
+  any route: Route { is_route(network, shut, route.points, point) }
+}
+
+// A hot circuit is any set of points that has no main, and that no pipe or valve leads out of.
+// It's dry unless one of the heaters that feed it has a supply.
+pub proof fn hot_water_needs_a_heater(
+  network: Network,
+  shut: Set<Name>,
+  circuit: Set<Point>,
+  point: Point,
+) {
+  require circuit.has(point), every main in network.mains { not circuit.has(main) }
+  require every link in network.links {
+    link.kind is :heater or circuit.has(link.from) == circuit.has(link.to)
+  }
+
+  require every link in network.links {
+    if link.kind is :heater and circuit.has(link.to) { not has_route(network, shut, link.from) }
+  }
+
+  claim not has_route(network, shut, point)
+
+  prove every route: Route {
+    if is_route(network, shut, route.points, point) { not circuit.has(point) }
+  } by {
+    prove every i in 0..route.points.size { has_route(network, shut, route.points[i]) } by {
+      route_exists(network, shut, Route { points: route.points[..i + 1] }, route.points[i])
+    }
+
+    prove every i in 0..route.points.size { not circuit.has(route.points[i]) }
+  }
+}
+
+// ## Tracing
+
+// Returns the points that have water while these valves are shut.
+pub fn wet_points(network: Network, shut: Set<Name>) -> Set<Point> {
+  claim every point: Point { result.has(point) == has_route(network, shut, point) }
+
+  onward = onward_points(network.links, shut)
+  wet = graph.reachable(network.mains, point => onward.get(point) else [])
+
+  spec found = wet.keys()
+  prove is_traced(network, shut, found)
+  prove is_sealed(network, shut, wet)
+  prove every at in 0..found.size { has_route(network, shut, found[at]) } by {
+    traced_point_has_route(network, shut, found, at)
+  }
+
+  prove every point: Point {
+    if has_route(network, shut, point) { wet.has(point) }
+  } by {
+    water_stays_inside(network, shut, wet, point)
+  }
+
+  wet
+}
+
+// For each point, where water can go next.
+fn onward_points(links: [Link], shut: Set<Name>) -> Map<Point, List<Point>> {
+  claim every from: Point {
+    every to: Point { leads(result, from, to) == flows(links, shut, from, to) }
+  }
+
+  var onward = Map<Point, List<Point>>()
+  for done, link in links {
+    invariant every from: Point {
+      every to: Point {
+        leads(onward, from, to) == flows(links[..done], shut, from, to)
+      }
+    }
+
+    if link.kind is :valve(name) and shut.has(name) { continue }
+    onward.get_or_insert(link.from, []).push(link.to)
+    if link.kind is not :heater { onward.get_or_insert(link.to, []).push(link.from) }
+  }
+
+  onward
+}
+
+spec fn leads(onward: Map<Point, List<Point>>, from: Point, to: Point) -> Bool {
+  onward.get(from) is some(points) and points.has(to)
+}
+
+// ## Why the trace is right
+
+// Each point is a main, or gets its water from an earlier one.
+spec fn is_traced(network: Network, shut: Set<Name>, found: [Point]) -> Bool {
+  every at in 0..found.size {
+    network.mains.has(found[at])
+      or any earlier in 0..at { flows(network.links, shut, found[earlier], found[at]) }
+  }
+}
+
+// The area has every main, and no water can flow out of it.
+spec fn is_sealed(network: Network, shut: Set<Name>, area: Set<Point>) -> Bool {
+  (every main in network.mains { area.has(main) }) and every from: Point {
+    every to: Point {
+      if area.has(from) and flows(network.links, shut, from, to) { area.has(to) }
+    }
+  }
+}
+
+proof fn route_exists(network: Network, shut: Set<Name>, route: Route, end: Point) {
+  require is_route(network, shut, route.points, end)
+  claim has_route(network, shut, end)
+}
+
+proof fn route_goes_on(network: Network, shut: Set<Name>, from: Point, to: Point) {
+  require has_route(network, shut, from), flows(network.links, shut, from, to)
+  claim has_route(network, shut, to)
+
+  prove every route: Route {
+    if is_route(network, shut, route.points, from) { has_route(network, shut, to) }
+  } by {
+    route_exists(network, shut, Route { points: route.points + [to] }, to)
+  }
+}
+
+proof fn traced_point_has_route(network: Network, shut: Set<Name>, found: [Point], at: Int) {
+  require is_traced(network, shut, found), 0 <= at < found.size
+  decreases at
+  claim has_route(network, shut, found[at])
+
+  if network.mains.has(found[at]) {
+    route_exists(network, shut, Route { points: [found[at]] }, found[at])
+  } else {
+    prove every earlier in 0..at {
+      if flows(network.links, shut, found[earlier], found[at]) {
+        has_route(network, shut, found[at])
+      }
+    } by {
+      traced_point_has_route(network, shut, found, earlier)
+      route_goes_on(network, shut, found[earlier], found[at])
+    }
+  }
+}
+
+proof fn water_stays_inside(network: Network, shut: Set<Name>, area: Set<Point>, point: Point) {
+  require is_sealed(network, shut, area), has_route(network, shut, point)
+  claim area.has(point)
+
+  prove every route: Route {
+    if is_route(network, shut, route.points, point) { area.has(point) }
+  } by {
+    prove every i in 0..route.points.size { area.has(route.points[i]) }
+  }
+}
