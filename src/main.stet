@@ -1,12 +1,14 @@
 // water-notices --listen HOST:PORT [--data DIR]
 //
 // Tells tenants when a repair cuts off their water, and when it's back. README.md has the protocol.
+// STAFF_TOKENS and PLUMBER_TOKENS each hold name:token pairs, with commas between them.
 import cli
 import net
 import system
 import tasks
 import server/listener
 import server/saved_state
+import ./roster { Roster }
 import ./state { database }
 import ./talk
 
@@ -15,13 +17,13 @@ data Options is cli.Cli {
   data: cli.File?,      // the folder that holds the networks and repairs (data by default)
 }
 
-fn serve(address: net.Address) {
+fn serve(address: net.Address, workers: Roster) {
   has_listened = listener.serve(
     address.host,
     address.port,
     talk.options,
     port => Console.line("listening on {address.line_with_port(port)}"),
-    connection => talk.handle_connection(edit connection),
+    connection => talk.handle_connection(edit connection, workers),
     talk.send_goodbye,
   )
   if not has_listened { tasks.quit(1) }
@@ -32,8 +34,9 @@ fn serve(address: net.Address) {
 fn main() {
   system.private_file_modes()  // so that this machine's other users can't read what it saves
   options = cli.read<Options>("water-notices")
+  workers = roster.from_env()
   data: Path = options.data?.path() else "data"
   with saved_state.Store = database.open_in(data) {
-    database.upkeep().run(() => serve(options.listen))
+    database.upkeep().run(() => serve(options.listen, workers))
   }
 }

@@ -1,11 +1,27 @@
 // These tests run the real main on a simulated network, disk and clock.
-import server/scenarios { checkpoint, send_sigterm, write_bytes }
+import server/scenarios { checkpoint, send_sigterm, start, write_bytes }
 import ./samples { elm_plan }
 
 with scenarios
 
+const settings: [Str] = [
+  "--listen",
+  "127.0.0.1:8090",
+  "STAFF_TOKENS=office:token-for-testing-office",
+  "PLUMBER_TOKENS=ann:token-for-testing-ann,bo:token-for-testing-bo",
+]
+
+// The scenario begins with three connections signed in: "office" as staff, and "ann" and "bo" as
+// plumbers.
 fn with_server(scenario: fn()) {
-  scenarios.run(main, settings: ["--listen", "127.0.0.1:8090"], scenario)
+  scenarios.run(main, settings: settings, () => {
+    for name in ["office", "ann", "bo"] { sign_in(name, name) }
+    scenario()
+  })
+}
+
+fn sign_in(connection: Str, name: Str) {
+  expect send(connection, "AUTH token-for-testing-{name}") == ["OK 0"]
 }
 
 // Sends a request on the named connection, which stays open, and returns the lines that arrive.
@@ -43,5 +59,32 @@ test "a shutdown doesn't wait for an idle client" {
     send_sigterm()
     expect since.exit_codes() == [0]
     expect receive("office") == ["BYE stopping"]
+  })
+}
+
+test "only staff may load a network" {
+  with_server(() => {
+    reply = write_bytes(each("ann", "stranger"), "LOAD elm\n{elm_plan()}END\n", 1s)
+    expect reply.bytes() == "ERR denied\n" and reply.is_closed()
+  })
+}
+
+test "a wrong token closes the connection" {
+  with_server(() => {
+    reply = write_bytes("stranger", "AUTH guess\nAUTH token-for-testing-ann\n", 1s)
+    expect reply.bytes() == "ERR bad-token\n" and reply.is_closed()
+  })
+}
+
+test "the broker doesn't start with tokens that are unclear" {
+  scenarios.run(main, autostart: false, settings: settings, () => {
+    since = checkpoint()
+    start([
+      each(
+        "PLUMBER_TOKENS=ann:token-for-testing-office",
+        "PLUMBER_TOKENS=a b:token-for-testing-ann",
+      ),
+    ])
+    expect since.exit_codes() == [2]
   })
 }

@@ -1,10 +1,12 @@
 // Why a request was refused. A refused request changes nothing.
 import ./names { Name }
 
-pub type Quota = buildings | points | links | apartments
+pub type Quota = buildings | points | links | apartments | tries
 
 pub type Refusal =
   | unknown_command
+  | bad_token
+  | denied  // The client hasn't signed in, or only staff may do that.
   | syntax  // A line doesn't have the words that it should.
   | bad_name
   | too_many(Quota)
@@ -19,6 +21,8 @@ pub type Refusal =
 pub fn Refusal.words(self) -> Text {
   match self {
     :unknown_command => "unknown-command"
+    :bad_token => "bad-token"
+    :denied => "denied"
     :syntax => "syntax"
     :bad_name => "bad-name"
     :too_many(quota) => "too-many {quota.name}"
@@ -29,4 +33,10 @@ pub fn Refusal.words(self) -> Text {
     :no_apartments => "no-apartments"
     :on_line(number, reason) => "{reason.words()} line {number}"
   }
+}
+
+// After these, the client may be guessing tokens or speaking some other protocol, or the lines of
+// a plan may be on their way. Either way, what follows mustn't be run as commands.
+pub fn Refusal.ends_connection(self) -> Bool {
+  self is :unknown_command | :bad_token | :too_many(:tries) | :denied
 }

@@ -8,6 +8,7 @@ import ./names
 import ./network { Network }
 import ./plan { Plan }
 import ./refusal { Refusal }
+import ./roster { Roster, Worker }
 import ./state { database }
 
 const max_line_size = 4_096
@@ -20,34 +21,59 @@ pub const options: listener.Options = listener.Options {
   limits: tasks.Limits { cpu: :per_slice(10s), memory: 128 << 20 },
 }
 
-pub fn handle_connection(edit connection: listener.Connection) {
+type Session { worker: Worker? = none }
+
+pub fn handle_connection(edit connection: listener.Connection, workers: Roster) {
+  var session = Session {}
   loop {
     connection.mark_idle()  // A shutdown doesn't wait for a connection that is between requests.
     line = connection.read_line(max_line_size).utf8_lossy()
-    reply = respond(edit connection, line) catch e {
+    lines = session.respond(edit connection, workers, line) catch e {
       match e {
-        // The client may be speaking another protocol, so its later lines mustn't run as commands.
-        Refusal(:unknown_command) => return connection.send("ERR unknown-command\n")
-        Refusal(reason) => "ERR {reason.words()}\n"
+        Refusal(reason) => {
+          connection.send("ERR {reason.words()}\n")
+          if reason.ends_connection() { return }
+        }
         error.Error(failure) => {
           Log.line("can't save a change: {failure}")
-          if failure.had_no_effect() { "ERR not-saved\n" } else { "ERR maybe-saved\n" }
+          connection.send(
+            if failure.had_no_effect() { "ERR not-saved\n" } else { "ERR maybe-saved\n" }
+          )
         }
         listener.EndReason(reason) => fail reason
       }
+
+      continue
     }
 
-    connection.send(reply)
+    connection.send("OK {lines.size}\n" + lines.map(each => "{each}\n").join(""))
   }
 }
 
-fn respond(edit connection: listener.Connection, line: Str) -> Text {
-  ["LOAD", word] = line.words().list() else fail Refusal.unknown_command
-  network = read_plan(edit connection)
-  building = names.parse(word)
-  database.change(rules.no_caller(), (state, _) => state.load(building, network))
-  "OK 0\n"
+// Returns the lines that follow "OK".
+fn Session.respond(
+  edit self,
+  edit connection: listener.Connection,
+  workers: Roster,
+  line: Str,
+) -> List<Text> {
+  match line.words().list() {
+    ["AUTH", token] => {
+      @worker = workers.sign_in(connection.socket, token)
+      []
+    }
+    ["LOAD", word] => {
+      if @signed_in().role is not :staff { fail Refusal.denied }
+      network = read_plan(edit connection)
+      building = names.parse(word)
+      database.change(rules.no_caller(), (state, _) => state.load(building, network))
+      []
+    }
+    else => fail Refusal.unknown_command
+  }
 }
+
+fn Session.signed_in(self) -> Worker { @worker else fail Refusal.denied }
 
 // Reads as far as END even if a line is wrong, so that the rest isn't taken for commands.
 fn read_plan(edit connection: listener.Connection) -> Network {
