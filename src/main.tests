@@ -1,4 +1,5 @@
 // These tests run the real main on a simulated network, disk and clock.
+import tasks
 import server/scenarios { checkpoint, send_sigterm, start, write_bytes }
 import ./samples { elm_plan }
 
@@ -16,6 +17,13 @@ const settings: [Str] = [
 fn with_server(scenario: fn()) {
   scenarios.run(main, settings: settings, () => {
     for name in ["office", "ann", "bo"] { sign_in(name, name) }
+    scenario()
+  })
+}
+
+fn with_elm(scenario: fn()) {
+  with_server(() => {
+    expect load("office", "elm", elm_plan()) == ["OK 0"]
     scenario()
   })
 }
@@ -86,5 +94,35 @@ test "the broker doesn't start with tokens that are unclear" {
       ),
     ])
     expect since.exit_codes() == [2]
+  })
+}
+
+test "a plumber who finishes is told which valves to leave shut" {
+  with_elm(() => {
+    expect send("ann", "CLOSE elm leak tie") == ["OK 0"]
+    expect send("bo", "CLOSE elm rust tie") == ["OK 0"]
+    expect send("bo", "FINISH elm leak") == ["ERR not-yours ann"]
+    expect send("bo", "REPAIRS elm") == ["OK 2", "REPAIR leak ann tie", "REPAIR rust bo tie"]
+    expect send("ann", "FINISH elm leak") == ["OK 1", "KEEP-SHUT tie rust bo"]
+  })
+}
+
+test "a client that hasn't signed in can't see or change a repair" {
+  with_elm(() => {
+    expect send("ann", "CLOSE elm leak tie") == ["OK 0"]
+    for request in ["CLOSE elm x tie", "OPEN elm leak tie", "FINISH elm leak", "REPAIRS elm"] {
+      expect send(request, request) == ["ERR denied"]
+    }
+
+    expect send("ann", "REPAIRS elm") == ["OK 1", "REPAIR leak ann tie"]
+  })
+}
+
+test "when two plumbers pick one name at once, only one gets it" {
+  with_elm(() => {
+    replies =
+      simulate(only: [], () => tasks.map(["ann", "bo"], who => send(who, "CLOSE elm leak tie")))
+    expect replies == [["OK 0"], ["ERR not-yours ann"]]
+      or replies == [["ERR not-yours bo"], ["OK 0"]]
   })
 }

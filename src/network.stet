@@ -19,3 +19,7 @@ pub data Network {
   links: List<Link> = [],
   taps: Map<Tap, Point> = Map(),
 }
+
+pub fn Network.valves(self) -> Set<Name> {
+  Set.of(@links.filter_map(link => if link.kind is :valve(name) { name } else { none }))
+}

@@ -1,7 +1,7 @@
 // Why a request was refused. A refused request changes nothing.
 import ./names { Name }
 
-pub type Quota = buildings | points | links | apartments | tries
+pub type Quota = buildings | points | links | apartments | repairs | valves | tries
 
 pub type Refusal =
   | unknown_command
@@ -16,6 +16,12 @@ pub type Refusal =
   | unconnected(Name)  // A point would have no water even with every valve open.
   | no_apartments
   | on_line(Int, Refusal)  // Which line of a plan is wrong, counting from 1.
+  | valve_held(Name)       // A plan leaves out a valve that a repair holds.
+  | no_building(Name)
+  | no_repair(Name)
+  | no_valve(Name)
+  | not_held(Name)  // The repair doesn't hold this valve, so it can't open it.
+  | not_yours(plumber: Name)
 
 // What the client is sent after "ERR".
 pub fn Refusal.words(self) -> Text {
@@ -32,6 +38,12 @@ pub fn Refusal.words(self) -> Text {
     :unconnected(name) => "unconnected {name}"
     :no_apartments => "no-apartments"
     :on_line(number, reason) => "{reason.words()} line {number}"
+    :valve_held(name) => "valve-held {name}"
+    :no_building(name) => "no-building {name}"
+    :no_repair(name) => "no-repair {name}"
+    :no_valve(name) => "no-valve {name}"
+    :not_held(name) => "not-held {name}"
+    :not_yours(plumber) => "not-yours {plumber}"
   }
 }
 

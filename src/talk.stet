@@ -4,12 +4,13 @@ import net
 import tasks
 import server/listener
 import server/rules
-import ./names
+import ./names { Name }
 import ./network { Network }
 import ./plan { Plan }
+import ./protocol
 import ./refusal { Refusal }
 import ./roster { Roster, Worker }
-import ./state { database }
+import ./state { Change, database }
 
 const max_line_size = 4_096
 
@@ -46,7 +47,7 @@ pub fn handle_connection(edit connection: listener.Connection, workers: Roster) 
       continue
     }
 
-    connection.send("OK {lines.size}\n" + lines.map(each => "{each}\n").join(""))
+    connection.send(protocol.reply(lines))
   }
 }
 
@@ -57,20 +58,28 @@ fn Session.respond(
   workers: Roster,
   line: Str,
 ) -> List<Text> {
-  match line.words().list() {
-    ["AUTH", token] => {
+  match protocol.parse(line) {
+    :sign_in(token) => {
       @worker = workers.sign_in(connection.socket, token)
       []
     }
-    ["LOAD", word] => {
-      if @signed_in().role is not :staff { fail Refusal.denied }
+    :load(building) => {
+      worker = @signed_in()
+      if worker.role is not :staff { fail Refusal.denied }
       network = read_plan(edit connection)
-      building = names.parse(word)
-      database.change(rules.no_caller(), (state, _) => state.load(building, network))
-      []
+      publish(worker, names.parse(building), :load(network))
     }
-    else => fail Refusal.unknown_command
+    :act(building, repair, action) => publish(@signed_in(), building, :act(repair, action))
+    :list_repairs(building) => {
+      _ = @signed_in()
+      database.state().building(building).repairs.map(protocol.repair_line)
+    }
   }
+}
+
+fn publish(worker: Worker, building: Name, change: Change) -> List<Text> {
+  holds = database.change(rules.no_caller(), (state, _) => state.apply(worker, building, change))
+  holds.map(protocol.hold_line)
 }
 
 fn Session.signed_in(self) -> Worker { @worker else fail Refusal.denied }

@@ -1,0 +1,135 @@
+// A building's network, and the repairs that are under way in it. A valve is shut for as long as
+// any repair holds it, as if each plumber had hung a lock on it.
+import server/store
+import ./names { Name }
+import ./network { Network }
+import ./refusal { Refusal }
+import ./roster { Worker }
+
+const max_repairs = 100
+const max_valves_per_repair = 200
+
+pub data Repair { plumber: Name, valves: Set<Name> = Set() }
+
+// What a plumber does in one repair. The first `close` begins it.
+pub type Action = close(List<Name>) | open(List<Name>) | finish
+
+// A valve, and a repair that holds it shut.
+pub data Hold { valve: Name, repair: Name, plumber: Name }
+
+pub type Building { pub readonly network: Network, pub readonly repairs: Map<Name, Repair> = Map() }
+
+pub Building is store.Row
+
+pub fn Building.new(network: Network) -> Building { Building { network } }
+
+pub fn Building.shut_valves(self) -> Set<Name> {
+  claim every valve: Name {
+    result.has(valve) == any _, repair in @repairs { repair.valves.has(valve) }
+  }
+
+  var shut = Set<Name>()
+  for _, repair in @repairs { shut.add_all(repair.valves) }
+  shut
+}
+
+// Repairs carry over to the new network, so it has to have every valve that they hold.
+pub fn Building.replace_network(edit self, network: Network) {
+  valves = network.valves()
+  for valve in @shut_valves() {
+    if not valves.has(valve) { fail Refusal.valve_held(valve) }
+  }
+
+  @network = network
+}
+
+// Returns the holds that other repairs still have on the valves that this one let go.
+pub fn Building.act(edit self, worker: Worker, name: Name, action: Action) -> List<Hold> {
+  // Nothing that's done in one repair alters another, or the network.
+  claim every other: Name {
+    other == name or identical(@repairs.get(other), (old @repairs).get(other))
+  }
+
+  claim identical(@network, old @network)
+
+  // No plumber can end or alter another's repair.
+  claim if (old @repairs).get(name) is some(repair)
+      and repair.plumber != worker.name
+      and worker.role is :plumber {
+    fails and identical(@repairs, old @repairs)
+  }
+
+  // The repair holds the valves that were closed for it, until they're opened or it's finished.
+  claim if succeeds {
+    every valve: Name {
+      holds(@repairs, name, valve) == match action {
+        :close(valves) => holds(old @repairs, name, valve) or valves.has(valve)
+        :open(valves) => holds(old @repairs, name, valve) and not valves.has(valve)
+        :finish => false
+      }
+    }
+  }
+
+  var repair = @repair_for(worker, name, action)
+  match action {
+    :close(valves) => {
+      @check_valves_exist(valves)
+      repair.valves.extend(valves)
+      if repair.valves.size > max_valves_per_repair { fail Refusal.too_many(:valves) }
+      @repairs[name] = repair
+      []
+    }
+    :open(valves) => {
+      for valve in valves {
+        if not repair.valves.has(valve) { fail Refusal.not_held(valve) }
+      }
+
+      repair.valves.retain(valve => not valves.has(valve))
+      @repairs[name] = repair
+      @holds_on(Set.of(valves))
+    }
+    :finish => {
+      @repairs.retain((other, _) => other != name)
+      @holds_on(repair.valves)
+    }
+  }
+}
+
+spec fn holds(repairs: Map<Name, Repair>, name: Name, valve: Name) -> Bool {
+  repairs.get(name) is some(repair) and repair.valves.has(valve)
+}
+
+// Returns the repair that the worker is to act on, which may be a new one.
+fn Building.repair_for(self, worker: Worker, name: Name, action: Action) -> Repair {
+  repair = @repairs.get(name) else {
+    if action is not :close(_) { fail Refusal.no_repair(name) }
+    if @repairs.size >= max_repairs { fail Refusal.too_many(:repairs) }
+    return Repair { plumber: worker.name }
+  }
+
+  // Staff can wind up a repair whose plumber has left. But they can't close a valve in it, or two
+  // jobs that happened to get one name would end together.
+  is_standing_in = worker.role is :staff and action is not :close(_)
+  if repair.plumber != worker.name and not is_standing_in { fail Refusal.not_yours(repair.plumber) }
+  repair
+}
+
+fn Building.check_valves_exist(self, valves: [Name]) {
+  known = @network.valves()
+  for valve in valves {
+    if not known.has(valve) { fail Refusal.no_valve(valve) }
+  }
+}
+
+fn Building.holds_on(self, valves: Set<Name>) -> List<Hold> {
+  var found = List<Hold>()
+  for valve in valves {
+    for name, repair in @repairs {
+      if repair.valves.has(valve) {
+        found.push(Hold { valve, repair: name, plumber: repair.plumber })
+      }
+    }
+  }
+
+  found
+}

@@ -1,0 +1,36 @@
+// The words of requests and replies. README.md describes them.
+import ./building { Action, Hold, Repair }
+import ./names { Name }
+import ./refusal { Refusal }
+
+pub type Request =
+  | sign_in(token: Text)
+  | load(building: Text)  // The name is checked once the plan's lines have been read.
+  | act(building: Name, repair: Name, action: Action)
+  | list_repairs(building: Name)
+
+pub fn parse(line: Str) -> Request {
+  words = line.words().list()
+  match words {
+    ["AUTH", token] => :sign_in(token)
+    ["LOAD", building] => :load(building)
+    ["CLOSE", _, _, _, ..] => act(words, :close(words[3..].map(names.parse)))
+    ["OPEN", _, _, _, ..] => act(words, :open(words[3..].map(names.parse)))
+    ["FINISH", _, _] => act(words, :finish)
+    ["REPAIRS", building] => :list_repairs(names.parse(building))
+    ["AUTH" | "LOAD" | "CLOSE" | "OPEN" | "FINISH" | "REPAIRS", ..] => fail Refusal.syntax
+    else => fail Refusal.unknown_command
+  }
+}
+
+fn act(words: [Str], action: Action) -> Request {
+  :act(names.parse(words[1]), names.parse(words[2]), action)
+}
+
+pub fn reply(lines: [Text]) -> Text { "OK {lines.size}\n" + lines.map(line => "{line}\n").join("") }
+
+pub fn hold_line(hold: Hold) -> Text { "KEEP-SHUT {hold.valve} {hold.repair} {hold.plumber}" }
+
+pub fn repair_line(name: Name, repair: Repair) -> Text {
+  "REPAIR {name} {repair.plumber}" + repair.valves.keys().map(valve => " {valve}").join("")
+}
