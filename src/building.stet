@@ -2,9 +2,11 @@
 // any repair holds it, as if each plumber had hung a lock on it.
 import server/store
 import ./names { Name }
-import ./network { Network }
+import ./network { Network, Tap }
+import ./notices { Supplies }
 import ./refusal { Refusal }
 import ./roster { Worker }
+import ./supply
 
 const max_repairs = 100
 const max_valves_per_repair = 200
@@ -31,6 +33,23 @@ pub fn Building.shut_valves(self) -> Set<Name> {
   var shut = Set<Name>()
   for _, repair in @repairs { shut.add_all(repair.valves) }
   shut
+}
+
+pub fn Building.supplies(self) -> Supplies {
+  claim every tap: Tap { result.has(tap) == @network.taps.has(tap) }
+
+  // A tap is on exactly when it has a route from a main, past the valves of all repairs together.
+  claim every tap, point in @network.taps {
+    (result.get(tap) is some(:on)) == supply.has_route(@network, @shut_valves(), point)
+  }
+
+  wet = supply.wet_points(@network, @shut_valves())
+  var supplies = Supplies()
+  for tap, point in @network.taps {
+    supplies[tap] = if wet.has(point) { :on } else { :off }
+  }
+
+  supplies
 }
 
 // Repairs carry over to the new network, so it has to have every valve that they hold.

@@ -23,7 +23,7 @@ fn with_server(scenario: fn()) {
 
 fn with_elm(scenario: fn()) {
   with_server(() => {
-    expect load("office", "elm", elm_plan()) == ["OK 0"]
+    expect load("office", "elm", elm_plan()).first() == "OK 7"
     scenario()
   })
 }
@@ -48,7 +48,7 @@ fn load(connection: Str, building: Str, plan: Str) -> List<Text> {
 test "a wrong plan gets one reply, which names its first wrong line" {
   with_server(() => {
     expect load("office", "elm", "COLD a\n\nMAIN b\nMAIN c") == ["ERR no-point b line 3"]
-    expect load("office", "elm", elm_plan()) == ["OK 0"]
+    expect load("office", "elm", elm_plan()).first() == "OK 7"
   })
 }
 
@@ -62,7 +62,7 @@ test "a line that isn't a command closes the connection" {
 
 test "a shutdown doesn't wait for an idle client" {
   with_server(() => {
-    expect load("office", "elm", elm_plan()) == ["OK 0"]
+    expect load("office", "elm", elm_plan()).first() == "OK 7"
     since = checkpoint()
     send_sigterm()
     expect since.exit_codes() == [0]
@@ -124,5 +124,25 @@ test "when two plumbers pick one name at once, only one gets it" {
       simulate(only: [], () => tasks.map(["ann", "bo"], who => send(who, "CLOSE elm leak tie")))
     expect replies == [["OK 0"], ["ERR not-yours ann"]]
       or replies == [["ERR not-yours bo"], ["OK 0"]]
+  })
+}
+
+test "a change's reply says who is told" {
+  with_elm(() => {
+    expect send("ann", "CLOSE elm leak east-foot") == ["OK 0"]
+    expect send("bo", "CLOSE elm rust tie") == ["OK 2", "TELL 1E cold off", "TELL 2E cold off"]
+    expect send("bo", "CLOSE elm tap top-floor") == ["OK 0"]
+    expect send("ann", "FINISH elm leak") == ["OK 1", "TELL 1E cold back"]
+    expect send("bo", "OPEN elm tap top-floor") == ["OK 1", "TELL 2E cold back"]
+  })
+}
+
+test "a new plan tells just those whose supply it changes" {
+  with_elm(() => {
+    expect send("ann", "CLOSE elm leak top-floor") == ["OK 1", "TELL 2E cold off"]
+    plan = elm_plan().replace("APARTMENT lodge cellar", "APARTMENT 2W top")
+    expect load("office", "elm", plan) == ["OK 2", "TELL 2W cold off", "TELL lodge cold removed"]
+    expect load("office", "elm", plan + "PIPE top west")
+      == ["OK 2", "TELL 2W cold back", "TELL 2E cold back"]
   })
 }

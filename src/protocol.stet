@@ -1,7 +1,9 @@
 // The words of requests and replies. README.md describes them.
-import ./building { Action, Hold, Repair }
+import ./building { Action, Repair }
 import ./names { Name }
+import ./notices { Notice }
 import ./refusal { Refusal }
+import ./state { Outcome }
 
 pub type Request =
   | sign_in(token: Text)
@@ -29,7 +31,14 @@ fn act(words: [Str], action: Action) -> Request {
 
 pub fn reply(lines: [Text]) -> Text { "OK {lines.size}\n" + lines.map(line => "{line}\n").join("") }
 
-pub fn hold_line(hold: Hold) -> Text { "KEEP-SHUT {hold.valve} {hold.repair} {hold.plumber}" }
+pub fn outcome_lines(outcome: Outcome) -> List<Text> {
+  outcome.holds.map(hold => "KEEP-SHUT {hold.valve} {hold.repair} {hold.plumber}")
+    + outcome.audience.map(notice => "TELL {notice_words(notice)}")
+}
+
+fn notice_words(notice: Notice) -> Text {
+  "{notice.tap.apartment} {notice.tap.side.name} {notice.news.name}"
+}
 
 pub fn repair_line(name: Name, repair: Repair) -> Text {
   "REPAIR {name} {repair.plumber}" + repair.valves.keys().map(valve => " {valve}").join("")

@@ -4,12 +4,18 @@ import server/store
 import ./building { Action, Building, Hold }
 import ./names { Name }
 import ./network { Network }
+import ./notices { Notice, Supplies }
 import ./refusal { Refusal }
 import ./roster { Worker }
 
 const max_buildings = 10_000
 
-pub type State { buildings: store.Table<Name, Building> = store.Table(max_rows: max_buildings) }
+pub type State {
+  buildings: store.Table<Name, Building> = store.Table(max_rows: max_buildings),
+
+  // What each building's tenants are told, so that a subscriber doesn't have to trace it.
+  supplies: store.Table<Name, Supplies> = store.Table(max_rows: max_buildings),
+}
 
 pub State is store.Tables
 
@@ -21,12 +27,15 @@ pub State is saved_state.Stored {
 
 pub type Change = load(Network) | act(repair: Name, action: Action)
 
+// Who is told about a change, and which of the valves that it let go have to stay shut.
+pub data Outcome { audience: List<Notice>, holds: List<Hold> = [] }
+
 pub fn State.building(self, name: Name) -> Building {
   @buildings.get(name) else fail Refusal.no_building(name)
 }
 
 // Every change to a building goes through here.
-pub fn State.apply(edit self, worker: Worker, name: Name, change: Change) -> List<Hold> {
+pub fn State.apply(edit self, worker: Worker, name: Name, change: Change) -> Outcome {
   match change {
     :load(network) => {
       if not @buildings.has(name) and @buildings.size() >= max_buildings {
@@ -35,14 +44,21 @@ pub fn State.apply(edit self, worker: Worker, name: Name, change: Change) -> Lis
 
       var building = @buildings.get(name) else Building(network)
       building.replace_network(network)
-      @buildings.put(name, building)
-      []
+      Outcome { audience: @save(name, building) }
     }
     :act(repair, action) => {
       var building = @building(name)
       holds = building.act(worker, repair, action)
-      @buildings.put(name, building)
-      holds
+      Outcome { audience: @save(name, building), holds }
     }
   }
+}
+
+// Saves a building along with its supplies, and returns the notices that this causes.
+fn State.save(edit self, name: Name, building: Building) -> List<Notice> {
+  after = building.supplies()
+  audience = notices.between(@supplies.get(name) else Supplies(), after)
+  @buildings.put(name, building)
+  @supplies.put(name, after)
+  audience
 }

@@ -78,8 +78,8 @@ fn Session.respond(
 }
 
 fn publish(worker: Worker, building: Name, change: Change) -> List<Text> {
-  holds = database.change(rules.no_caller(), (state, _) => state.apply(worker, building, change))
-  holds.map(protocol.hold_line)
+  outcome = database.change(rules.no_caller(), (state, _) => state.apply(worker, building, change))
+  protocol.outcome_lines(outcome)
 }
 
 fn Session.signed_in(self) -> Worker { @worker else fail Refusal.denied }

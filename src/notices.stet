@@ -1,0 +1,68 @@
+// What tenants are told when their supply changes.
+import ./network { Tap }
+
+pub type Supply = on | off
+pub type Supplies = Map<Tap, Supply>
+
+pub type News =
+  | on  // The tap is new to the listener, and has water.
+  | off
+  | back
+  | removed  // The tap is no longer in the building's plan.
+
+pub data Notice { tap: Tap, news: News }
+
+fn news_of(before: Supply?, after: Supply) -> News? {
+  if before == after { return none }
+  match after {
+    :on => if before is none { :on } else { :back }
+    :off => :off
+  }
+}
+
+// A supply is none if the tap isn't there.
+pub spec fn is_true(news: News, before: Supply?, after: Supply?) -> Bool {
+  match news {
+    :on => before is none and after is some(:on)
+    :off => before is not some(:off) and after is some(:off)
+    :back => before is some(:off) and after is some(:on)
+    :removed => before is not none and after is none
+  }
+}
+
+spec fn mentions(notices: [Notice], tap: Tap) -> Bool {
+  any notice in notices { notice.tap == tap }
+}
+
+// What to tell someone who knows of the supplies `before`, so that they know of those `after`.
+pub fn between(before: Supplies, after: Supplies) -> List<Notice> {
+  claim every notice in result {
+    is_true(notice.news, before.get(notice.tap), after.get(notice.tap))
+  }
+
+  // A tap gets a notice if its own supply has changed, and not otherwise.
+  claim every tap: Tap { mentions(result, tap) == (before.get(tap) != after.get(tap)) }
+
+  var found = List<Notice>()
+  for tap, supply in after {
+    invariant every done: Tap {
+      if after.has(done) and not _rest.has(done) and before.get(done) != after.get(done) {
+        mentions(found, done)
+      }
+    }
+
+    if news_of(before.get(tap), supply) is some(news) { found.push(Notice { tap, news }) }
+  }
+
+  for tap, _ in before {
+    invariant every done: Tap {
+      if (after.has(done) or not _rest.has(done)) and before.get(done) != after.get(done) {
+        mentions(found, done)
+      }
+    }
+
+    if not after.has(tap) { found.push(Notice { tap, news: :removed }) }
+  }
+
+  found
+}
