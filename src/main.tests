@@ -1,6 +1,6 @@
 // These tests run the real main on a simulated network, disk and clock.
 import tasks
-import server/scenarios { checkpoint, send_sigterm, start, write_bytes }
+import server/scenarios { checkpoint, send_sigterm, set_disk_fault, start, wait, write_bytes }
 import ./samples { elm_plan }
 
 with scenarios
@@ -144,5 +144,114 @@ test "a new plan tells just those whose supply it changes" {
     expect load("office", "elm", plan) == ["OK 2", "TELL 2W cold off", "TELL lodge cold removed"]
     expect load("office", "elm", plan + "PIPE top west")
       == ["OK 2", "TELL 2W cold back", "TELL 2E cold back"]
+  })
+}
+
+// Subscribes on a connection that's named after the apartment.
+fn subscribe(apartment: Str) {
+  expect send(apartment, "SUBSCRIBE elm {apartment}")[0].starts_with("OK")
+}
+
+test "a device is told how things stand, and then only about its own water" {
+  with_elm(() => {
+    expect load("office", "oak", elm_plan()).first() == "OK 7"
+    expect send("lodge", "SUBSCRIBE elm lodge") == ["OK 1", "NOTICE elm lodge cold on"]
+    subscribe("1E")
+    _ = send("bo", "CLOSE oak mains stopcock")
+    _ = send("ann", "CLOSE elm leak west-foot tie")
+    expect receive("1E") == ["NOTICE elm 1E hot off"]
+    expect send("1W", "SUBSCRIBE elm 1W")
+      == ["OK 2", "NOTICE elm 1W cold off", "NOTICE elm 1W hot off"]
+
+    _ = send("ann", "OPEN elm leak tie")
+    expect receive("1W") == ["NOTICE elm 1W cold back", "NOTICE elm 1W hot back"]
+    expect receive("1E") == ["NOTICE elm 1E hot back"]
+    expect receive("lodge") == []
+  })
+}
+
+test "when two repairs that cut an apartment off finish at once, it hears of one return" {
+  with_elm(() => {
+    subscribe("lodge")
+    for who in ["ann", "bo"] { _ = send(who, "CLOSE elm {who}-job stopcock") }
+    expect receive("lodge") == ["NOTICE elm lodge cold off"]
+
+    replies =
+      simulate(only: [], () => tasks.map(["ann", "bo"], who => send(who, "FINISH elm {who}-job")))
+    expect replies.map(lines => lines[0]).sorted() == ["OK 1", "OK 7"]
+    expect receive("lodge") == ["NOTICE elm lodge cold back"]
+  })
+}
+
+test "a device that subscribes during a change hears of it once" {
+  with_elm(() => {
+    (_, first) = simulate(
+      only: [],
+      () => tasks.all(
+        () => send("ann", "CLOSE elm leak stopcock"),
+        () => send("lodge", "SUBSCRIBE elm lodge"),
+      ),
+    )
+    heard = first + receive("lodge")
+    expect heard == ["OK 1", "NOTICE elm lodge cold off"]
+      or heard == ["OK 1", "NOTICE elm lodge cold on", "NOTICE elm lodge cold off"]
+  })
+}
+
+test "a subscription outlasts its apartment's absence from the plan" {
+  with_elm(() => {
+    subscribe("lodge")
+    _ = load("office", "elm", elm_plan().replace("APARTMENT lodge cellar", ""))
+    expect receive("lodge") == ["NOTICE elm lodge cold removed"]
+    expect send("other", "SUBSCRIBE elm lodge") == ["ERR no-apartment lodge"]
+    _ = load("office", "elm", elm_plan())
+    expect receive("lodge") == ["NOTICE elm lodge cold on"]
+  })
+}
+
+test "one connection can listen to 64 apartments" {
+  with_server(() => {
+    _ = load("office", "elm", elm_plan() + List.filled_by(65, i => "APARTMENT {i} top").join("\n"))
+    replies = send("lobby", List.filled_by(65, i => "SUBSCRIBE elm {i}").join("\n"))
+    expect replies.count(line => line == "OK 1") == 64
+      and replies.last() == "ERR too-many subscriptions"
+    _ = send("ann", "CLOSE elm leak top-floor")
+    expect receive("lobby") == List.filled_by(64, i => "NOTICE elm {i} cold off")
+  })
+}
+
+test "only a subscriber may stay silent, and not in the middle of a line" {
+  with_elm(() => {
+    for apartment in ["lodge", "1W"] { subscribe(apartment) }
+    expect exchange("1W", "PI") == []
+    wait(24h)
+    expect receive("ann") == ["BYE idle"] and receive("1W") == ["BYE idle"]
+    expect send("lodge", "PING") == ["OK 0"]
+  })
+}
+
+test "whatever fails, a confirmed shutoff is kept, and the tenants and plumbers agree on it" {
+  with_elm(() => {
+    reply = simulate(() => send("ann", "CLOSE elm leak top-floor"))
+
+    sign_in("later", "ann")
+    is_kept = send("later", "REPAIRS elm") != ["OK 0"]
+    expect is_kept or not reply.has("OK 1")
+    expect not (is_kept and reply.has("ERR not-saved"))
+    expect send("2E", "SUBSCRIBE elm 2E")[1]
+      .starts_with(if is_kept { "NOTICE elm 2E cold off" } else { "NOTICE elm 2E cold on" })
+  })
+}
+
+test "nobody is told of a change that couldn't be saved" {
+  with_elm(() => {
+    subscribe("2E")
+    set_disk_fault(:full)
+    expect send("ann", "CLOSE elm leak top-floor") == ["ERR not-saved"]
+    expect receive("2E") == []
+
+    set_disk_fault(:ok)
+    expect send("ann", "CLOSE elm leak top-floor").first() == "OK 1"
+    expect receive("2E") == ["NOTICE elm 2E cold off"]
   })
 }

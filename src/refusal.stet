@@ -1,7 +1,7 @@
 // Why a request was refused. A refused request changes nothing.
 import ./names { Name }
 
-pub type Quota = buildings | points | links | apartments | repairs | valves | tries
+pub type Quota = buildings | points | links | apartments | repairs | valves | subscriptions | tries
 
 pub type Refusal =
   | unknown_command
@@ -18,6 +18,7 @@ pub type Refusal =
   | on_line(Int, Refusal)  // Which line of a plan is wrong, counting from 1.
   | valve_held(Name)       // A plan leaves out a valve that a repair holds.
   | no_building(Name)
+  | no_apartment(Name)
   | no_repair(Name)
   | no_valve(Name)
   | not_held(Name)  // The repair doesn't hold this valve, so it can't open it.
@@ -40,6 +41,7 @@ pub fn Refusal.words(self) -> Text {
     :on_line(number, reason) => "{reason.words()} line {number}"
     :valve_held(name) => "valve-held {name}"
     :no_building(name) => "no-building {name}"
+    :no_apartment(name) => "no-apartment {name}"
     :no_repair(name) => "no-repair {name}"
     :no_valve(name) => "no-valve {name}"
     :not_held(name) => "not-held {name}"

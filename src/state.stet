@@ -3,7 +3,7 @@ import server/saved_state
 import server/store
 import ./building { Action, Building, Hold }
 import ./names { Name }
-import ./network { Network }
+import ./network { Network, Side, Tap }
 import ./notices { Notice, Supplies }
 import ./refusal { Refusal }
 import ./roster { Worker }
@@ -32,6 +32,17 @@ pub data Outcome { audience: List<Notice>, holds: List<Hold> = [] }
 
 pub fn State.building(self, name: Name) -> Building {
   @buildings.get(name) else fail Refusal.no_building(name)
+}
+
+// One apartment's supplies, of which there are none if it isn't in the building's plan.
+pub fn State.supplies_at(self, building: Name, apartment: Name) -> Supplies {
+  var found = Supplies()
+  for side in Side.all {
+    tap = Tap { apartment, side }
+    if @supplies.read(building, all => all.get(tap)) is some(some(supply)) { found[tap] = supply }
+  }
+
+  found
 }
 
 // Every change to a building goes through here.

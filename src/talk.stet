@@ -11,6 +11,7 @@ import ./protocol
 import ./refusal { Refusal }
 import ./roster { Roster, Worker }
 import ./state { Change, database }
+import ./subscriptions { Subscriptions }
 
 const max_line_size = 4_096
 
@@ -19,16 +20,16 @@ pub const options: listener.Options = listener.Options {
   read_timeout: 1m,
   shutdown_timeout: 4s,
   files_per_connection: 0,
+  memory_per_connection: 96 << 10,  // with as many subscriptions as are allowed
   limits: tasks.Limits { cpu: :per_slice(10s), memory: 128 << 20 },
 }
 
-type Session { worker: Worker? = none }
+type Session { worker: Worker? = none, subscriptions: Subscriptions = Subscriptions() }
 
 pub fn handle_connection(edit connection: listener.Connection, workers: Roster) {
   var session = Session {}
   loop {
-    connection.mark_idle()  // A shutdown doesn't wait for a connection that is between requests.
-    line = connection.read_line(max_line_size).utf8_lossy()
+    line = session.next_request(edit connection).utf8_lossy()
     lines = session.respond(edit connection, workers, line) catch e {
       match e {
         Refusal(reason) => {
@@ -51,6 +52,24 @@ pub fn handle_connection(edit connection: listener.Connection, workers: Roster) 
   }
 }
 
+// Sends notices until a request arrives. So a notice never comes in the middle of a reply.
+fn Session.next_request(edit self, edit connection: listener.Connection) -> List<u8> {
+  loop {
+    news = @subscriptions.take_news(database.state())
+    for (building, notice) in news {
+      connection.send("{protocol.notice_line(building, notice)}\n")
+    }
+
+    watch = database.watch(state => @subscriptions.has_news(state)) catch e {
+      Log.line("can't watch for notices: {e}")
+      fail listener.EndReason.aborted
+    }
+
+    connection.mark_idle()  // A shutdown doesn't wait for a connection that is between requests.
+    return connection.read_line_or(max_line_size, watch.key, () => watch.is_due()) else continue
+  }
+}
+
 // Returns the lines that follow "OK".
 fn Session.respond(
   edit self,
@@ -59,6 +78,14 @@ fn Session.respond(
   line: Str,
 ) -> List<Text> {
   match protocol.parse(line) {
+    :ping => []
+    :subscribe(address) => {
+      status = @subscriptions.add(database.state(), address)
+
+      // A device may only listen. TCP keepalive drops a dead one.
+      connection.idle_timeout = forever
+      status.map(notice => protocol.notice_line(address.building, notice))
+    }
     :sign_in(token) => {
       @worker = workers.sign_in(connection.socket, token)
       []
