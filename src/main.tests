@@ -72,7 +72,8 @@ test "a shutdown doesn't wait for an idle client" {
 
 test "only staff may load a network" {
   with_server(() => {
-    reply = write_bytes(each("ann", "stranger"), "LOAD elm\n{elm_plan()}END\n", 1s)
+    reply =
+      write_bytes(each("ann", "stranger"), "{each("", "PREVIEW ")}LOAD elm\n{elm_plan()}END\n", 1s)
     expect reply.bytes() == "ERR denied\n" and reply.is_closed()
   })
 }
@@ -110,7 +111,13 @@ test "a plumber who finishes is told which valves to leave shut" {
 test "a client that hasn't signed in can't see or change a repair" {
   with_elm(() => {
     expect send("ann", "CLOSE elm leak tie") == ["OK 0"]
-    for request in ["CLOSE elm x tie", "OPEN elm leak tie", "FINISH elm leak", "REPAIRS elm"] {
+    for request in [
+      "CLOSE elm x tie",
+      "OPEN elm leak tie",
+      "FINISH elm leak",
+      "REPAIRS elm",
+      "PREVIEW CLOSE elm x tie",
+    ] {
       expect send(request, request) == ["ERR denied"]
     }
 
@@ -252,6 +259,22 @@ test "nobody is told of a change that couldn't be saved" {
 
     set_disk_fault(:ok)
     expect send("ann", "CLOSE elm leak top-floor").first() == "OK 1"
+    expect receive("2E") == ["NOTICE elm 2E cold off"]
+  })
+}
+
+test "a preview lists the audience, and nobody hears of it" {
+  with_elm(() => {
+    subscribe("2E")
+    expect send("ann", "PREVIEW CLOSE elm leak top-floor") == ["OK 1", "TELL 2E cold off"]
+    expect send("office", "PREVIEW LOAD elm\n{elm_plan()}APARTMENT 3 top\nEND")
+      == ["OK 1", "TELL 3 cold on"]
+    expect receive("2E") == [] and send("ann", "REPAIRS elm") == ["OK 0"]
+    expect send("3", "SUBSCRIBE elm 3") == ["ERR no-apartment 3"]
+
+    expect send("ann", "CLOSE elm leak top-floor") == ["OK 1", "TELL 2E cold off"]
+    expect send("ann", "PREVIEW FINISH elm leak") == ["OK 1", "TELL 2E cold back"]
+    expect send("bo", "PREVIEW FINISH elm leak") == ["ERR not-yours ann"]
     expect receive("2E") == ["NOTICE elm 2E cold off"]
   })
 }

@@ -3,18 +3,22 @@ import ./building { Action, Repair }
 import ./names { Name }
 import ./notices { Notice }
 import ./refusal { Refusal }
-import ./state { Outcome }
+import ./state { Change, Outcome }
 import ./subscriptions { Address }
 
-const commands: [Str] = ["PING", "SUBSCRIBE", "AUTH", "LOAD", "CLOSE", "OPEN", "FINISH", "REPAIRS"]
+const commands: [Str] = [
+  "PING", "SUBSCRIBE", "AUTH", "REPAIRS", "PREVIEW", "LOAD", "CLOSE", "OPEN", "FINISH",
+]
+
+pub type Mode = publish | preview
 
 pub type Request =
   | ping
   | subscribe(Address)
   | sign_in(token: Text)
-  | load(building: Text)  // The name is checked once the plan's lines have been read.
-  | act(building: Name, repair: Name, action: Action)
   | list_repairs(building: Name)
+  | load(mode: Mode, building: Text)  // The name is checked once the plan's lines have been read.
+  | change(mode: Mode, building: Name, change: Change)
 
 pub fn parse(line: Str) -> Request {
   words = line.words().list()
@@ -24,18 +28,23 @@ pub fn parse(line: Str) -> Request {
       :subscribe(Address { building: names.parse(building), apartment: names.parse(apartment) })
     }
     ["AUTH", token] => :sign_in(token)
-    ["LOAD", building] => :load(building)
-    ["CLOSE", _, _, _, ..] => act(words, :close(words[3..].map(names.parse)))
-    ["OPEN", _, _, _, ..] => act(words, :open(words[3..].map(names.parse)))
-    ["FINISH", _, _] => act(words, :finish)
     ["REPAIRS", building] => :list_repairs(names.parse(building))
-    [command, ..] if commands.has(command) => fail Refusal.syntax
+    ["PREVIEW", ..] => parse_change(:preview, words[1..])
+    [command, ..] if commands.has(command) => parse_change(:publish, words)
     else => fail Refusal.unknown_command
   }
 }
 
-fn act(words: [Str], action: Action) -> Request {
-  :act(names.parse(words[1]), names.parse(words[2]), action)
+fn parse_change(mode: Mode, words: [Str]) -> Request {
+  action: Action = match words {
+    ["LOAD", building] => return :load(mode, building)
+    ["CLOSE", _, _, _, ..] => :close(words[3..].map(names.parse))
+    ["OPEN", _, _, _, ..] => :open(words[3..].map(names.parse))
+    ["FINISH", _, _] => :finish
+    else => fail Refusal.syntax
+  }
+
+  :change(mode, names.parse(words[1]), :act(names.parse(words[2]), action))
 }
 
 pub fn reply(lines: [Text]) -> Text { "OK {lines.size}\n" + lines.map(line => "{line}\n").join("") }

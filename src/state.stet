@@ -65,6 +65,14 @@ pub fn State.apply(edit self, worker: Worker, name: Name, change: Change) -> Out
   }
 }
 
+// Makes the change on a copy, so that a preview can't differ from the real thing.
+pub fn State.preview(self, worker: Worker, name: Name, change: Change) -> Outcome {
+  var draft = copy self
+
+  // allow(lost-edit): a preview is a dry run
+  draft.apply(worker, name, change)
+}
+
 // Saves a building along with its supplies, and returns the notices that this causes.
 fn State.save(edit self, name: Name, building: Building) -> List<Notice> {
   after = building.supplies()

@@ -4,10 +4,11 @@ import net
 import tasks
 import server/listener
 import server/rules
+import server/saved_state
 import ./names { Name }
 import ./network { Network }
 import ./plan { Plan }
-import ./protocol
+import ./protocol { Mode }
 import ./refusal { Refusal }
 import ./roster { Roster, Worker }
 import ./state { Change, database }
@@ -90,13 +91,13 @@ fn Session.respond(
       @worker = workers.sign_in(connection.socket, token)
       []
     }
-    :load(building) => {
+    :load(mode, building) => {
       worker = @signed_in()
       if worker.role is not :staff { fail Refusal.denied }
       network = read_plan(edit connection)
-      publish(worker, names.parse(building), :load(network))
+      run(mode, worker, names.parse(building), :load(network))
     }
-    :act(building, repair, action) => publish(@signed_in(), building, :act(repair, action))
+    :change(mode, building, change) => run(mode, @signed_in(), building, change)
     :list_repairs(building) => {
       _ = @signed_in()
       database.state().building(building).repairs.map(protocol.repair_line)
@@ -104,8 +105,16 @@ fn Session.respond(
   }
 }
 
-fn publish(worker: Worker, building: Name, change: Change) -> List<Text> {
-  outcome = database.change(rules.no_caller(), (state, _) => state.apply(worker, building, change))
+fn run(mode: Mode, worker: Worker, building: Name, change: Change) -> List<Text> {
+  // A preview saves nothing, and devices only hear of what's saved.
+  claim if mode is :preview { saved_state.Database.change never called }
+
+  outcome = match mode {
+    :preview => database.state().preview(worker, building, change)
+    :publish =>
+      database.change(rules.no_caller(), (state, _) => state.apply(worker, building, change))
+  }
+
   protocol.outcome_lines(outcome)
 }
 

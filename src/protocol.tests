@@ -1,0 +1,21 @@
+expect parse("  PREVIEW\tOPEN elm leak a b ")
+  == :change(:preview, "elm", :act("leak", :open(["a", "b"])))
+
+test "a malformed request is told what's wrong" {
+  for (line, expected) in [
+    ("", "unknown-command"),
+    ("ping", "unknown-command"),
+    ("PING elm", "syntax"),
+    ("SUBSCRIBE elm", "syntax"),
+    ("CLOSE elm leak", "syntax"),
+    ("OPEN elm leak", "syntax"),
+    ("FINISH elm leak tie", "syntax"),
+    ("PREVIEW", "syntax"),
+    ("PREVIEW PING", "syntax"),
+    ("PREVIEW PREVIEW FINISH elm leak", "syntax"),
+    ("CLOSE elm leak a,b", "bad-name"),
+    ("SUBSCRIBE elm 1/2", "bad-name"),
+  ] {
+    expect parse(line) fails reason and reason.words() == expected
+  }
+}
