@@ -2,19 +2,30 @@
 // any repair holds it, as if each plumber had hung a lock on it.
 import server/store
 import ./names { Name }
-import ./network { Network, Tap }
-import ./notices { Supplies }
+import ./network { Network }
 import ./refusal { Refusal }
 import ./roster { Worker }
-import ./supply
 
 const max_repairs = 100
 const max_valves_per_repair = 200
 
-pub data Repair { plumber: Name, valves: Set<Name> = Set() }
+// `until` is when the plumber expects to finish, if they know.
+pub data Repair { plumber: Name, valves: Set<Name> = Set(), until: Moment? = none }
 
 // What a plumber does in one repair. The first `close` begins it.
-pub type Action = close(List<Name>) | open(List<Name>) | finish
+pub type Action =
+  | close(valves: List<Name>, until: Moment?)  // With none, the repair keeps the time that it had.
+  | open(valves: List<Name>)
+  | reschedule(until: Moment?)
+  | finish
+
+// The time at which this action says that its repair will end, if it gives one.
+pub fn Action.until(self) -> Moment? {
+  match self {
+    :close(_, until) | :reschedule(until) => until
+    :open(_) | :finish => none
+  }
+}
 
 // A valve, and a repair that holds it shut.
 pub data Hold { valve: Name, repair: Name, plumber: Name }
@@ -33,23 +44,6 @@ pub fn Building.shut_valves(self) -> Set<Name> {
   var shut = Set<Name>()
   for _, repair in @repairs { shut.add_all(repair.valves) }
   shut
-}
-
-pub fn Building.supplies(self) -> Supplies {
-  claim every tap: Tap { result.has(tap) == @network.taps.has(tap) }
-
-  // A tap is on exactly when it has a route from a main, past the valves of all repairs together.
-  claim every tap, point in @network.taps {
-    (result.get(tap) is some(:on)) == supply.has_route(@network, @shut_valves(), point)
-  }
-
-  wet = supply.wet_points(@network, @shut_valves())
-  var supplies = Supplies()
-  for tap, point in @network.taps {
-    supplies[tap] = if wet.has(point) { :on } else { :off }
-  }
-
-  supplies
 }
 
 // Repairs carry over to the new network, so it has to have every valve that they hold.
@@ -82,8 +76,9 @@ pub fn Building.act(edit self, worker: Worker, name: Name, action: Action) -> Li
   claim if succeeds {
     every valve: Name {
       holds(@repairs, name, valve) == match action {
-        :close(valves) => holds(old @repairs, name, valve) or valves.has(valve)
+        :close(valves, _) => holds(old @repairs, name, valve) or valves.has(valve)
         :open(valves) => holds(old @repairs, name, valve) and not valves.has(valve)
+        :reschedule(_) => holds(old @repairs, name, valve)
         :finish => false
       }
     }
@@ -91,9 +86,10 @@ pub fn Building.act(edit self, worker: Worker, name: Name, action: Action) -> Li
 
   var repair = @repair_for(worker, name, action)
   match action {
-    :close(valves) => {
+    :close(valves, until) => {
       @check_valves_exist(valves)
       repair.valves.extend(valves)
+      repair.until = until else repair.until
       if repair.valves.size > max_valves_per_repair { fail Refusal.too_many(:valves) }
       @repairs[name] = repair
       []
@@ -106,6 +102,11 @@ pub fn Building.act(edit self, worker: Worker, name: Name, action: Action) -> Li
       repair.valves.retain(valve => not valves.has(valve))
       @repairs[name] = repair
       @holds_on(Set.of(valves))
+    }
+    :reschedule(until) => {
+      repair.until = until
+      @repairs[name] = repair
+      []
     }
     :finish => {
       @repairs.retain((other, _) => other != name)
@@ -121,14 +122,14 @@ spec fn holds(repairs: Map<Name, Repair>, name: Name, valve: Name) -> Bool {
 // Returns the repair that the worker is to act on, which may be a new one.
 fn Building.repair_for(self, worker: Worker, name: Name, action: Action) -> Repair {
   repair = @repairs.get(name) else {
-    if action is not :close(_) { fail Refusal.no_repair(name) }
+    if action is not :close(_, _) { fail Refusal.no_repair(name) }
     if @repairs.size >= max_repairs { fail Refusal.too_many(:repairs) }
     return Repair { plumber: worker.name }
   }
 
   // Staff can wind up a repair whose plumber has left. But they can't close a valve in it, or two
   // jobs that happened to get one name would end together.
-  is_standing_in = worker.role is :staff and action is not :close(_)
+  is_standing_in = worker.role is :staff and action is not :close(_, _)
   if repair.plumber != worker.name and not is_standing_in { fail Refusal.not_yours(repair.plumber) }
   repair
 }

@@ -7,13 +7,13 @@ const office = Worker { name: "office", role: :staff }
 // Elm Court, with Ann's repair "leak" holding two valves.
 fn elm_with_leak() -> Building {
   var elm = Building(network_of(elm_plan()))
-  _ = elm.act(ann, "leak", :close(["tie", "east-foot"]))
+  _ = elm.act(ann, "leak", :close(["tie", "east-foot"], none))
   elm
 }
 
 test "a valve stays shut until every repair has let it go" {
   var elm = elm_with_leak()
-  expect elm.act(bo, "rust", :close(["tie"])) == []
+  expect elm.act(bo, "rust", :close(["tie"], none)) == []
   expect elm.act(ann, "leak", each(Action.finish, :open(["east-foot", "tie", "tie"])))
     == [Hold { valve: "tie", repair: "rust", plumber: "bo" }]
   expect elm.shut_valves().keys() == ["tie"]
@@ -22,7 +22,7 @@ test "a valve stays shut until every repair has let it go" {
 
 test "closing a valve again changes nothing" {
   var elm = elm_with_leak()
-  _ = elm.act(ann, "leak", :close(["tie"]))
+  _ = elm.act(ann, "leak", :close(["tie"], none))
   expect elm.repairs == elm_with_leak().repairs
 }
 
@@ -31,16 +31,16 @@ test "a repair is its plumber's, though staff can wind it up" {
   expect elm.act(
     bo,
     "leak",
-    each(Action.finish, :open(["tie"]), :close(["stopcock"])),
+    each(Action.finish, :open(["tie"]), :close(["stopcock"], none)),
   ) fails :not_yours("ann")
-  expect elm.act(office, "leak", :close(["stopcock"])) fails :not_yours("ann")
+  expect elm.act(office, "leak", :close(["stopcock"], none)) fails :not_yours("ann")
   expect elm.act(office, "leak", :open(["tie"])) == []
   expect elm.act(office, "leak", :finish) == [] and elm.repairs.is_empty()
 }
 
 test "an action on something that isn't there is refused whole" {
   var elm = elm_with_leak()
-  expect elm.act(ann, "leak", :close(["stopcock", "boiler"])) fails :no_valve("boiler")
+  expect elm.act(ann, "leak", :close(["stopcock", "boiler"], none)) fails :no_valve("boiler")
   expect elm.act(ann, "leak", :open(["tie", "stopcock"])) fails :not_held("stopcock")
   expect elm.act(ann, "rust", each(Action.finish, :open(["tie"]))) fails :no_repair("rust")
   expect elm.repairs == elm_with_leak().repairs
@@ -61,8 +61,8 @@ test "a building has room for 100 repairs, and a repair for 200 valves" {
   valves = List.filled_by(201, i => names.parse("v{i}"))
   var elm =
     Building(network_of(elm_plan() + valves.map(valve => "VALVE {valve} west east").join("\n")))
-  for i in 0..100 { _ = elm.act(ann, "r{i}", :close(["v0"])) }
-  expect elm.act(ann, "r100", :close(["v0"])) fails :too_many(:repairs)
-  expect elm.act(ann, "r0", :close(copy valves[..200])) == []
-  expect elm.act(ann, "r0", :close(["v200"])) fails :too_many(:valves)
+  for i in 0..100 { _ = elm.act(ann, "r{i}", :close(["v0"], none)) }
+  expect elm.act(ann, "r100", :close(["v0"], none)) fails :too_many(:repairs)
+  expect elm.act(ann, "r0", :close(copy valves[..200], none)) == []
+  expect elm.act(ann, "r0", :close(["v200"], none)) fails :too_many(:valves)
 }

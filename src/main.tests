@@ -103,7 +103,8 @@ test "a plumber who finishes is told which valves to leave shut" {
     expect send("ann", "CLOSE elm leak tie") == ["OK 0"]
     expect send("bo", "CLOSE elm rust tie") == ["OK 0"]
     expect send("bo", "FINISH elm leak") == ["ERR not-yours ann"]
-    expect send("bo", "REPAIRS elm") == ["OK 2", "REPAIR leak ann tie", "REPAIR rust bo tie"]
+    expect send("bo", "REPAIRS elm")
+      == ["OK 2", "REPAIR leak ann unknown tie", "REPAIR rust bo unknown tie"]
     expect send("ann", "FINISH elm leak") == ["OK 1", "KEEP-SHUT tie rust bo"]
   })
 }
@@ -121,7 +122,7 @@ test "a client that hasn't signed in can't see or change a repair" {
       expect send(request, request) == ["ERR denied"]
     }
 
-    expect send("ann", "REPAIRS elm") == ["OK 1", "REPAIR leak ann tie"]
+    expect send("ann", "REPAIRS elm") == ["OK 1", "REPAIR leak ann unknown tie"]
   })
 }
 
@@ -137,7 +138,8 @@ test "when two plumbers pick one name at once, only one gets it" {
 test "a change's reply says who is told" {
   with_elm(() => {
     expect send("ann", "CLOSE elm leak east-foot") == ["OK 0"]
-    expect send("bo", "CLOSE elm rust tie") == ["OK 2", "TELL 1E cold off", "TELL 2E cold off"]
+    expect send("bo", "CLOSE elm rust tie")
+      == ["OK 2", "TELL 1E cold off unknown", "TELL 2E cold off unknown"]
     expect send("bo", "CLOSE elm tap top-floor") == ["OK 0"]
     expect send("ann", "FINISH elm leak") == ["OK 1", "TELL 1E cold back"]
     expect send("bo", "OPEN elm tap top-floor") == ["OK 1", "TELL 2E cold back"]
@@ -146,9 +148,10 @@ test "a change's reply says who is told" {
 
 test "a new plan tells just those whose supply it changes" {
   with_elm(() => {
-    expect send("ann", "CLOSE elm leak top-floor") == ["OK 1", "TELL 2E cold off"]
+    expect send("ann", "CLOSE elm leak top-floor") == ["OK 1", "TELL 2E cold off unknown"]
     plan = elm_plan().replace("APARTMENT lodge cellar", "APARTMENT 2W top")
-    expect load("office", "elm", plan) == ["OK 2", "TELL 2W cold off", "TELL lodge cold removed"]
+    expect load("office", "elm", plan)
+      == ["OK 2", "TELL 2W cold off unknown", "TELL lodge cold removed"]
     expect load("office", "elm", plan + "PIPE top west")
       == ["OK 2", "TELL 2W cold back", "TELL 2E cold back"]
   })
@@ -166,9 +169,9 @@ test "a device is told how things stand, and then only about its own water" {
     subscribe("1E")
     _ = send("bo", "CLOSE oak mains stopcock")
     _ = send("ann", "CLOSE elm leak west-foot tie")
-    expect receive("1E") == ["NOTICE elm 1E hot off"]
+    expect receive("1E") == ["NOTICE elm 1E hot off unknown"]
     expect send("1W", "SUBSCRIBE elm 1W")
-      == ["OK 2", "NOTICE elm 1W cold off", "NOTICE elm 1W hot off"]
+      == ["OK 2", "NOTICE elm 1W cold off unknown", "NOTICE elm 1W hot off unknown"]
 
     _ = send("ann", "OPEN elm leak tie")
     expect receive("1W") == ["NOTICE elm 1W cold back", "NOTICE elm 1W hot back"]
@@ -181,7 +184,7 @@ test "when two repairs that cut an apartment off finish at once, it hears of one
   with_elm(() => {
     subscribe("lodge")
     for who in ["ann", "bo"] { _ = send(who, "CLOSE elm {who}-job stopcock") }
-    expect receive("lodge") == ["NOTICE elm lodge cold off"]
+    expect receive("lodge") == ["NOTICE elm lodge cold off unknown"]
 
     replies =
       simulate(only: [], () => tasks.map(["ann", "bo"], who => send(who, "FINISH elm {who}-job")))
@@ -200,8 +203,8 @@ test "a device that subscribes during a change hears of it once" {
       ),
     )
     heard = first + receive("lodge")
-    expect heard == ["OK 1", "NOTICE elm lodge cold off"]
-      or heard == ["OK 1", "NOTICE elm lodge cold on", "NOTICE elm lodge cold off"]
+    expect heard == ["OK 1", "NOTICE elm lodge cold off unknown"]
+      or heard == ["OK 1", "NOTICE elm lodge cold on", "NOTICE elm lodge cold off unknown"]
   })
 }
 
@@ -223,7 +226,7 @@ test "one connection can listen to 64 apartments" {
     expect replies.count(line => line == "OK 1") == 64
       and replies.last() == "ERR too-many subscriptions"
     _ = send("ann", "CLOSE elm leak top-floor")
-    expect receive("lobby") == List.filled_by(64, i => "NOTICE elm {i} cold off")
+    expect receive("lobby") == List.filled_by(64, i => "NOTICE elm {i} cold off unknown")
   })
 }
 
@@ -246,7 +249,7 @@ test "whatever fails, a confirmed shutoff is kept, and the tenants and plumbers 
     expect is_kept or not reply.has("OK 1")
     expect not (is_kept and reply.has("ERR not-saved"))
     expect send("2E", "SUBSCRIBE elm 2E")[1]
-      .starts_with(if is_kept { "NOTICE elm 2E cold off" } else { "NOTICE elm 2E cold on" })
+      .starts_with(if is_kept { "NOTICE elm 2E cold off unknown" } else { "NOTICE elm 2E cold on" })
   })
 }
 
@@ -259,22 +262,44 @@ test "nobody is told of a change that couldn't be saved" {
 
     set_disk_fault(:ok)
     expect send("ann", "CLOSE elm leak top-floor").first() == "OK 1"
-    expect receive("2E") == ["NOTICE elm 2E cold off"]
+    expect receive("2E") == ["NOTICE elm 2E cold off unknown"]
   })
 }
 
 test "a preview lists the audience, and nobody hears of it" {
   with_elm(() => {
     subscribe("2E")
-    expect send("ann", "PREVIEW CLOSE elm leak top-floor") == ["OK 1", "TELL 2E cold off"]
+    expect send("ann", "PREVIEW CLOSE elm leak top-floor") == ["OK 1", "TELL 2E cold off unknown"]
     expect send("office", "PREVIEW LOAD elm\n{elm_plan()}APARTMENT 3 top\nEND")
       == ["OK 1", "TELL 3 cold on"]
     expect receive("2E") == [] and send("ann", "REPAIRS elm") == ["OK 0"]
     expect send("3", "SUBSCRIBE elm 3") == ["ERR no-apartment 3"]
 
-    expect send("ann", "CLOSE elm leak top-floor") == ["OK 1", "TELL 2E cold off"]
+    expect send("ann", "CLOSE elm leak top-floor") == ["OK 1", "TELL 2E cold off unknown"]
     expect send("ann", "PREVIEW FINISH elm leak") == ["OK 1", "TELL 2E cold back"]
     expect send("bo", "PREVIEW FINISH elm leak") == ["ERR not-yours ann"]
-    expect receive("2E") == ["NOTICE elm 2E cold off"]
+    expect receive("2E") == ["NOTICE elm 2E cold off unknown"]
+  })
+}
+
+// A scene begins just after 09:00 on this day.
+fn at(time: Str) -> Text { "2027-03-01T{time}:00Z" }
+
+test "tenants hear when water should be back, and when that changes" {
+  with_elm(() => {
+    subscribe("2E")
+    _ = send("ann", "CLOSE elm leak top-floor until=2027-03-01T13:00:00+01:00")
+    expect receive("2E") == ["NOTICE elm 2E cold off {at("12:00")}"]
+    expect send("bo", "CLOSE elm rust top-floor until={at("11:00")}") == ["OK 0"]
+    expect send("bo", "EXPECT elm rust {at("15:00")}")
+      == ["OK 1", "TELL 2E cold still-off {at("15:00")}"]
+    expect send("bo", "EXPECT elm rust {at("08:00")}") == ["ERR past-time"]
+    _ = send("bo", "FINISH elm rust")
+    expect receive("2E")
+      == ["15:00", "12:00"].map(time => "NOTICE elm 2E cold still-off {at(time)}")
+    expect send("bo", "REPAIRS elm") == ["OK 1", "REPAIR leak ann {at("12:00")} top-floor"]
+
+    _ = send("ann", "EXPECT elm leak 9999-12-31T23:59:59Z")
+    expect receive("2E") == ["NOTICE elm 2E cold still-off 9999-12-31T23:59:59Z"]
   })
 }

@@ -1,12 +1,14 @@
 // What tenants are told when their supply changes.
 import ./network { Tap }
 
-pub type Supply = on | off
+// `until` is when the water should be back, or none if nobody knows.
+pub type Supply = on | off(until: Moment?)
 pub type Supplies = Map<Tap, Supply>
 
 pub type News =
   | on  // The tap is new to the listener, and has water.
-  | off
+  | off(until: Moment?)
+  | still_off(until: Moment?)  // The time has changed.
   | back
   | removed  // The tap is no longer in the building's plan.
 
@@ -16,7 +18,7 @@ fn news_of(before: Supply?, after: Supply) -> News? {
   if before == after { return none }
   match after {
     :on => if before is none { :on } else { :back }
-    :off => :off
+    :off(until) => if before is some(:off(_)) { :still_off(until) } else { :off(until) }
   }
 }
 
@@ -24,8 +26,10 @@ fn news_of(before: Supply?, after: Supply) -> News? {
 pub spec fn is_true(news: News, before: Supply?, after: Supply?) -> Bool {
   match news {
     :on => before is none and after is some(:on)
-    :off => before is not some(:off) and after is some(:off)
-    :back => before is some(:off) and after is some(:on)
+    :off(until) => before is not some(:off(_)) and after == some(:off(until))
+    :still_off(until) =>
+      before is some(:off(earlier)) and earlier != until and after == some(:off(until))
+    :back => before is some(:off(_)) and after is some(:on)
     :removed => before is not none and after is none
   }
 }

@@ -1,4 +1,5 @@
 // The words of requests and replies. README.md describes them.
+import time
 import ./building { Action, Repair }
 import ./names { Name }
 import ./notices { Notice }
@@ -7,7 +8,7 @@ import ./state { Change, Outcome }
 import ./subscriptions { Address }
 
 const commands: [Str] = [
-  "PING", "SUBSCRIBE", "AUTH", "REPAIRS", "PREVIEW", "LOAD", "CLOSE", "OPEN", "FINISH",
+  "PING", "SUBSCRIBE", "AUTH", "REPAIRS", "PREVIEW", "LOAD", "CLOSE", "OPEN", "EXPECT", "FINISH",
 ]
 
 pub type Mode = publish | preview
@@ -38,14 +39,24 @@ pub fn parse(line: Str) -> Request {
 fn parse_change(mode: Mode, words: [Str]) -> Request {
   action: Action = match words {
     ["LOAD", building] => return :load(mode, building)
-    ["CLOSE", _, _, _, ..] => :close(words[3..].map(names.parse))
+    ["CLOSE", _, _, _, ..] => match words[words.size - 1].strip_prefix("until=") {
+      none => :close(words[3..].map(names.parse), none)
+      some(_) if words.size == 4 => fail Refusal.syntax
+      some(until) => :close(words[3..words.size - 1].map(names.parse), parse_time(until))
+    }
     ["OPEN", _, _, _, ..] => :open(words[3..].map(names.parse))
+    ["EXPECT", _, _, "unknown"] => :reschedule(none)
+    ["EXPECT", _, _, until] => :reschedule(parse_time(until))
     ["FINISH", _, _] => :finish
     else => fail Refusal.syntax
   }
 
   :change(mode, names.parse(words[1]), :act(names.parse(words[2]), action))
 }
+
+fn parse_time(word: Str) -> Moment { time.parse(word) else fail Refusal.bad_time }
+
+fn time_word(until: Moment?) -> Text { "{time.Timestamp.of(until else return "unknown")}" }
 
 pub fn reply(lines: [Text]) -> Text { "OK {lines.size}\n" + lines.map(line => "{line}\n").join("") }
 
@@ -59,9 +70,18 @@ pub fn notice_line(building: Name, notice: Notice) -> Text {
 }
 
 fn notice_words(notice: Notice) -> Text {
-  "{notice.tap.apartment} {notice.tap.side.name} {notice.news.name}"
+  news: Text = match notice.news {
+    :on => "on"
+    :off(until) => "off {time_word(until)}"
+    :still_off(until) => "still-off {time_word(until)}"
+    :back => "back"
+    :removed => "removed"
+  }
+
+  "{notice.tap.apartment} {notice.tap.side.name} {news}"
 }
 
 pub fn repair_line(name: Name, repair: Repair) -> Text {
-  "REPAIR {name} {repair.plumber}" + repair.valves.keys().map(valve => " {valve}").join("")
+  "REPAIR {name} {repair.plumber} {time_word(repair.until)}"
+    + repair.valves.keys().map(valve => " {valve}").join("")
 }

@@ -10,6 +10,11 @@ test "a malformed request is told what's wrong" {
     ("CLOSE elm leak", "syntax"),
     ("OPEN elm leak", "syntax"),
     ("FINISH elm leak tie", "syntax"),
+    ("CLOSE elm leak until=2027-03-01T12:00:00Z", "syntax"),
+    ("CLOSE elm leak until=2027-03-01T12:00:00Z tie", "bad-name"),
+    ("CLOSE elm leak tie until=2027-03-01T12:00:00", "bad-time"),
+    ("EXPECT elm leak noon", "bad-time"),
+    ("EXPECT elm leak 9999-12-31T23:59:59-01:00", "bad-time"),
     ("PREVIEW", "syntax"),
     ("PREVIEW PING", "syntax"),
     ("PREVIEW PREVIEW FINISH elm leak", "syntax"),

@@ -9,6 +9,8 @@ pub type Refusal =
   | denied  // The client hasn't signed in, or only staff may do that.
   | syntax  // A line doesn't have the words that it should.
   | bad_name
+  | bad_time
+  | past_time
   | too_many(Quota)
   | duplicate(Name)    // A plan gives a name twice, or joins a point to itself.
   | no_point(Name)     // A plan uses a point that it hasn't declared.
@@ -32,6 +34,8 @@ pub fn Refusal.words(self) -> Text {
     :denied => "denied"
     :syntax => "syntax"
     :bad_name => "bad-name"
+    :bad_time => "bad-time"
+    :past_time => "past-time"
     :too_many(quota) => "too-many {quota.name}"
     :duplicate(name) => "duplicate {name}"
     :no_point(name) => "no-point {name}"

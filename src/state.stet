@@ -5,6 +5,7 @@ import ./building { Action, Building, Hold }
 import ./names { Name }
 import ./network { Network, Side, Tap }
 import ./notices { Notice, Supplies }
+import ./outlook
 import ./refusal { Refusal }
 import ./roster { Worker }
 
@@ -46,7 +47,7 @@ pub fn State.supplies_at(self, building: Name, apartment: Name) -> Supplies {
 }
 
 // Every change to a building goes through here.
-pub fn State.apply(edit self, worker: Worker, name: Name, change: Change) -> Outcome {
+pub fn State.apply(edit self, worker: Worker, name: Name, change: Change, now: Moment) -> Outcome {
   match change {
     :load(network) => {
       if not @buildings.has(name) and @buildings.size() >= max_buildings {
@@ -58,6 +59,7 @@ pub fn State.apply(edit self, worker: Worker, name: Name, change: Change) -> Out
       Outcome { audience: @save(name, building) }
     }
     :act(repair, action) => {
+      if action.until() is some(end) and end <= now { fail Refusal.past_time }
       var building = @building(name)
       holds = building.act(worker, repair, action)
       Outcome { audience: @save(name, building), holds }
@@ -66,16 +68,16 @@ pub fn State.apply(edit self, worker: Worker, name: Name, change: Change) -> Out
 }
 
 // Makes the change on a copy, so that a preview can't differ from the real thing.
-pub fn State.preview(self, worker: Worker, name: Name, change: Change) -> Outcome {
+pub fn State.preview(self, worker: Worker, name: Name, change: Change, now: Moment) -> Outcome {
   var draft = copy self
 
   // allow(lost-edit): a preview is a dry run
-  draft.apply(worker, name, change)
+  draft.apply(worker, name, change, now)
 }
 
 // Saves a building along with its supplies, and returns the notices that this causes.
 fn State.save(edit self, name: Name, building: Building) -> List<Notice> {
-  after = building.supplies()
+  after = outlook.supplies(building)
   audience = notices.between(@supplies.get(name) else Supplies(), after)
   @buildings.put(name, building)
   @supplies.put(name, after)

@@ -30,6 +30,8 @@ spec fn is_route(network: Network, shut: Set<Name>, points: [Point], end: Point)
 }
 
 pub spec fn has_route(network: Network, shut: Set<Name>, point: Point) -> Bool {
+  opaque
+
   any route: Route { is_route(network, shut, route.points, point) }
 }
 

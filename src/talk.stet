@@ -110,9 +110,11 @@ fn run(mode: Mode, worker: Worker, building: Name, change: Change) -> List<Text>
   claim if mode is :preview { saved_state.Database.change never called }
 
   outcome = match mode {
-    :preview => database.state().preview(worker, building, change)
-    :publish =>
-      database.change(rules.no_caller(), (state, _) => state.apply(worker, building, change))
+    :preview => database.state().preview(worker, building, change, Clock.now())
+    :publish => database.change(
+      rules.no_caller(),
+      (state, tx) => state.apply(worker, building, change, tx.now),
+    )
   }
 
   protocol.outcome_lines(outcome)

@@ -1,0 +1,38 @@
+import ./roster { Worker }
+import ./samples { elm_plan, network_of }
+
+const ann = Worker { name: "ann", role: :plumber }
+const bo = Worker { name: "bo", role: :plumber }
+
+fn hour(n: Int) -> Moment { Moment.epoch() + 1h * n }
+
+fn cold_in(building: Building, apartment: Name) -> Supply {
+  supplies(building)[Tap { apartment, side: :cold }]
+}
+
+test "with repairs in a row, water returns with the last, and on a loop with the first" {
+  var elm = Building(network_of(elm_plan()))
+  _ = elm.act(ann, "east", :close(["east-foot"], hour(15)))
+  _ = elm.act(ann, "tie", :close(["tie"], hour(11)))
+  _ = elm.act(bo, "top", :close(["top-floor"], hour(13)))
+  expect cold_in(elm, "1W") == :on
+  expect cold_in(elm, "1E") == :off(hour(11)) and cold_in(elm, "2E") == :off(hour(13))
+
+  _ = elm.act(ann, "tie", :reschedule(none))
+  expect cold_in(elm, "1E") == :off(hour(15)) and cold_in(elm, "2E") == :off(hour(15))
+
+  _ = elm.act(ann, "east", :reschedule(hour(13)))
+  expect cold_in(elm, "2E") == :off(hour(13))
+
+  _ = elm.act(bo, "top", :reschedule(none))
+  expect cold_in(elm, "1E") == :off(hour(13)) and cold_in(elm, "2E") == :off(none)
+}
+
+test "closing another valve keeps the repair's time, unless it gives a new one" {
+  var elm = Building(network_of(elm_plan()))
+  _ = elm.act(ann, "leak", :close(["tie"], hour(11)))
+  _ = elm.act(ann, "leak", :close(["east-foot"], none))
+  expect cold_in(elm, "1E") == :off(hour(11))
+  _ = elm.act(ann, "leak", :close(["tie"], hour(12)))
+  expect cold_in(elm, "1E") == :off(hour(12))
+}
