@@ -46,6 +46,20 @@ pub fn Building.shut_valves(self) -> Set<Name> {
   shut
 }
 
+// A repair that has overrun goes on holding its valves, but nobody knows for how long.
+pub fn Building.forget_past_ends(edit self, now: Moment) {
+  // Time alone never opens a valve.
+  claim every name: Name {
+    every valve: Name {
+      holds(@repairs, name, valve) == holds(old @repairs, name, valve)
+    }
+  }
+
+  for _, edit repair in @repairs {
+    if repair.until is some(end) and end <= now { repair.until = none }
+  }
+}
+
 // Repairs carry over to the new network, so it has to have every valve that they hold.
 pub fn Building.replace_network(edit self, network: Network) {
   valves = network.valves()

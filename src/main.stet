@@ -8,6 +8,7 @@ import system
 import tasks
 import server/listener
 import server/saved_state
+import ./overruns
 import ./roster { Roster }
 import ./state { database }
 import ./talk
@@ -25,6 +26,7 @@ fn serve(address: net.Address, workers: Roster) {
     port => Console.line("listening on {address.line_with_port(port)}"),
     connection => talk.handle_connection(edit connection, workers),
     talk.send_goodbye,
+    background: overruns.watch,
   )
   if not has_listened { tasks.quit(1) }
 }

@@ -1,6 +1,8 @@
 // These tests run the real main on a simulated network, disk and clock.
 import tasks
-import server/scenarios { checkpoint, send_sigterm, set_disk_fault, start, wait, write_bytes }
+import server/scenarios {
+  checkpoint, power_loss, send_sigterm, set_disk_fault, start, wait, write_bytes,
+}
 import ./samples { elm_plan }
 
 with scenarios
@@ -301,5 +303,37 @@ test "tenants hear when water should be back, and when that changes" {
 
     _ = send("ann", "EXPECT elm leak 9999-12-31T23:59:59Z")
     expect receive("2E") == ["NOTICE elm 2E cold still-off 9999-12-31T23:59:59Z"]
+  })
+}
+
+test "a repair that overruns loses its time, and announces no return" {
+  with_elm(() => {
+    for apartment in ["1E", "2E", "1W"] { subscribe(apartment) }
+    _ = send("ann", "CLOSE elm leak east-foot until={at("09:05")}")
+    _ = send("bo", "CLOSE elm rust tie until={at("12:00")}")
+    _ = send("bo", "CLOSE elm tap top-floor until={at("09:04")}")
+    for apartment in ["1E", "2E"] {
+      expect receive(apartment) == ["NOTICE elm {apartment} cold off {at("09:05")}"]
+    }
+
+    wait(6m)
+    expect receive("1E") == ["NOTICE elm 1E cold still-off {at("12:00")}"]
+    expect receive("2E") == ["NOTICE elm 2E cold still-off unknown"]
+    expect receive("1W") == []
+  })
+}
+
+test "an overrun is noticed after a power failure, and after a full disk" {
+  with_elm(() => {
+    _ = send("ann", "CLOSE elm leak top-floor until={at("09:05")}")
+    power_loss()
+    start([])
+    expect send("2E", "SUBSCRIBE elm 2E")[1] == "NOTICE elm 2E cold off {at("09:05")}"
+
+    set_disk_fault(:full)
+    wait(6m)
+    set_disk_fault(:ok)
+    wait(20s)
+    expect receive("2E") == ["NOTICE elm 2E cold still-off unknown"]
   })
 }

@@ -11,8 +11,19 @@ import ./roster { Worker }
 
 const max_buildings = 10_000
 
+data BuildingIndexes { first_end: store.Index<Moment> }
+
+BuildingIndexes is store.Indexes<Name, Building> {
+  fn add_keys(edit self, _name: Name, building: Building) {
+    if building.repairs.filter_map((_, repair) => repair.until).min() is some(first) {
+      @first_end.add(first)
+    }
+  }
+}
+
 pub type State {
-  buildings: store.Table<Name, Building> = store.Table(max_rows: max_buildings),
+  buildings: store.Table<Name, Building, store.InMemory, BuildingIndexes> =
+    store.Table(max_rows: max_buildings),
 
   // What each building's tenants are told, so that a subscriber doesn't have to trace it.
   supplies: store.Table<Name, Supplies> = store.Table(max_rows: max_buildings),
@@ -73,6 +84,17 @@ pub fn State.preview(self, worker: Worker, name: Name, change: Change, now: Mome
 
   // allow(lost-edit): a preview is a dry run
   draft.apply(worker, name, change, now)
+}
+
+// The buildings in which a repair should have ended by now.
+pub fn State.overdue(self, now: Moment) -> List<Name> {
+  @buildings.all_by(it => it.first_end).through(now).keys()
+}
+
+pub fn State.forget_past_ends(edit self, name: Name, now: Moment) {
+  var building = @building(name)
+  building.forget_past_ends(now)
+  _ = @save(name, building)
 }
 
 // Saves a building along with its supplies, and returns the notices that this causes.

@@ -1,0 +1,23 @@
+// Withdraws the times that repairs have missed, so that no tenant is left with one that has passed.
+import tasks
+import server/rules
+import ./state { database }
+
+const check_interval = 10s
+
+pub fn watch() {
+  loop {
+    overdue = database.state().overdue(Clock.now())
+    for building in overdue {
+      // If this fails, the building is still overdue next time.
+      database.change(
+        rules.no_caller(),
+        (state, tx) => state.forget_past_ends(building, tx.now),
+      ) catch e {
+        Log.line("can't save an overrun in {building}: {e}")
+      }
+    }
+
+    if tasks.sleep(check_interval) is not :woke { return }
+  }
+}
