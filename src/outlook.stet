@@ -3,7 +3,7 @@ import ./building { Building, Repair }
 import ./names { Name }
 import ./network { Point, Tap }
 import ./notices { Supplies, Supply }
-import ./supply { has_route, wet_points }
+import ./supply { has_route, more_valves_never_help, wet_points }
 
 pub fn supplies(building: Building) -> Supplies {
   claim every tap: Tap { result.has(tap) == building.network.taps.has(tap) }
@@ -49,6 +49,32 @@ spec fn is_first_return(building: Building, point: Point, until: Moment?) -> Boo
 spec fn is_no_sooner(building: Building, point: Point, repair: Repair, until: Moment?) -> Bool {
   if repair.until is some(end) and has_route(building.network, shut_after(building, end), point) {
     until is some(time) and time <= end
+  }
+}
+
+// If one repair's valves are enough to cut a point off, then whatever the other repairs do, it has
+// no route now, nor at any time before that repair ends.
+pub proof fn one_repair_keeps_it_off(
+  building: Building,
+  name: Name,
+  repair: Repair,
+  point: Point,
+  time: Moment,
+) {
+  require identical(building.repairs.get(name), some(repair))
+  require not has_route(building.network, repair.valves, point)
+
+  claim not has_route(building.network, building.shut_valves(), point)
+  claim if not (repair.until is some(end) and end <= time) {
+    not has_route(building.network, shut_after(building, time), point)
+  }
+
+  if building.shut_valves() returns shut {
+    more_valves_never_help(building.network, repair.valves, shut, point)
+  }
+
+  if not (repair.until is some(end) and end <= time) and shut_after(building, time) returns shut {
+    more_valves_never_help(building.network, repair.valves, shut, point)
   }
 }
 

@@ -8,6 +8,7 @@ import ./notices { Notice, Supplies }
 import ./outlook
 import ./refusal { Refusal }
 import ./roster { Worker }
+import ./supply { has_route }
 
 const max_buildings = 10_000
 
@@ -59,6 +60,11 @@ pub fn State.supplies_at(self, building: Name, apartment: Name) -> Supplies {
 
 // Every change to a building goes through here.
 pub fn State.apply(edit self, worker: Worker, name: Name, change: Change, now: Moment) -> Outcome {
+  claim if succeeds { @is_traced(name) }
+  claim if succeeds {
+    every notice in result.audience { @is_honest(name, notice) }
+  }
+
   match change {
     :load(network) => {
       if not @buildings.has(name) and @buildings.size() >= max_buildings {
@@ -92,6 +98,8 @@ pub fn State.overdue(self, now: Moment) -> List<Name> {
 }
 
 pub fn State.forget_past_ends(edit self, name: Name, now: Moment) {
+  claim if succeeds { @is_traced(name) }
+
   var building = @building(name)
   building.forget_past_ends(now)
   _ = @save(name, building)
@@ -99,9 +107,33 @@ pub fn State.forget_past_ends(edit self, name: Name, now: Moment) {
 
 // Saves a building along with its supplies, and returns the notices that this causes.
 fn State.save(edit self, name: Name, building: Building) -> List<Notice> {
+  claim @is_traced(name)
+  claim every notice in result { @is_honest(name, notice) }
+
   after = outlook.supplies(building)
   audience = notices.between(@supplies.get(name) else Supplies(), after)
   @buildings.put(name, building)
   @supplies.put(name, after)
   audience
+}
+
+// The building's saved supplies are right for its saved network and repairs.
+spec fn State.is_traced(self, name: Name) -> Bool {
+  building = @buildings.row(name) else return false
+  supplies = @supplies.row(name) else return false
+  every tap, point in building.network.taps {
+    supplies.get(tap) is some(told) and outlook.is_right(building, point, told)
+  }
+}
+
+// A notice doesn't say that water is off where it has a route, or that it's on where it has none.
+spec fn State.is_honest(self, name: Name, notice: Notice) -> Bool {
+  building = @buildings.row(name) else return false
+  point = building.network.taps.get(notice.tap) else return notice.news is :removed
+  has_water = has_route(building.network, building.shut_valves(), point)
+  match notice.news {
+    :on | :back => has_water
+    :off(_) | :still_off(_) => not has_water
+    :removed => false
+  }
 }

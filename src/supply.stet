@@ -65,6 +65,23 @@ pub proof fn hot_water_needs_a_heater(
   }
 }
 
+// Shutting more valves never brings water to a point.
+pub proof fn more_valves_never_help(
+  network: Network,
+  few: Set<Name>,
+  more: Set<Name>,
+  point: Point,
+) {
+  require every valve in few { more.has(valve) }
+  claim if has_route(network, more, point) { has_route(network, few, point) }
+
+  prove every route: Route {
+    if is_route(network, more, route.points, point) { has_route(network, few, point) }
+  } by {
+    route_exists(network, few, route, point)
+  }
+}
+
 // ## Tracing
 
 // Returns the points that have water while these valves are shut.
