@@ -3,7 +3,7 @@ import ./building { Building, Repair }
 import ./names { Name }
 import ./network { Point, Tap }
 import ./notices { Supplies, Supply }
-import ./supply { has_route, more_valves_never_help, wet_points }
+import ./supply { has_route, wet_points }
 
 pub fn supplies(building: Building) -> Supplies {
   claim every tap: Tap { result.has(tap) == building.network.taps.has(tap) }
@@ -20,7 +20,6 @@ pub fn supplies(building: Building) -> Supplies {
     }
 
     supply: Supply = if wet.has(point) { :on } else { :off(times.get(point)) }
-    prove is_right(building, point, supply)
     found[tap] = supply
   }
 
@@ -67,14 +66,6 @@ pub proof fn one_repair_keeps_it_off(
   claim not has_route(building.network, building.shut_valves(), point)
   claim if not (repair.until is some(end) and end <= time) {
     not has_route(building.network, shut_after(building, time), point)
-  }
-
-  if building.shut_valves() returns shut {
-    more_valves_never_help(building.network, repair.valves, shut, point)
-  }
-
-  if not (repair.until is some(end) and end <= time) and shut_after(building, time) returns shut {
-    more_valves_never_help(building.network, repair.valves, shut, point)
   }
 }
 

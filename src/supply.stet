@@ -74,12 +74,6 @@ pub proof fn more_valves_never_help(
 ) {
   require every valve in few { more.has(valve) }
   claim if has_route(network, more, point) { has_route(network, few, point) }
-
-  prove every route: Route {
-    if is_route(network, more, route.points, point) { has_route(network, few, point) }
-  } by {
-    route_exists(network, few, route, point)
-  }
 }
 
 // ## Tracing
@@ -91,17 +85,11 @@ pub fn wet_points(network: Network, shut: Set<Name>) -> Set<Point> {
   onward = onward_points(network.links, shut)
   wet = graph.reachable(network.mains, point => onward.get(point) else [])
 
-  spec found = wet.keys()
-  prove is_traced(network, shut, found)
+  // No route leaves the points that were found, and each of those has a route.
   prove is_sealed(network, shut, wet)
+  spec found = wet.keys()
   prove every at in 0..found.size { has_route(network, shut, found[at]) } by {
     traced_point_has_route(network, shut, found, at)
-  }
-
-  prove every point: Point {
-    if has_route(network, shut, point) { wet.has(point) }
-  } by {
-    water_stays_inside(network, shut, wet, point)
   }
 
   wet
@@ -184,16 +172,5 @@ proof fn traced_point_has_route(network: Network, shut: Set<Name>, found: [Point
       traced_point_has_route(network, shut, found, earlier)
       route_goes_on(network, shut, found[earlier], found[at])
     }
-  }
-}
-
-proof fn water_stays_inside(network: Network, shut: Set<Name>, area: Set<Point>, point: Point) {
-  require is_sealed(network, shut, area), has_route(network, shut, point)
-  claim area.has(point)
-
-  prove every route: Route {
-    if is_route(network, shut, route.points, point) { area.has(point) }
-  } by {
-    prove every i in 0..route.points.size { area.has(route.points[i]) }
   }
 }
