@@ -1,7 +1,7 @@
 // These tests run the real main on a simulated network, disk and clock.
 import tasks
 import server/scenarios {
-  checkpoint, power_loss, send_sigterm, set_disk_fault, start, wait, write_bytes,
+  checkpoint, close, power_loss, send_sigterm, set_disk_fault, start, wait, write_bytes,
 }
 import ./samples { elm_plan }
 
@@ -335,5 +335,57 @@ test "an overrun is noticed after a power failure, and after a full disk" {
     set_disk_fault(:ok)
     wait(20s)
     expect receive("2E") == ["NOTICE elm 2E cold still-off unknown"]
+  })
+}
+
+test "a request for something that isn't there is told what's missing" {
+  with_elm(() => {
+    _ = send("ann", "CLOSE elm leak tie")
+    for (request, reply) in [
+      ("CLOSE oak leak tie", "ERR no-building oak"),
+      ("REPAIRS oak", "ERR no-building oak"),
+      ("SUBSCRIBE oak 1W", "ERR no-apartment 1W"),
+      ("EXPECT elm rust unknown", "ERR no-repair rust"),
+      ("CLOSE elm leak tap", "ERR no-valve tap"),
+      ("OPEN elm leak stopcock", "ERR not-held stopcock"),
+    ] {
+      expect send("ann", request) == [reply]
+    }
+
+    expect load("office", "elm", "") == ["ERR no-apartments"]
+    expect load("office", "elm", elm_plan().replace("VALVE tie", "PIPE")) == ["ERR valve-held tie"]
+  })
+}
+
+test "a plan or a request that's cut short changes nothing" {
+  with_elm(() => {
+    subscribe("2E")
+    expect send("office", "LOAD elm\nCOLD a\nMAIN a\nAPARTMENT 1 a") == []
+    expect exchange("ann", "CLOSE elm leak top-floor") == []
+    for connection in ["office", "ann"] { close(connection) }
+    expect receive("2E") == []
+  })
+}
+
+test "a device that stops reading delays nobody, and later catches up with what's true" {
+  with_server(() => {
+    apartments = List.filled_by(64, i => "{i}".pad_start(64, 'a'))
+    _ = load(
+      "office",
+      "elm",
+      elm_plan() + apartments.map(name => "APARTMENT {name} top").join("\n"),
+    )
+    _ = send("stalled", apartments.map(name => "SUBSCRIBE elm {name}").join("\n"))
+    subscribe("2E")
+    for _ in 0..20 {
+      for (request, news) in [("CLOSE", "off unknown"), ("OPEN", "back")] {
+        expect send("ann", "{request} elm leak top-floor")[0] == "OK 65"
+        expect receive("2E") == ["NOTICE elm 2E cold {news}"]
+      }
+    }
+
+    heard = receive("stalled")
+    expect heard.size < 40 * 64
+    expect heard.last_items(64) == apartments.map(name => "NOTICE elm {name} cold back")
   })
 }

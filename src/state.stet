@@ -58,7 +58,7 @@ pub fn State.supplies_at(self, building: Name, apartment: Name) -> Supplies {
   found
 }
 
-// Every change to a building goes through here.
+// Makes a change that a plumber or a member of staff has asked for.
 pub fn State.apply(edit self, worker: Worker, name: Name, change: Change, now: Moment) -> Outcome {
   claim if succeeds { @is_traced(name) }
   claim if succeeds {
@@ -105,7 +105,8 @@ pub fn State.forget_past_ends(edit self, name: Name, now: Moment) {
   _ = @save(name, building)
 }
 
-// Saves a building along with its supplies, and returns the notices that this causes.
+// Saves a building along with its supplies, and returns the notices that this causes. Nothing else
+// may write to either table, or the two could disagree.
 fn State.save(edit self, name: Name, building: Building) -> List<Notice> {
   claim @is_traced(name)
   claim every notice in result { @is_honest(name, notice) }

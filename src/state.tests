@@ -197,3 +197,12 @@ test "the model agrees however the valves are shared out between two repairs" {
     check_against_model(steps + [:wait_an_hour, :finish(1), :finish(0)])
   }
 }
+
+test "there's room for 10,000 buildings, which can still be loaded again" {
+  worker = Worker { name: "office", role: :staff }
+  change = Change.load(network_of("COLD a\nMAIN a\nAPARTMENT 1 a"))
+  var state = State {}
+  for n in 0..10_000 { _ = state.apply(worker, "{n}", change, moment(0)) }
+  expect state.apply(worker, "one-more", change, moment(0)) fails :too_many(:buildings)
+  expect state.apply(worker, "0", change, moment(0)).audience == []
+}
