@@ -16,3 +16,16 @@ The spec is a short brief. These are the readings that the owner is likeliest to
 5. A preview lists just the people whom the change would reach, and touches nothing.
 6. Once the broker has confirmed a change, no crash makes it forget.
 7. Only staff load a network, and no plumber can end or alter another's repair.
+
+## Other rules
+- Every valve is open unless a repair holds it. For one that's normally shut, such as a bypass, staff keep a repair with no end time.
+- Only a repair's own plumber can close more valves in it, even where staff could end it. A repair that holds no valves lasts until it's finished.
+- A `CLOSE` without `until=` keeps the repair's time. A time that has passed is refused.
+- Water is announced as back only when a change gives it a route, and never because a time has come. Within about ten seconds of an overrun, the repair's time becomes unknown, and tenants whose time that changes are told.
+- Hot water counts as off as soon as its last heater loses cold supply, whatever a tank still holds.
+- A plan is refused whole if a line is wrong, if it has no apartment, or if a point would be dry with every valve open. Repairs carry over to a new plan, which has to keep the valves that they hold.
+- A building's plan can be replaced, but a building can't be removed.
+- Subscribing needs an apartment that's in the plan. The subscription then lasts until the connection closes, even if the apartment leaves the plan and comes back.
+- A device that reads too slowly skips ahead to what's true. A client with no subscription is disconnected after ten silent minutes, and any client after a silent minute in the middle of a request.
+- A blank line isn't a command, so it closes the connection, except in a plan.
+- Tokens are read at startup, so withdrawing one takes a restart. A name that's in both lists is one person.
