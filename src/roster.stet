@@ -8,6 +8,10 @@ import ./refusal { Refusal }
 pub type Role = staff | plumber
 pub data Worker { name: Name, role: Role }
 
+pub fn Worker.check_may_load(self) {
+  if @role is not :staff { fail Refusal.denied }
+}
+
 pub type Roster { staff: config.Tokens, plumbers: config.Tokens }
 
 pub fn from_env() -> Roster {

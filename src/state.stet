@@ -65,8 +65,16 @@ pub fn State.apply(edit self, worker: Worker, name: Name, change: Change, now: M
     every notice in result.audience { @is_honest(name, notice) }
   }
 
+  // Only staff add a building or alter its network, whatever kind of change is asked for.
+  claim if worker.role is not :staff {
+    identical(@buildings.row(name)?.network, (old @buildings).row(name)?.network)
+  }
+
+  claim if change is :load(_) and worker.role is not :staff { fails Refusal.denied }
+
   match change {
     :load(network) => {
+      worker.check_may_load()
       if not @buildings.has(name) and @buildings.size() >= max_buildings {
         fail Refusal.too_many(:buildings)
       }

@@ -206,3 +206,14 @@ test "there's room for 10,000 buildings, which can still be loaded again" {
   expect state.apply(worker, "one-more", change, moment(0)) fails :too_many(:buildings)
   expect state.apply(worker, "0", change, moment(0)).audience == []
 }
+
+test "a plumber can't load a building, or preview that" {
+  ann = Worker { name: "ann", role: :plumber }
+  change = Change.load(network_of("COLD a\nMAIN a\nAPARTMENT 1 a"))
+  var state = State {}
+  _ = state.apply(Worker { name: "office", role: :staff }, "elm", change, moment(0))
+  for building in ["elm", "oak"] {
+    expect state.preview(ann, building, change, moment(0)) fails :denied
+    expect state.apply(ann, building, change, moment(0)) fails :denied
+  }
+}

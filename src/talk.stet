@@ -93,7 +93,7 @@ fn Session.respond(
     }
     :load(mode, building) => {
       worker = @signed_in()
-      if worker.role is not :staff { fail Refusal.denied }
+      worker.check_may_load()  // State.apply checks too, but this saves reading the plan.
       network = read_plan(edit connection)
       run(mode, worker, names.parse(building), :load(network))
     }
