@@ -55,6 +55,8 @@ pub fn Building.forget_past_ends(edit self, now: Moment) {
     }
   }
 
+  claim @has_forgotten(old self, now)
+
   for _, edit repair in @repairs {
     if repair.until is some(end) and end <= now { repair.until = none }
   }
@@ -62,6 +64,10 @@ pub fn Building.forget_past_ends(edit self, now: Moment) {
 
 // Repairs carry over to the new network, so it has to have every valve that they hold.
 pub fn Building.replace_network(edit self, network: Network) {
+  claim succeeds == (old self).can_move_to(network)
+  claim if succeeds { identical(@network, network) }
+  claim identical(@repairs, old @repairs)
+
   valves = network.valves()
   for valve in @shut_valves() {
     if not valves.has(valve) { fail Refusal.valve_held(valve) }
@@ -86,17 +92,8 @@ pub fn Building.act(edit self, worker: Worker, name: Name, action: Action) -> Li
     fails and identical(@repairs, old @repairs)
   }
 
-  // The repair holds the valves that were closed for it, until they're opened or it's finished.
-  claim if succeeds {
-    every valve: Name {
-      holds(@repairs, name, valve) == match action {
-        :close(valves, _) => holds(old @repairs, name, valve) or valves.has(valve)
-        :open(valves) => holds(old @repairs, name, valve) and not valves.has(valve)
-        :reschedule(_) => holds(old @repairs, name, valve)
-        :finish => false
-      }
-    }
-  }
+  claim if succeeds { @has_taken(old self, worker, name, action) }
+  claim if (old self).has_to_accept(worker, name, action) { succeeds }
 
   var repair = @repair_for(worker, name, action)
   match action {
@@ -127,10 +124,6 @@ pub fn Building.act(edit self, worker: Worker, name: Name, action: Action) -> Li
       @holds_on(repair.valves)
     }
   }
-}
-
-spec fn holds(repairs: Map<Name, Repair>, name: Name, valve: Name) -> Bool {
-  repairs.get(name) is some(repair) and repair.valves.has(valve)
 }
 
 // Returns the repair that the worker is to act on, which may be a new one.
@@ -166,4 +159,82 @@ fn Building.holds_on(self, valves: Set<Name>) -> List<Hold> {
   }
 
   found
+}
+
+// ## What each change has to do
+
+spec fn holds(repairs: Map<Name, Repair>, name: Name, valve: Name) -> Bool {
+  repairs.get(name) is some(repair) and repair.valves.has(valve)
+}
+
+// This building is `before`, with the action taken in that one repair and nothing else changed.
+pub spec fn Building.has_taken(
+  self,
+  before: Building,
+  worker: Worker,
+  name: Name,
+  action: Action,
+) -> Bool {
+  identical(@network, before.network)
+    and (every other: Name {
+      other == name or identical(@repairs.get(other), before.repairs.get(other))
+    })
+    and is_next(
+      before.repairs.get(name) else Repair { plumber: worker.name },
+      action,
+      @repairs.get(name),
+    )
+}
+
+// A repair keeps its plumber. It holds the valves that were closed for it until they're opened or
+// it's finished, and its time is the last one that was given.
+spec fn is_next(was: Repair, action: Action, next: Repair?) -> Bool {
+  repair = next else return action is :finish
+  repair.plumber == was.plumber and match action {
+    :close(valves, until) => repair.until == (until else was.until) and every valve: Name {
+      repair.valves.has(valve) == (was.valves.has(valve) or valves.has(valve))
+    }
+    :open(valves) => repair.until == was.until and every valve: Name {
+      repair.valves.has(valve) == (was.valves.has(valve) and not valves.has(valve))
+    }
+    :reschedule(until) => repair.until == until and identical(repair.valves, was.valves)
+    :finish => false
+  }
+}
+
+// The actions that may never be refused. The limits are README.md's. A `close` that's only within
+// them because it names a valve again is left out.
+pub spec fn Building.has_to_accept(self, worker: Worker, name: Name, action: Action) -> Bool {
+  if action is :close(valves, _) {
+    return (every valve in valves { @network.has_valve(valve) }) and match @repairs.get(name) {
+      none => @repairs.size < 100 and valves.size <= 200
+      some(repair) => repair.plumber == worker.name and repair.valves.size + valves.size <= 200
+    }
+  }
+
+  @repairs.get(name) is some(repair)
+    and (repair.plumber == worker.name or worker.role is :staff)
+    and if action is :open(valves) {
+      every valve in valves { repair.valves.has(valve) }
+    }
+}
+
+// The network has every valve that a repair holds.
+pub spec fn Building.can_move_to(self, network: Network) -> Bool {
+  every _, repair in @repairs {
+    every valve in repair.valves { network.has_valve(valve) }
+  }
+}
+
+// This building is `before`, without the times that have come, and with nothing else changed.
+pub spec fn Building.has_forgotten(self, before: Building, now: Moment) -> Bool {
+  identical(@network, before.network) and every name: Name {
+    match before.repairs.get(name) {
+      none => not @repairs.has(name)
+      some(was) => {
+        has_passed = was.until is some(end) and end <= now
+        is_next(was, :reschedule(if has_passed { none } else { was.until }), @repairs.get(name))
+      }
+    }
+  }
 }

@@ -20,6 +20,12 @@ pub data Network {
   taps: Map<Tap, Point> = Map(),
 }
 
+pub spec fn Network.has_valve(self, name: Name) -> Bool {
+  any link in @links { link.kind is :valve(valve) and valve == name }
+}
+
 pub fn Network.valves(self) -> Set<Name> {
+  claim every name: Name { result.has(name) == @has_valve(name) }
+
   Set.of(@links.filter_map(link => if link.kind is :valve(name) { name } else { none }))
 }
