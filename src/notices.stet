@@ -34,21 +34,41 @@ pub spec fn is_true(news: News, before: Supply?, after: Supply?) -> Bool {
   }
 }
 
-spec fn mentions(notices: [Notice], tap: Tap) -> Bool {
+pub spec fn mentions(notices: [Notice], tap: Tap) -> Bool {
   any notice in notices { notice.tap == tap }
+}
+
+pub spec fn says_off(notices: [Notice], tap: Tap) -> Bool {
+  any notice in notices { notice.tap == tap and notice.news is :off(_) }
+}
+
+// Each notice is true. A tap has one if its own supply has changed, and not otherwise.
+pub spec fn tells_changes(notices: [Notice], before: Supplies, after: Supplies) -> Bool {
+  are_true(notices, before, after) and has_no_repeats(notices) and every tap: Tap {
+    mentions(notices, tap) == (before.get(tap) != after.get(tap))
+  }
+}
+
+spec fn are_true(notices: [Notice], before: Supplies, after: Supplies) -> Bool {
+  every notice in notices {
+    is_true(notice.news, before.get(notice.tap), after.get(notice.tap))
+  }
+}
+
+spec fn has_no_repeats(notices: [Notice]) -> Bool {
+  every later in 0..notices.size {
+    every earlier in 0..later { notices[earlier].tap != notices[later].tap }
+  }
 }
 
 // What to tell someone who knows of the supplies `before`, so that they know of those `after`.
 pub fn between(before: Supplies, after: Supplies) -> List<Notice> {
-  claim every notice in result {
-    is_true(notice.news, before.get(notice.tap), after.get(notice.tap))
-  }
-
-  // A tap gets a notice if its own supply has changed, and not otherwise.
-  claim every tap: Tap { mentions(result, tap) == (before.get(tap) != after.get(tap)) }
+  claim tells_changes(result, before, after)
 
   var found = List<Notice>()
   for tap, supply in after {
+    invariant are_true(found, before, after) and has_no_repeats(found)
+    invariant every notice in found { after.has(notice.tap) and not _rest.has(notice.tap) }
     invariant every done: Tap {
       if after.has(done) and not _rest.has(done) and before.get(done) != after.get(done) {
         mentions(found, done)
@@ -59,6 +79,8 @@ pub fn between(before: Supplies, after: Supplies) -> List<Notice> {
   }
 
   for tap, _ in before {
+    invariant are_true(found, before, after) and has_no_repeats(found)
+    invariant every notice in found { after.has(notice.tap) or not _rest.has(notice.tap) }
     invariant every done: Tap {
       if (after.has(done) or not _rest.has(done)) and before.get(done) != after.get(done) {
         mentions(found, done)

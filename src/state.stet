@@ -60,9 +60,32 @@ pub fn State.supplies_at(self, building: Name, apartment: Name) -> Supplies {
 
 // Makes a change that a plumber or a member of staff has asked for.
 pub fn State.apply(edit self, worker: Worker, name: Name, change: Change, now: Moment) -> Outcome {
-  claim if succeeds { @is_traced(name) }
+  // A fair change is accepted. It's saved as it was asked for, and alters no other building.
+  claim if (old self).has_to_accept(worker, name, change, now) { succeeds }
+  claim if succeeds {
+    @has_made(old self, worker, name, change) and @is_traced(name)
+  }
+
+  claim @differs_only_at(old self, name)
+  claim if fails { identical(self, old self) }
+
+  // The audience is just those whose supply has changed.
+  claim if succeeds { @tells_changes(old self, name, result.audience) }
   claim if succeeds {
     every notice in result.audience { @is_honest(name, notice) }
+  }
+
+  // Whoever loses their route is told, and whoever keeps one isn't bothered.
+  claim if succeeds and (old self).is_traced(name) {
+    every tap: Tap {
+      if (old self).has_water(name, tap) == true {
+        if @has_water(name, tap) == true {
+          not notices.mentions(result.audience, tap)
+        } else if @has_water(name, tap) == false {
+          notices.says_off(result.audience, tap)
+        }
+      }
+    }
   }
 
   // Only staff add a building or alter its network, whatever kind of change is asked for.
@@ -106,7 +129,12 @@ pub fn State.overdue(self, now: Moment) -> List<Name> {
 }
 
 pub fn State.forget_past_ends(edit self, name: Name, now: Moment) {
+  claim succeeds == (old @buildings).has(name)
   claim if succeeds { @is_traced(name) }
+  claim @differs_only_at(old self, name)
+  claim if (old @buildings).row(name) is some(before) {
+    @buildings.row(name) is some(after) and after.has_forgotten(before, now)
+  }
 
   var building = @building(name)
   building.forget_past_ends(now)
@@ -116,7 +144,9 @@ pub fn State.forget_past_ends(edit self, name: Name, now: Moment) {
 // Saves a building along with its supplies, and returns the notices that this causes. Nothing else
 // may write to either table, or the two could disagree.
 fn State.save(edit self, name: Name, building: Building) -> List<Notice> {
-  claim @is_traced(name)
+  claim identical(@buildings.row(name), some(building)) and @is_traced(name)
+  claim @differs_only_at(old self, name)
+  claim @tells_changes(old self, name, result)
   claim every notice in result { @is_honest(name, notice) }
 
   after = outlook.supplies(building)
@@ -126,23 +156,78 @@ fn State.save(edit self, name: Name, building: Building) -> List<Notice> {
   audience
 }
 
-// The building's saved supplies are right for its saved network and repairs.
+// ## What the claims mean
+
+// The changes that may never be refused. The limit is README.md's.
+spec fn State.has_to_accept(self, worker: Worker, name: Name, change: Change, now: Moment) -> Bool {
+  match change {
+    :load(network) => worker.role is :staff and match @buildings.row(name) {
+      none => @buildings.size() < 10_000
+      some(building) => building.can_move_to(network)
+    }
+    :act(repair, action) => @buildings.row(name) is some(building)
+      and building.has_to_accept(worker, repair, action)
+      and if action is :close(_, some(end)) | :reschedule(some(end)) { end > now }
+  }
+}
+
+// The saved building is what this change should make of the one that was saved `before`.
+spec fn State.has_made(self, before: State, worker: Worker, name: Name, change: Change) -> Bool {
+  building = @buildings.row(name) else return false
+  match change {
+    :load(network) => identical(building.network, network) and match before.buildings.row(name) {
+      none => building.repairs.is_empty()
+      some(was) => identical(building.repairs, was.repairs)
+    }
+    :act(repair, action) =>
+      before.buildings.row(name) is some(was) and building.has_taken(was, worker, repair, action)
+  }
+}
+
+spec fn State.differs_only_at(self, before: State, name: Name) -> Bool {
+  @buildings.differs_only_at(before.buildings, name)
+    and @supplies.differs_only_at(before.supplies, name)
+}
+
+spec fn State.tells_changes(self, before: State, name: Name, audience: [Notice]) -> Bool {
+  notices.tells_changes(
+    audience,
+    before.supplies.row(name) else Supplies(),
+    @supplies.row(name) else Supplies(),
+  )
+}
+
+// The building's saved supplies are right for its saved network and repairs, and there are none for
+// a tap that isn't in its plan.
 spec fn State.is_traced(self, name: Name) -> Bool {
   building = @buildings.row(name) else return false
   supplies = @supplies.row(name) else return false
-  every tap, point in building.network.taps {
-    supplies.get(tap) is some(told) and outlook.is_right(building, point, told)
-  }
+  (every tap, _ in supplies { building.network.taps.has(tap) })
+    and every tap, point in building.network.taps {
+      supplies.get(tap) is some(told) and outlook.is_right(building, point, told)
+    }
+}
+
+// Whether the tap has a route from a main, or none if it isn't in the building's plan.
+spec fn State.has_water(self, name: Name, tap: Tap) -> Bool? {
+  building = try @buildings.row(name)
+  has_route(building.network, building.shut_valves(), try building.network.taps.get(tap))
 }
 
 // A notice doesn't say that water is off where it has a route, or that it's on where it has none.
 spec fn State.is_honest(self, name: Name, notice: Notice) -> Bool {
-  building = @buildings.row(name) else return false
-  point = building.network.taps.get(notice.tap) else return notice.news is :removed
-  has_water = has_route(building.network, building.shut_valves(), point)
   match notice.news {
-    :on | :back => has_water
-    :off(_) | :still_off(_) => not has_water
-    :removed => false
+    :on | :back => @has_water(name, notice.tap) == true
+    :off(_) | :still_off(_) => @has_water(name, notice.tap) == false
+    :removed => @has_water(name, notice.tap) is none
   }
+}
+
+// An honest notice never announces a return while some repair's valves still cut the tap off.
+pub proof fn no_return_while_cut_off(state: State, name: Name, notice: Notice, building: Building) {
+  require identical(state.buildings.row(name), some(building)), building.shut_valves() returns _
+  require state.is_honest(name, notice), notice.news is :back
+
+  claim building.network.taps.get(notice.tap) is some(point)
+    and every _, repair in building.repairs { has_route(building.network, repair.valves, point) }
 }
