@@ -36,10 +36,20 @@ pub Building is store.Row
 
 pub fn Building.new(network: Network) -> Building { Building { network } }
 
-pub fn Building.shut_valves(self) -> Set<Name> {
+// Claims use this in place of `shut_valves`, since the store's rules can't call code that builds a
+// Set.
+pub spec fn Building.held_valves(self) -> [Name] {
+  opaque
+
   claim every valve: Name {
     result.has(valve) == any _, repair in @repairs { repair.valves.has(valve) }
   }
+
+  @repairs.values().flat_map(repair => repair.valves.keys())
+}
+
+pub fn Building.shut_valves(self) -> Set<Name> {
+  claim every valve: Name { result.has(valve) == @held_valves().has(valve) }
 
   var shut = Set<Name>()
   for _, repair in @repairs { shut.add_all(repair.valves) }

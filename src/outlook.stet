@@ -3,7 +3,7 @@ import ./building { Building, Repair }
 import ./names { Name }
 import ./network { Point, Tap }
 import ./notices { Supplies, Supply }
-import ./supply { has_route, wet_points }
+import ./supply { has_route, same_valves_same_routes, wet_points }
 
 pub fn supplies(building: Building) -> Supplies {
   claim every tap: Tap { result.has(tap) == building.network.taps.has(tap) }
@@ -11,7 +11,9 @@ pub fn supplies(building: Building) -> Supplies {
     result.get(tap) is some(told) and is_right(building, point, told)
   }
 
-  wet = wet_points(building.network, building.shut_valves())
+  shut = building.shut_valves()
+  wet = wet_points(building.network, shut)
+  proof same_valves_same_routes(building.network, shut.keys(), building.held_valves())
   times = return_times(building)
   var found = Supplies()
   for tap, point in building.network.taps {
@@ -30,7 +32,7 @@ pub fn supplies(building: Building) -> Supplies {
 pub spec fn is_right(building: Building, point: Point, told: Supply) -> Bool {
   opaque
 
-  has_water = has_route(building.network, building.shut_valves(), point)
+  has_water = has_route(building.network, building.held_valves(), point)
   match told {
     :on => has_water
     :off(until) => not has_water and is_first_return(building, point, until)
@@ -41,12 +43,12 @@ pub spec fn is_right(building: Building, point: Point, told: Supply) -> Bool {
 // there's no time.
 spec fn is_first_return(building: Building, point: Point, until: Moment?) -> Bool {
   (if until is some(time) {
-    has_route(building.network, shut_after(building, time), point)
+    has_route(building.network, held_after(building, time), point)
   }) and every _, repair in building.repairs { is_no_sooner(building, point, repair, until) }
 }
 
 spec fn is_no_sooner(building: Building, point: Point, repair: Repair, until: Moment?) -> Bool {
-  if repair.until is some(end) and has_route(building.network, shut_after(building, end), point) {
+  if repair.until is some(end) and has_route(building.network, held_after(building, end), point) {
     until is some(time) and time <= end
   }
 }
@@ -61,11 +63,11 @@ pub proof fn one_repair_keeps_it_off(
   time: Moment,
 ) {
   require identical(building.repairs.get(name), some(repair))
-  require not has_route(building.network, repair.valves, point)
+  require not has_route(building.network, repair.valves.keys(), point)
 
-  claim not has_route(building.network, building.shut_valves(), point)
+  claim not has_route(building.network, building.held_valves(), point)
   claim if not (repair.until is some(end) and end <= time) {
-    not has_route(building.network, shut_after(building, time), point)
+    not has_route(building.network, held_after(building, time), point)
   }
 }
 
@@ -76,7 +78,7 @@ fn return_times(building: Building) -> Map<Point, Moment> {
   var times = Map<Point, Moment>()
   for _, repair in building.repairs {
     invariant every point, time in times {
-      has_route(building.network, shut_after(building, time), point)
+      has_route(building.network, held_after(building, time), point)
     }
 
     invariant every point: Point {
@@ -86,19 +88,31 @@ fn return_times(building: Building) -> Map<Point, Moment> {
     }
 
     end = repair.until else continue
-    bring_forward(edit times, wet_points(building.network, shut_after(building, end)), end)
+    shut = shut_after(building, end)
+    proof same_valves_same_routes(building.network, shut.keys(), held_after(building, end))
+    bring_forward(edit times, wet_points(building.network, shut), end)
   }
 
   times
 }
 
 // The valves that will still be shut after this time, if every repair ends when it's expected to.
-fn shut_after(building: Building, time: Moment) -> Set<Name> {
+spec fn held_after(building: Building, time: Moment) -> [Name] {
+  opaque
+
   claim every valve: Name {
     result.has(valve) == any _, repair in building.repairs {
       repair.valves.has(valve) and not (repair.until is some(end) and end <= time)
     }
   }
+
+  building.repairs.values()
+    .filter(repair => not (repair.until is some(end) and end <= time))
+    .flat_map(repair => repair.valves.keys())
+}
+
+fn shut_after(building: Building, time: Moment) -> Set<Name> {
+  claim every valve: Name { result.has(valve) == held_after(building, time).has(valve) }
 
   var shut = Set<Name>()
   for _, repair in building.repairs {

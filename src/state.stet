@@ -211,7 +211,7 @@ spec fn State.is_traced(self, name: Name) -> Bool {
 // Whether the tap has a route from a main, or none if it isn't in the building's plan.
 spec fn State.has_water(self, name: Name, tap: Tap) -> Bool? {
   building = try @buildings.row(name)
-  has_route(building.network, building.shut_valves(), try building.network.taps.get(tap))
+  has_route(building.network, building.held_valves(), try building.network.taps.get(tap))
 }
 
 // A notice doesn't say that water is off where it has a route, or that it's on where it has none.
@@ -225,9 +225,11 @@ spec fn State.is_honest(self, name: Name, notice: Notice) -> Bool {
 
 // An honest notice never announces a return while some repair's valves still cut the tap off.
 pub proof fn no_return_while_cut_off(state: State, name: Name, notice: Notice, building: Building) {
-  require identical(state.buildings.row(name), some(building)), building.shut_valves() returns _
+  require identical(state.buildings.row(name), some(building))
   require state.is_honest(name, notice), notice.news is :back
 
   claim building.network.taps.get(notice.tap) is some(point)
-    and every _, repair in building.repairs { has_route(building.network, repair.valves, point) }
+    and every _, repair in building.repairs {
+      has_route(building.network, repair.valves.keys(), point)
+    }
 }

@@ -5,7 +5,7 @@ import ./network { Link, Network, Point }
 
 // ## What it means to have a supply
 
-spec fn carries(link: Link, shut: Set<Name>, from: Point, to: Point) -> Bool {
+spec fn carries(link: Link, shut: [Name], from: Point, to: Point) -> Bool {
   forward = link.from == from and link.to == to
   backward = link.from == to and link.to == from
   match link.kind {
@@ -15,21 +15,21 @@ spec fn carries(link: Link, shut: Set<Name>, from: Point, to: Point) -> Bool {
   }
 }
 
-spec fn flows(links: [Link], shut: Set<Name>, from: Point, to: Point) -> Bool {
+spec fn flows(links: [Link], shut: [Name], from: Point, to: Point) -> Bool {
   any link in links { carries(link, shut, from, to) }
 }
 
 spec data Route { points: List<Point> }
 
 // Whether water can run along these points, from a main to the last of them.
-spec fn is_route(network: Network, shut: Set<Name>, points: [Point], end: Point) -> Bool {
+spec fn is_route(network: Network, shut: [Name], points: [Point], end: Point) -> Bool {
   points.size > 0
     and network.mains.has(points[0])
     and points[points.size - 1] == end
     and every i in 1..points.size { flows(network.links, shut, points[i - 1], points[i]) }
 }
 
-pub spec fn has_route(network: Network, shut: Set<Name>, point: Point) -> Bool {
+pub spec fn has_route(network: Network, shut: [Name], point: Point) -> Bool {
   opaque
 
   any route: Route { is_route(network, shut, route.points, point) }
@@ -39,7 +39,7 @@ pub spec fn has_route(network: Network, shut: Set<Name>, point: Point) -> Bool {
 // It's dry unless one of the heaters that feed it has a supply.
 pub proof fn hot_water_needs_a_heater(
   network: Network,
-  shut: Set<Name>,
+  shut: [Name],
   circuit: Set<Point>,
   point: Point,
 ) {
@@ -66,30 +66,36 @@ pub proof fn hot_water_needs_a_heater(
 }
 
 // Shutting more valves never brings water to a point.
-pub proof fn more_valves_never_help(
-  network: Network,
-  few: Set<Name>,
-  more: Set<Name>,
-  point: Point,
-) {
+pub proof fn more_valves_never_help(network: Network, few: [Name], more: [Name], point: Point) {
   require every valve in few { more.has(valve) }
   claim if has_route(network, more, point) { has_route(network, few, point) }
+}
+
+// Nor does their order matter.
+pub proof fn same_valves_same_routes(network: Network, one: [Name], other: [Name]) {
+  require every valve: Name { one.has(valve) == other.has(valve) }
+  claim every point: Point {
+    has_route(network, one, point) == has_route(network, other, point)
+  } by {
+    more_valves_never_help(network, one, other, point)
+    more_valves_never_help(network, other, one, point)
+  }
 }
 
 // ## Tracing
 
 // Returns the points that have water while these valves are shut.
 pub fn wet_points(network: Network, shut: Set<Name>) -> Set<Point> {
-  claim every point: Point { result.has(point) == has_route(network, shut, point) }
+  claim every point: Point { result.has(point) == has_route(network, shut.keys(), point) }
 
   onward = onward_points(network.links, shut)
   wet = graph.reachable(network.mains, point => onward.get(point) else [])
 
   // No route leaves the points that were found, and each of those has a route.
-  prove is_sealed(network, shut, wet)
+  prove is_sealed(network, shut.keys(), wet)
   spec found = wet.keys()
-  prove every at in 0..found.size { has_route(network, shut, found[at]) } by {
-    traced_point_has_route(network, shut, found, at)
+  prove every at in 0..found.size { has_route(network, shut.keys(), found[at]) } by {
+    traced_point_has_route(network, shut.keys(), found, at)
   }
 
   wet
@@ -98,14 +104,16 @@ pub fn wet_points(network: Network, shut: Set<Name>) -> Set<Point> {
 // For each point, where water can go next.
 fn onward_points(links: [Link], shut: Set<Name>) -> Map<Point, List<Point>> {
   claim every from: Point {
-    every to: Point { leads(result, from, to) == flows(links, shut, from, to) }
+    every to: Point {
+      leads(result, from, to) == flows(links, shut.keys(), from, to)
+    }
   }
 
   var onward = Map<Point, List<Point>>()
   for done, link in links {
     invariant every from: Point {
       every to: Point {
-        leads(onward, from, to) == flows(links[..done], shut, from, to)
+        leads(onward, from, to) == flows(links[..done], shut.keys(), from, to)
       }
     }
 
@@ -124,7 +132,7 @@ spec fn leads(onward: Map<Point, List<Point>>, from: Point, to: Point) -> Bool {
 // ## Why the trace is right
 
 // Each point is a main, or gets its water from an earlier one.
-spec fn is_traced(network: Network, shut: Set<Name>, found: [Point]) -> Bool {
+spec fn is_traced(network: Network, shut: [Name], found: [Point]) -> Bool {
   every at in 0..found.size {
     network.mains.has(found[at])
       or any earlier in 0..at { flows(network.links, shut, found[earlier], found[at]) }
@@ -132,7 +140,7 @@ spec fn is_traced(network: Network, shut: Set<Name>, found: [Point]) -> Bool {
 }
 
 // The area has every main, and no water can flow out of it.
-spec fn is_sealed(network: Network, shut: Set<Name>, area: Set<Point>) -> Bool {
+spec fn is_sealed(network: Network, shut: [Name], area: Set<Point>) -> Bool {
   (every main in network.mains { area.has(main) }) and every from: Point {
     every to: Point {
       if area.has(from) and flows(network.links, shut, from, to) { area.has(to) }
@@ -140,12 +148,12 @@ spec fn is_sealed(network: Network, shut: Set<Name>, area: Set<Point>) -> Bool {
   }
 }
 
-proof fn route_exists(network: Network, shut: Set<Name>, route: Route, end: Point) {
+proof fn route_exists(network: Network, shut: [Name], route: Route, end: Point) {
   require is_route(network, shut, route.points, end)
   claim has_route(network, shut, end)
 }
 
-proof fn route_goes_on(network: Network, shut: Set<Name>, from: Point, to: Point) {
+proof fn route_goes_on(network: Network, shut: [Name], from: Point, to: Point) {
   require has_route(network, shut, from), flows(network.links, shut, from, to)
   claim has_route(network, shut, to)
 
@@ -156,7 +164,7 @@ proof fn route_goes_on(network: Network, shut: Set<Name>, from: Point, to: Point
   }
 }
 
-proof fn traced_point_has_route(network: Network, shut: Set<Name>, found: [Point], at: Int) {
+proof fn traced_point_has_route(network: Network, shut: [Name], found: [Point], at: Int) {
   require is_traced(network, shut, found), 0 <= at < found.size
   decreases at
   claim has_route(network, shut, found[at])
