@@ -5,3 +5,6 @@ limits src/main.stet
   may listen on $--listen
   may read $BACKUP_SENT
   may edit $--data, data
+
+  // That would let a change off the proofs of State.rules.
+  nobody may use saved_state.Tx.skip_proof

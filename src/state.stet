@@ -35,7 +35,19 @@ pub State is store.Tables
 pub const database = saved_state.Database<State>.new()
 
 pub State is saved_state.Stored {
-  fn rules(_before: State, _after: State, edit _tx: saved_state.Tx) {}
+  // This is proved for every change, including any that's added later. It isn't tested as the
+  // broker runs, since that would mean tracing each building twice.
+  fn rules(before: State, after: State, edit tx: saved_state.Tx) {
+    if not tx.skips_proof {
+      proved require after.has_traced_edits(before)
+    }
+  }
+}
+
+// So every state that the broker saves is valid.
+pub proof fn always_valid(before: State, after: State) {
+  claim State {}.is_valid()
+  claim if before.is_valid() and after.has_traced_edits(before) { after.is_valid() }
 }
 
 pub type Change = load(Network) | act(repair: Name, action: Action)
@@ -141,8 +153,7 @@ pub fn State.forget_past_ends(edit self, name: Name, now: Moment) {
   _ = @save(name, building)
 }
 
-// Saves a building along with its supplies, and returns the notices that this causes. Nothing else
-// may write to either table, or the two could disagree.
+// Saves a building along with its supplies, and returns the notices that this causes.
 fn State.save(edit self, name: Name, building: Building) -> List<Notice> {
   claim identical(@buildings.row(name), some(building)) and @is_traced(name)
   claim @differs_only_at(old self, name)
@@ -157,6 +168,22 @@ fn State.save(edit self, name: Name, building: Building) -> List<Notice> {
 }
 
 // ## What the claims mean
+
+// Every building has the right supplies saved, and there are no others.
+pub spec fn State.is_valid(self) -> Bool {
+  every name: Name {
+    @is_traced(name) or (@buildings.row(name) is none and @supplies.row(name) is none)
+  }
+}
+
+// Wherever either of a building's rows has been written, both are there, and they agree.
+spec fn State.has_traced_edits(self, before: State) -> Bool {
+  every name: Name {
+    is_untouched = identical(@buildings.row(name), before.buildings.row(name))
+      and identical(@supplies.row(name), before.supplies.row(name))
+    is_untouched or @is_traced(name)
+  }
+}
 
 // The changes that may never be refused. The limit is README.md's.
 spec fn State.has_to_accept(self, worker: Worker, name: Name, change: Change, now: Moment) -> Bool {
