@@ -4,7 +4,7 @@ import server/store
 import ./building { Action, Building, Hold }
 import ./names { Name }
 import ./network { Network, Side, Tap }
-import ./notices { Notice, Supplies }
+import ./notices { Notice, Supplies, Supply }
 import ./outlook
 import ./refusal { Refusal }
 import ./roster { Worker }
@@ -61,6 +61,10 @@ pub fn State.building(self, name: Name) -> Building {
 
 // One apartment's supplies, of which there are none if it isn't in the building's plan.
 pub fn State.supplies_at(self, building: Name, apartment: Name) -> Supplies {
+  claim every tap: Tap {
+    result.get(tap) == if tap.apartment == apartment { @supply(building, tap) } else { none }
+  }
+
   var found = Supplies()
   for side in Side.all {
     tap = Tap { apartment, side }
@@ -235,19 +239,30 @@ spec fn State.is_traced(self, name: Name) -> Bool {
     }
 }
 
+// What's saved of a tap's supply.
+pub spec fn State.supply(self, name: Name, tap: Tap) -> Supply? {
+  (try @supplies.row(name)).get(tap)
+}
+
 // Whether the tap has a route from a main, or none if it isn't in the building's plan.
-spec fn State.has_water(self, name: Name, tap: Tap) -> Bool? {
+pub spec fn State.has_water(self, name: Name, tap: Tap) -> Bool? {
   building = try @buildings.row(name)
   has_route(building.network, building.held_valves(), try building.network.taps.get(tap))
 }
 
 // A notice doesn't say that water is off where it has a route, or that it's on where it has none.
-spec fn State.is_honest(self, name: Name, notice: Notice) -> Bool {
+pub spec fn State.is_honest(self, name: Name, notice: Notice) -> Bool {
   match notice.news {
     :on | :back => @has_water(name, notice.tap) == true
     :off(_) | :still_off(_) => @has_water(name, notice.tap) == false
     :removed => @has_water(name, notice.tap) is none
   }
+}
+
+// In a valid state, what's saved of a tap says whether it has a route.
+pub proof fn supply_is_right(state: State, name: Name, tap: Tap) {
+  require state.is_valid()
+  claim state.has_water(name, tap) == state.supply(name, tap).map(supply => supply is :on)
 }
 
 // An honest notice never announces a return while some repair's valves still cut the tap off.
