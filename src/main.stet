@@ -11,7 +11,11 @@ import server/saved_state
 import ./overruns
 import ./roster { Roster }
 import ./state { database }
+import ./subscriptions
 import ./talk
+
+// News that was taken anywhere else would count as heard, and might never be sent.
+claim never uses subscriptions.Subscriptions.take_news except [talk.send_news]
 
 data Options is cli.Cli {
   listen: net.Address,  // where clients connect

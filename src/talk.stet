@@ -11,7 +11,7 @@ import ./plan { Plan }
 import ./protocol { Mode }
 import ./refusal { Refusal }
 import ./roster { Roster, Worker }
-import ./state { Change, database }
+import ./state { Change, State, database }
 import ./subscriptions { Subscriptions }
 
 const max_line_size = 4_096
@@ -55,12 +55,17 @@ pub fn handle_connection(edit connection: listener.Connection, workers: Roster) 
 
 // Sends notices until a request arrives. So a notice never comes in the middle of a reply.
 fn Session.next_request(edit self, edit connection: listener.Connection) -> List<u8> {
-  loop {
-    news = @subscriptions.take_news(database.state())
-    for (building, notice) in news {
-      connection.send("{protocol.notice_line(building, notice)}\n")
-    }
+  // It sends nothing but news, and all of that before each wait.
+  claim never uses listener.Connection.send except [send_news]
+  claim before listener.Connection.read_line_or(_, _, _, _) {
+    send_news.calls.size == listener.Connection.read_line_or.calls.size + 1
+      and send_news never failed
+  }
 
+  claim identical(@worker, old @worker)
+
+  loop {
+    send_news(edit connection, edit @subscriptions)
     watch = database.watch(state => @subscriptions.has_news(state)) catch e {
       Log.line("can't watch for notices: {e}")
       fail listener.EndReason.aborted
@@ -68,6 +73,30 @@ fn Session.next_request(edit self, edit connection: listener.Connection) -> List
 
     connection.mark_idle()  // A shutdown doesn't wait for a connection that is between requests.
     return connection.read_line_or(max_line_size, watch.key, () => watch.is_due()) else continue
+  }
+}
+
+fn send_news(edit connection: listener.Connection, edit subscriptions: Subscriptions) {
+  // The news is taken from what has been saved.
+  claim before Subscriptions.take_news(_, state) {
+    last saved_state.Database<State>.state returned saved and identical(saved, state)
+  }
+
+  // Each of its notices is sent, in order, and nothing else is.
+  claim Subscriptions.take_news.calls.size <= 1
+  claim before listener.Connection.send(_, bytes) {
+    last Subscriptions.take_news returned news
+      and news.get(listener.Connection.send.calls.size) is some((building, notice))
+      and bytes == "{protocol.notice_line(building, notice)}\n".bytes
+  }
+
+  claim if succeeds {
+    last Subscriptions.take_news returned news and listener.Connection.send.calls.size == news.size
+  }
+
+  news = subscriptions.take_news(database.state())
+  for (building, notice) in news {
+    connection.send("{protocol.notice_line(building, notice)}\n")
   }
 }
 
