@@ -8,6 +8,7 @@ import system
 import tasks
 import server/listener
 import server/saved_state
+import ./building
 import ./overruns
 import ./roster { Roster }
 import ./state { database }
@@ -16,6 +17,15 @@ import ./talk
 
 // News that was taken anywhere else would count as heard, and might never be sent.
 claim never uses subscriptions.Subscriptions.take_news except [talk.send_news]
+
+// Nothing writes to the store but a signed-in worker's request, and an overrun.
+claim never uses saved_state.Database.change except [talk.run, overruns.watch]
+claim never uses talk.run except [talk.Session.respond]
+
+// No change gets round State.apply's claims about who may do what.
+claim never uses building.Building.new except [state.State.apply]
+claim never uses building.Building.replace_network except [state.State.apply]
+claim never uses building.Building.act except [state.State.apply]
 
 data Options is cli.Cli {
   listen: net.Address,  // where clients connect

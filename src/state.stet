@@ -139,6 +139,25 @@ pub fn State.preview(self, worker: Worker, name: Name, change: Change, now: Mome
   draft.apply(worker, name, change, now)
 }
 
+// A preview gives what the change itself would, or is refused for the same reason. Nothing calls
+// this, since it's here to be proved.
+pub fn preview_is_exact(
+  edit state: State,
+  worker: Worker,
+  name: Name,
+  change: Change,
+  now: Moment,
+) -> Bool fails nothing {
+  claim result
+
+  foreseen = state.preview(worker, name, change, now) catch expected {
+    _ = state.apply(worker, name, change, now) catch reason { return reason == expected }
+    return false
+  }
+
+  foreseen == (state.apply(worker, name, change, now) catch _ { return false })
+}
+
 // The buildings in which a repair should have ended by now.
 pub fn State.overdue(self, now: Moment) -> List<Name> {
   @buildings.all_by(it => it.first_end).through(now).keys()

@@ -11,7 +11,7 @@ import ./plan { Plan }
 import ./protocol { Mode }
 import ./refusal { Refusal }
 import ./roster { Roster, Worker }
-import ./state { Change, State, database }
+import ./state { Change, Outcome, State, database }
 import ./subscriptions { Subscriptions }
 
 const max_line_size = 4_096
@@ -107,6 +107,10 @@ fn Session.respond(
   workers: Roster,
   line: Str,
 ) -> List<Text> {
+  // A request is carried out for whoever has signed in, and only a token changes who that is.
+  claim before run(_, worker, _, _) { old @worker == some(worker) }
+  claim @worker == old @worker or (last Roster.sign_in returned worker and @worker == some(worker))
+
   match protocol.parse(line) {
     :ping => []
     :subscribe(address) => {
@@ -137,6 +141,21 @@ fn Session.respond(
 fn run(mode: Mode, worker: Worker, building: Name, change: Change) -> List<Text> {
   // A preview saves nothing, and devices only hear of what's saved.
   claim if mode is :preview { saved_state.Database.change never called }
+
+  // Both modes pass the request on as it was made.
+  claim before State.apply(_, by, name, asked, _) {
+    by == worker and name == building and identical(asked, change)
+  }
+
+  // A change is only confirmed once the store has saved it, and the reply is what came of it.
+  claim if succeeds and mode is :publish {
+    last saved_state.Database<State>.change<Outcome>(_, _, _) returned saved
+      and result == protocol.outcome_lines(saved)
+  }
+
+  claim if succeeds and mode is :preview {
+    last State.preview returned foreseen and result == protocol.outcome_lines(foreseen)
+  }
 
   outcome = match mode {
     :preview => database.state().preview(worker, building, change, Clock.now())
