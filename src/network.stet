@@ -29,3 +29,31 @@ pub fn Network.valves(self) -> Set<Name> {
 
   Set.of(@links.filter_map(link => if link.kind is :valve(name) { name } else { none }))
 }
+
+// ## Cold and hot
+
+// The side that each point is on, by its number.
+pub spec data Layout { sides: List<Side> }
+
+pub spec fn Layout.side_of(self, point: Point) -> Side? { @sides.get(Int(point)) }
+
+// A heater leads from cold to hot, and a pipe or a valve stays on one side.
+pub spec fn Link.fits(self, layout: Layout) -> Bool {
+  from = layout.side_of(@from) else return false
+  to = layout.side_of(@to) else return false
+  if @kind is :heater { from is :cold and to is :hot } else { from == to }
+}
+
+// Every main is cold, and every tap is on its own side.
+pub spec fn Network.fits(self, layout: Layout) -> Bool {
+  (every main in @mains { layout.side_of(main) is some(:cold) })
+    and (every link in @links { link.fits(layout) })
+    and every tap, point in @taps { layout.side_of(point) == some(tap.side) }
+}
+
+// Its points can be split into cold and hot, so that only heaters join the two.
+pub spec fn Network.keeps_sides_apart(self) -> Bool {
+  opaque
+
+  any layout: Layout { @fits(layout) }
+}

@@ -1,7 +1,7 @@
 // Reads the plan that staff send for a building, a line at a time, and checks that it makes sense.
 // A slip in a plan would mislead tenants months later, so anything doubtful is refused.
 import ./names { Name }
-import ./network { Link, LinkKind, Network, Point, Side, Tap }
+import ./network { Layout, Link, LinkKind, Network, Point, Side, Tap }
 import ./refusal { Refusal }
 import ./supply
 
@@ -16,7 +16,11 @@ pub type Plan {
   points: Map<Name, Declared> = Map(),
   fittings: Set<Name> = Set(),  // the names of the valves and heaters
   apartment_count: Size = 0,
+  layout: ProofOnly<Layout> = proof_only(Layout { sides: [] }),
 }
+  claim @layout.sides.size == @points.size
+  claim every _, declared in @points { @layout.side_of(declared.point) == some(declared.side) }
+  claim @network.fits(@layout)
 
 pub fn Plan.new() -> Plan { Plan {} }
 
@@ -45,6 +49,8 @@ pub fn Plan.add_line(edit self, line: Str) fails Refusal {
 }
 
 pub fn Plan.finish(take self) -> Network fails Refusal {
+  claim if succeeds { result.keeps_sides_apart() }
+
   if @apartment_count == 0 { fail Refusal.no_apartments }
 
   // A point that's dry with every valve open means that a pipe or a main has been left out.
@@ -62,6 +68,7 @@ fn Plan.declare(edit self, side: Side, words: [Str]) {
     if @points.has(name) { fail Refusal.duplicate(name) }
     if @points.size >= max_points { fail Refusal.too_many(:points) }
     @points[name] = Declared { point: Point(@points.size), side }
+    @layout = proof_only(Layout { sides: @layout.sides + [side] })
   }
 }
 
@@ -78,6 +85,8 @@ fn Plan.point_on(self, side: Side, word: Str) -> Point {
 
 // Only a heater may lead from cold to hot, so a pipe's or a valve's ends are on one side.
 fn Plan.join(edit self, kind: LinkKind, one: Str, other: Str) {
+  proved require kind is not :heater
+
   name = names.parse(one)
   from = @declared(name)
   if one == other { fail Refusal.duplicate(name) }
@@ -85,6 +94,8 @@ fn Plan.join(edit self, kind: LinkKind, one: Str, other: Str) {
 }
 
 fn Plan.add_link(edit self, link: Link) {
+  proved require link.fits(@layout)
+
   if @network.links.size >= max_links { fail Refusal.too_many(:links) }
   @network.links.push(link)
 }
