@@ -22,6 +22,10 @@ pub type Plan {
   claim every _, declared in @points { @layout.side_of(declared.point) == some(declared.side) }
   claim @network.fits(@layout)
 
+// A plan that has been read to its end and accepted. Only such a plan can be loaded.
+pub type CheckedPlan { pub readonly network: Network }
+  claim @network.keeps_sides_apart()
+
 pub fn Plan.new() -> Plan { Plan {} }
 
 // If this fails, discard the plan, since part of the line may have been added.
@@ -48,9 +52,7 @@ pub fn Plan.add_line(edit self, line: Str) fails Refusal {
   }
 }
 
-pub fn Plan.finish(take self) -> Network fails Refusal {
-  claim if succeeds { result.keeps_sides_apart() }
-
+pub fn Plan.finish(take self) -> CheckedPlan fails Refusal {
   if @apartment_count == 0 { fail Refusal.no_apartments }
 
   // A point that's dry with every valve open means that a pipe or a main has been left out.
@@ -59,7 +61,7 @@ pub fn Plan.finish(take self) -> Network fails Refusal {
     if not wet.has(declared.point) { fail Refusal.unconnected(name) }
   }
 
-  take @network
+  CheckedPlan { network: take @network }
 }
 
 fn Plan.declare(edit self, side: Side, words: [Str]) {

@@ -3,9 +3,10 @@ import server/saved_state
 import server/store
 import ./building { Action, Building, Hold }
 import ./names { Name }
-import ./network { Network, Side, Tap }
+import ./network { Side, Tap }
 import ./notices { Notice, Supplies, Supply }
 import ./outlook
+import ./plan { CheckedPlan }
 import ./refusal { Refusal }
 import ./roster { Worker }
 import ./supply { has_route }
@@ -35,22 +36,23 @@ pub State is store.Tables
 pub const database = saved_state.Database<State>.new()
 
 pub State is saved_state.Stored {
-  // This is proved for every change, including any that's added later. It isn't tested as the
+  // These are proved for every change, including any that's added later. They aren't tested as the
   // broker runs, since that would mean tracing each building twice.
   fn rules(before: State, after: State, edit tx: saved_state.Tx) {
     if not tx.skips_proof {
       proved require after.has_traced_edits(before)
+      proved require if before.keeps_sides_apart() { after.keeps_sides_apart() }
     }
   }
 }
 
 // So every state that the broker saves is valid.
 pub proof fn always_valid(before: State, after: State) {
-  claim State {}.is_valid()
+  claim State {}.is_valid() and State {}.keeps_sides_apart()
   claim if before.is_valid() and after.has_traced_edits(before) { after.is_valid() }
 }
 
-pub type Change = load(Network) | act(repair: Name, action: Action)
+pub type Change = load(CheckedPlan) | act(repair: Name, action: Action)
 
 // Who is told about a change, and which of the valves that it let go have to stay shut.
 pub data Outcome { audience: List<Notice>, holds: List<Hold> = [] }
@@ -112,14 +114,14 @@ pub fn State.apply(edit self, worker: Worker, name: Name, change: Change, now: M
   claim if change is :load(_) and worker.role is not :staff { fails Refusal.denied }
 
   match change {
-    :load(network) => {
+    :load(plan) => {
       worker.check_may_load()
       if not @buildings.has(name) and @buildings.size() >= max_buildings {
         fail Refusal.too_many(:buildings)
       }
 
-      var building = @buildings.get(name) else Building(network)
-      building.replace_network(network)
+      var building = @buildings.get(name) else Building(plan.network)
+      building.replace_network(plan.network)
       Outcome { audience: @save(name, building) }
     }
     :act(repair, action) => {
@@ -199,6 +201,12 @@ pub spec fn State.is_valid(self) -> Bool {
   }
 }
 
+spec fn State.keeps_sides_apart(self) -> Bool {
+  every name: Name {
+    if @buildings.row(name) is some(building) { building.network.keeps_sides_apart() }
+  }
+}
+
 // Wherever either of a building's rows has been written, both are there, and they agree.
 spec fn State.has_traced_edits(self, before: State) -> Bool {
   every name: Name {
@@ -211,9 +219,9 @@ spec fn State.has_traced_edits(self, before: State) -> Bool {
 // The changes that may never be refused. The limit is README.md's.
 spec fn State.has_to_accept(self, worker: Worker, name: Name, change: Change, now: Moment) -> Bool {
   match change {
-    :load(network) => worker.role is :staff and match @buildings.row(name) {
+    :load(plan) => worker.role is :staff and match @buildings.row(name) {
       none => @buildings.size() < 10_000
-      some(building) => building.can_move_to(network)
+      some(building) => building.can_move_to(plan.network)
     }
     :act(repair, action) => @buildings.row(name) is some(building)
       and building.has_to_accept(worker, repair, action)
@@ -225,7 +233,7 @@ spec fn State.has_to_accept(self, worker: Worker, name: Name, change: Change, no
 spec fn State.has_made(self, before: State, worker: Worker, name: Name, change: Change) -> Bool {
   building = @buildings.row(name) else return false
   match change {
-    :load(network) => identical(building.network, network) and match before.buildings.row(name) {
+    :load(plan) => identical(building.network, plan.network) and match before.buildings.row(name) {
       none => building.repairs.is_empty()
       some(was) => identical(building.repairs, was.repairs)
     }

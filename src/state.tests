@@ -1,6 +1,6 @@
 // Compares the broker with a slow model, on small random buildings. The model is written from the
 // spec, and calls none of the broker's code.
-import ./samples { network_of }
+import ./samples { plan_of }
 import ./subscriptions { Address, Subscriptions }
 
 // Points 0 to 3 are cold, with the main at 0, and 4 and 5 are hot. Apartment n is on cold point n.
@@ -122,7 +122,7 @@ fn change_for(step: Step, model: Model) -> Change? {
     :open(job, valve) => :act("{job}", :open(["{valve}"]))
     :reschedule(job, hours) => :act("{job}", :reschedule(hours.map(n => moment(model.hour + n))))
     :finish(job) => :act("{job}", :finish)
-    :reload(_) => :load(network_of(model.plan()))
+    :reload(_) => :load(plan_of(model.plan()))
     :wait_an_hour => none
   }
 }
@@ -152,7 +152,7 @@ fn check_against_model(steps: [Step]) {
   worker = Worker { name: "office", role: :staff }
   var state = State {}, model = Model {}, prompt = Device {}
   model.lay([])
-  _ = state.apply(worker, "elm", :load(network_of(model.plan())), moment(0))
+  _ = state.apply(worker, "elm", :load(plan_of(model.plan())), moment(0))
   for n in 0..4 {
     for notice in prompt.subscriptions.add(state, Address { building: "elm", apartment: "{n}" }) {
       hear(edit prompt.belief, notice)
@@ -200,7 +200,7 @@ test "the model agrees however the valves are shared out between two repairs" {
 
 test "there's room for 10,000 buildings, which can still be loaded again" {
   worker = Worker { name: "office", role: :staff }
-  change = Change.load(network_of("COLD a\nMAIN a\nAPARTMENT 1 a"))
+  change = Change.load(plan_of("COLD a\nMAIN a\nAPARTMENT 1 a"))
   var state = State {}
   for n in 0..10_000 { _ = state.apply(worker, "{n}", change, moment(0)) }
   expect state.apply(worker, "one-more", change, moment(0)) fails :too_many(:buildings)
@@ -209,7 +209,7 @@ test "there's room for 10,000 buildings, which can still be loaded again" {
 
 test "a plumber can't load a building, or preview that" {
   ann = Worker { name: "ann", role: :plumber }
-  change = Change.load(network_of("COLD a\nMAIN a\nAPARTMENT 1 a"))
+  change = Change.load(plan_of("COLD a\nMAIN a\nAPARTMENT 1 a"))
   var state = State {}
   _ = state.apply(Worker { name: "office", role: :staff }, "elm", change, moment(0))
   for building in ["elm", "oak"] {

@@ -1,7 +1,7 @@
 // Traces where water gets to.
 import graph
 import ./names { Name }
-import ./network { Link, Network, Point }
+import ./network { Layout, Link, Network, Point, Tap }
 
 // ## What it means to have a supply
 
@@ -63,6 +63,32 @@ pub proof fn hot_water_needs_a_heater(
 
     prove every i in 0..route.points.size { not circuit.has(route.points[i]) }
   }
+}
+
+// In any network that can be loaded, a hot tap is dry unless one of its own heaters has cold
+// supply.
+pub proof fn hot_tap_needs_a_heater(network: Network, shut: [Name], tap: Tap, point: Point) {
+  require network.keeps_sides_apart(), network.taps.get(tap) == some(point), tap.side is :hot
+  require every link in network.links {
+    if is_heater_for(network, shut, link, point) { not has_route(network, shut, link.from) }
+  }
+
+  claim not has_route(network, shut, point)
+
+  prove every layout: Layout {
+    every route: Route {
+      not (network.fits(layout) and is_route(network, shut, route.points, point))
+    }
+  } by {
+    if network.fits(layout) and is_route(network, shut, route.points, point) {
+      hot_route_has_a_heater(network, shut, layout, route.points, point)
+    }
+  }
+}
+
+// Water can run from this heater's outlet to the point.
+spec fn is_heater_for(network: Network, shut: [Name], link: Link, point: Point) -> Bool {
+  link.kind is :heater and has_route(Network { ..network, mains: [link.to] }, shut, point)
 }
 
 // Shutting more valves never brings water to a point.
@@ -179,6 +205,40 @@ proof fn traced_point_has_route(network: Network, shut: [Name], found: [Point], 
     } by {
       traced_point_has_route(network, shut, found, earlier)
       route_goes_on(network, shut, found[earlier], found[at])
+    }
+  }
+}
+
+proof fn hot_route_has_a_heater(
+  network: Network,
+  shut: [Name],
+  layout: Layout,
+  points: [Point],
+  end: Point,
+) {
+  require network.fits(layout),
+    is_route(network, shut, points, end),
+    layout.side_of(end) is some(:hot)
+  decreases points.size
+  claim any link in network.links {
+    is_heater_for(network, shut, link, end) and has_route(network, shut, link.from)
+  }
+
+  prove points.size > 1
+
+  spec start = points[..points.size - 1]
+  spec last = points[points.size - 2]
+  route_exists(network, shut, Route { points: start }, last)
+  if network.links.first_where(link => carries(link, shut, last, end)) is some(link) {
+    if link.kind is :heater {
+      route_exists(Network { ..network, mains: [link.to] }, shut, Route { points: [end] }, end)
+    } else {
+      hot_route_has_a_heater(network, shut, layout, start, last)
+      prove every heater in network.links {
+        if is_heater_for(network, shut, heater, last) { is_heater_for(network, shut, heater, end) }
+      } by {
+        route_goes_on(Network { ..network, mains: [heater.to] }, shut, last, end)
+      }
     }
   }
 }

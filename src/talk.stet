@@ -6,8 +6,7 @@ import server/listener
 import server/rules
 import server/saved_state
 import ./names { Name }
-import ./network { Network }
-import ./plan { Plan }
+import ./plan { CheckedPlan, Plan }
 import ./protocol { Mode }
 import ./refusal { Refusal }
 import ./roster { Roster, Worker }
@@ -127,8 +126,8 @@ fn Session.respond(
     :load(mode, building) => {
       worker = @signed_in()
       worker.check_may_load()  // State.apply checks too, but this saves reading the plan.
-      network = read_plan(edit connection)
-      run(mode, worker, names.parse(building), :load(network))
+      plan = read_plan(edit connection)
+      run(mode, worker, names.parse(building), :load(plan))
     }
     :change(mode, building, change) => run(mode, @signed_in(), building, change)
     :list_repairs(building) => {
@@ -171,7 +170,7 @@ fn run(mode: Mode, worker: Worker, building: Name, change: Change) -> List<Text>
 fn Session.signed_in(self) -> Worker { @worker else fail Refusal.denied }
 
 // Reads as far as END even if a line is wrong, so that the rest isn't taken for commands.
-fn read_plan(edit connection: listener.Connection) -> Network {
+fn read_plan(edit connection: listener.Connection) -> CheckedPlan {
   var plan = Plan(), first_fault: Refusal? = none, number = 0
   loop {
     line = connection.read_line(max_line_size).utf8_lossy()
