@@ -1,8 +1,9 @@
 // These tests run the real main on a simulated network, disk and clock.
 import tasks
 import server/scenarios {
-  checkpoint, close, power_loss, send_sigterm, set_disk_fault, start, wait, write_bytes,
+  checkpoint, close, move_clock, power_loss, send_sigterm, set_disk_fault, start, wait, write_bytes,
 }
+import ./model { Device, Model, Step, as_modeled, likely_steps, opening_steps }
 import ./samples { elm_plan }
 
 with scenarios
@@ -387,5 +388,47 @@ test "a device that stops reading delays nobody, and later catches up with what'
     heard = receive("stalled")
     expect heard.size < 40 * 64
     expect heard.last_items(64) == apartments.map(name => "NOTICE elm {name} cold back")
+  })
+}
+
+// Each device's connection is named after it. At an interlude the power fails.
+fn take_step(edit expected: Model, step: Step) {
+  match step {
+    :ask(who, site, ask) => {
+      request = expected.request(site, ask)
+      preview = send(who.name, "PREVIEW {request}")
+      expect send(who.name, request) == preview
+      expect as_modeled(preview) == expected.answer(who, site, ask)
+    }
+    :subscribe(device, site, n) => {
+      expect as_modeled(send(device.name, "SUBSCRIBE {site.name} {n}"))
+        == expected.subscribe(device, site, n)
+    }
+    :wait_an_hour => {
+      expected.wait_an_hour()
+      move_clock(1h)
+      wait(11s)
+    }
+    :interlude => {
+      power_loss()
+      start([])
+      for name in ["office", "ann", "bo", "prompt", "slow"] { close(name) }
+      for name in ["office", "ann", "bo"] { sign_in(name, name) }
+      for (device, site, n) in expected.drop_subscriptions() {
+        take_step(edit expected, :subscribe(device, site, n))
+      }
+    }
+  }
+
+  for device in Device.all {
+    expect receive(device.name).sorted() == expected.take_news(device)
+  }
+}
+
+test "every line that's sent agrees with the model, through power failures" (seed: u64) {
+  set_time_limit(120s)
+  with_server(() => {
+    var expected = Model()
+    for step in opening_steps() + likely_steps(seed, 50) { take_step(edit expected, step) }
   })
 }

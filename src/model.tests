@@ -282,6 +282,11 @@ pub fn Model.subscribe(edit self, device: Device, site: Site, apartment: Int) ->
   ok(news_lines("NOTICE {site.name}", Map(), supplies))
 }
 
+// Returns the subscriptions that there were.
+pub fn Model.drop_subscriptions(edit self) -> List<(Device, Site, Int)> {
+  replace(edit @beliefs, Map()).keys()
+}
+
 // Returns the lines that the device has yet to hear, sorted.
 pub fn Model.take_news(edit self, device: Device) -> List<Text> {
   var lines = List<Text>()
