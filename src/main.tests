@@ -129,6 +129,26 @@ test "a client that hasn't signed in can't see or change a repair" {
   })
 }
 
+test "a stranger can't tell that there's a repair unless it changes someone's water" {
+  with_elm(() => {
+    requests = [
+      "PING",
+      "SUBSCRIBE elm 1E",
+      "SUBSCRIBE elm leak",
+      "SUBSCRIBE oak 1E",
+      "REPAIRS elm",
+      "AUTH ann",
+      "CLOSE elm leak tie",
+      "FINISH elm leak",
+      "PREVIEW OPEN elm leak tie",
+    ]
+    without = requests.map(request => send("before {request}", request))
+    expect send("ann", "CLOSE elm leak tie until={at("12:00")}") == ["OK 0"]
+    expect requests.map(request => send("after {request}", request)) == without
+    expect receive("before SUBSCRIBE elm 1E") == []
+  })
+}
+
 test "when two plumbers pick one name at once, only one gets it" {
   with_elm(() => {
     replies =

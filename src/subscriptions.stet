@@ -137,6 +137,31 @@ pub fn Subscriptions.take_news(edit self, state: State) -> List<(Name, Notice)> 
   news
 }
 
+// Anyone may subscribe, so the reply mustn't give away a repair or a plumber. In any two states
+// where the apartment's supplies are the same, so is the reply or the refusal. Nothing calls this,
+// since it's here to be proved.
+pub fn reveals_only_supplies(
+  device: Subscriptions,
+  one: State,
+  other: State,
+  address: Address,
+) -> ProofOnly<Bool> fails nothing {
+  claim result
+
+  here = one.supplies_at(address.building, address.apartment)
+  there = other.supplies_at(address.building, address.apartment)
+  var first = copy device, second = copy device
+  reply = first.answer(one, address)
+  other_reply = second.answer(other, address)
+  proof_only(if identical(here, there) { reply == other_reply })
+}
+
+type Answer = accepted(List<Notice>) | refused(Refusal)
+
+fn Subscriptions.answer(edit self, state: State, address: Address) -> Answer {
+  :accepted(@add(state, address) catch reason { return :refused(reason) })
+}
+
 // ## What the claims mean
 
 pub spec fn Subscriptions.listens_to(self, address: Address) -> Bool { @told.has(address) }

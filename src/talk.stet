@@ -110,6 +110,13 @@ fn Session.respond(
   claim before run(_, worker, _, _) { old @worker == some(worker) }
   claim @worker == old @worker or (last Roster.sign_in returned worker and @worker == some(worker))
 
+  // The reply to a subscription is its notices.
+  claim if succeeds {
+    every Subscriptions.add(_, _, address) returned status {
+      result == status.map(notice => protocol.notice_line(address.building, notice))
+    }
+  }
+
   match protocol.parse(line) {
     :ping => []
     :subscribe(address) => {
