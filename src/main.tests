@@ -344,6 +344,20 @@ test "a repair that overruns loses its time, and announces no return" {
   })
 }
 
+test "overruns in two buildings at once are both noticed" {
+  with_elm(() => {
+    _ = load("office", "oak", elm_plan())
+    for building in ["elm", "oak"] {
+      _ = send("ann", "CLOSE {building} leak top-floor until={at("09:05")}")
+      _ = send("lobby", "SUBSCRIBE {building} 2E")
+    }
+
+    wait(6m)
+    expect receive("lobby")
+      == ["NOTICE elm 2E cold still-off unknown", "NOTICE oak 2E cold still-off unknown"]
+  })
+}
+
 test "an overrun is noticed after a power failure, and after a full disk" {
   with_elm(() => {
     _ = send("ann", "CLOSE elm leak top-floor until={at("09:05")}")
