@@ -52,7 +52,15 @@ pub fn Building.shut_valves(self) -> Set<Name> {
   claim every valve: Name { result.has(valve) == @held_valves().has(valve) }
 
   var shut = Set<Name>()
-  for _, repair in @repairs { shut.add_all(repair.valves) }
+  for _, repair in @repairs {
+    invariant every valve: Name {
+      shut.has(valve)
+        == any name, done in @repairs { not _rest.has(name) and done.valves.has(valve) }
+    }
+
+    shut.add_all(repair.valves)
+  }
+
   shut
 }
 

@@ -116,6 +116,14 @@ fn shut_after(building: Building, time: Moment) -> Set<Name> {
 
   var shut = Set<Name>()
   for _, repair in building.repairs {
+    invariant every valve: Name {
+      shut.has(valve) == any name, done in building.repairs {
+        not _rest.has(name)
+          and done.valves.has(valve)
+          and not (done.until is some(end) and end <= time)
+      }
+    }
+
     if repair.until is some(end) and end <= time { continue }
     shut.add_all(repair.valves)
   }

@@ -113,6 +113,14 @@ pub fn State.apply(edit self, worker: Worker, name: Name, change: Change, now: M
 
   claim if change is :load(_) and worker.role is not :staff { fails Refusal.denied }
 
+  // Nor can a plumber end or alter another's repair.
+  claim if worker.role is :plumber and (old @buildings).row(name) is some(before) {
+    every job, repair in before.repairs {
+      repair.plumber == worker.name
+        or (@buildings.row(name) is some(after) and identical(after.repairs.get(job), some(repair)))
+    }
+  }
+
   match change {
     :load(plan) => {
       worker.check_may_load()

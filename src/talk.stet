@@ -110,7 +110,11 @@ fn Session.respond(
   claim before run(_, worker, _, _) { old @worker == some(worker) }
   claim @worker == old @worker or (last Roster.sign_in returned worker and @worker == some(worker))
 
-  // The reply to a subscription is its notices.
+  // The reply to a subscription is its notices, which come from what has been saved.
+  claim before Subscriptions.add(_, state, _) {
+    last saved_state.Database<State>.state returned saved and identical(saved, state)
+  }
+
   claim if succeeds {
     every Subscriptions.add(_, _, address) returned status {
       result == status.map(notice => protocol.notice_line(address.building, notice))
@@ -148,7 +152,12 @@ fn run(mode: Mode, worker: Worker, building: Name, change: Change) -> List<Text>
   // A preview saves nothing, and devices only hear of what's saved.
   claim if mode is :preview { saved_state.Database.change never called }
 
-  // Both modes pass the request on as it was made.
+  // Both modes pass the request on as it was made, and a preview starts from what has been saved.
+  claim if succeeds { State.apply returned _ }
+  claim before State.preview(state, _, _, _, _) {
+    last saved_state.Database<State>.state returned saved and identical(saved, state)
+  }
+
   claim before State.apply(_, by, name, asked, _) {
     by == worker and name == building and identical(asked, change)
   }
