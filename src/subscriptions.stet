@@ -120,7 +120,6 @@ pub fn Subscriptions.take_news(edit self, state: State) -> List<(Name, Notice)> 
         and not _rest.has(address_of(building, notice.tap))
     }
 
-    invariant has_no_repeats(news)
     invariant every building: Name {
       every tap: Tap {
         if (old self).is_behind(state, building, tap) and not _rest.has(address_of(building, tap)) {

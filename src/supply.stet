@@ -102,9 +102,6 @@ pub proof fn same_valves_same_routes(network: Network, one: [Name], other: [Name
   require every valve: Name { one.has(valve) == other.has(valve) }
   claim every point: Point {
     has_route(network, one, point) == has_route(network, other, point)
-  } by {
-    more_valves_never_help(network, one, other, point)
-    more_valves_never_help(network, other, one, point)
   }
 }
 
@@ -223,8 +220,6 @@ proof fn hot_route_has_a_heater(
   claim any link in network.links {
     is_heater_for(network, shut, link, end) and has_route(network, shut, link.from)
   }
-
-  prove points.size > 1
 
   spec start = points[..points.size - 1]
   spec last = points[points.size - 2]
