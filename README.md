@@ -94,15 +94,40 @@ A line has up to 4,096 bytes, and a connection up to 64 subscriptions. There may
 
 ## What's proved
 
-- After every change, an apartment's cold or hot water is saved as on exactly when it has a route from a main that passes no shut valve. No `TELL` says that it's off where there's such a route, or that it's back where there's none.
-- A hot circuit has no route when none of its heaters has cold supply.
-- If one repair's valves are enough to cut an apartment off, it has no route while that repair lasts, whatever the others do.
-- The time in a notice is the first expected end of a repair that leaves the apartment a route, and is `unknown` only if there's no such end.
-- Comparing supplies before and after gives a notice for each one that changed, and for no other.
-- Acting on one repair never alters another, and a plumber can't act on another's repair. An overrun opens no valve.
-- A preview saves nothing.
+A *route* runs from a main to an apartment's cold or hot water, and passes no shut valve.
 
-These rest on what Stet's libraries say of the store. The rest is only tested: reading and checking plans, reading requests and making the change that each asks for, writing replies, sign-in and that only staff can load, that each device gets its own apartment's notices, that a preview's reply matches the real one, noticing overruns, and that a confirmed change survives a crash or a bad disk. src/state.tests also compares what devices hear with a slow model, and test/largest.py runs the largest building through the built program.
+**What tenants hear**
+- No notice says that water is off where there's a route, or that it's on or back where there's none. So no return is announced while any repair's valves still cut the apartment off.
+- Before a connection waits for a request, it's sent one notice for each supply of its apartments that differs from what it last heard, and nothing else. So a device that last heard of water that has lost its route is told that it's off.
+- The reply to a subscription says how each of that apartment's supplies stands. It depends on no other saved data, so it gives away no repair or plumber, and nor does a refusal.
+- Hot water has no route unless one of the heaters that lead to it has cold supply. Every plan that's loaded has only cold mains, and joins cold to hot only by heaters.
+- The time in a notice is the first expected end of a repair that leaves the apartment a route, and is `unknown` only if there's no such end.
+
+**What a change does**
+- It's saved just as it was asked for, and alters no other repair or building. A refused one alters nothing. One that its sender may make, on valves and repairs that are there and within the limits, isn't refused.
+- Its audience has one true notice for each supply that it changes, and no others.
+- It's made for whoever signed in on that connection, and is only confirmed once the store reports it saved.
+- Only staff add a building or alter its network, and a plumber can't end or alter another's repair.
+- An overrun only withdraws times that have passed, and opens no valve.
+- A preview saves nothing, and gives the audience or the refusal that the change would get from the same saved data at the same time.
+
+**What's saved**
+- Whatever code writes to the store, each building's saved supplies are right for its saved plan and repairs, and there are none for an apartment that isn't in the plan. This is proved of a new store and of every change to one. It isn't checked as the broker runs, or when it reads its data back.
+
+### Where the proofs stop
+
+They rest on what Stet's libraries say of the store, and leave out a request that panics or runs out of memory or time. A notice is proved true of the saved data from which it was made, so one that waits behind a slow reader may be out of date until the next arrives.
+
+These are only tested:
+- Reading requests, and the wording of replies and notices.
+- That a network has just the pipes that its plan lists, and the other reasons to refuse a plan.
+- Which token belongs to whom, and that `REPAIRS` needs one.
+- Refusing a valve that isn't there or isn't held, a time that has passed, or more than a limit allows.
+- `KEEP-SHUT` lines.
+- That a waiting connection is woken when its supply changes, and that overruns are noticed.
+- That a confirmed change survives a crash or a bad disk.
+
+src/model.tests is a slow model with two buildings, three workers, two devices, and plans whose mains, valves and apartments come, go and move. src/state.tests compares the saved state with it, and src/main.tests compares the whole broker's replies and notices with it, through power failures. test/largest.py runs the largest building through the built program.
 
 ## The code
 
