@@ -104,7 +104,8 @@ A *route* runs from a main to an apartment's cold or hot water, and passes no sh
 - The time in a notice is the first expected end of a repair that leaves the apartment a route, and is `unknown` only if there's no such end.
 
 **What a change does**
-- It's saved just as it was asked for, and alters no other repair or building. A refused one alters nothing. One that its sender may make, on valves and repairs that are there and within the limits, isn't refused.
+- It's saved just as it was asked for, and alters no other repair or building. A refused one alters nothing.
+- It isn't refused if its sender may make it, its valves and its repair are there, its time hasn't passed, and it's within the limits even if a valve that's named again counts twice. A checked plan is accepted if there's room and it keeps the valves that are held.
 - Its audience has one true notice for each supply that it changes, and no others.
 - It's made for whoever signed in on that connection, and is only confirmed once the store reports it saved.
 - Only staff add a building or alter its network, and a plumber can't end or alter another's repair.
