@@ -47,3 +47,14 @@ test "a doubtful line is refused" {
 }
 
 expect network_of("COLD a\nMAIN a") fails :no_apartments
+
+test "two risers aren't taken for one because their names have a #" {
+  expect network_of("""
+    COLD street riser#1 riser#2
+    MAIN street
+    VALVE one street riser#1
+    VALVE two street riser#2
+    APARTMENT 1 riser#1
+    APARTMENT 2 riser#2
+    """) fails :bad_name
+}
