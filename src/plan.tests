@@ -58,3 +58,18 @@ test "two risers aren't taken for one because their names have a #" {
     APARTMENT 2 riser#2
     """) fails :bad_name
 }
+
+// No part of a word may be dropped, since what's left could be another point's name.
+test "a plan is refused if a stray mark follows any letter of any of its words" {
+  lines = elm_plan().lines().filter(line => not line.starts_with("#")).map(line => copy line)
+  for mark in "!\"#$%&'()*+,/:;<=>?@[\\]^`\{|}~é\u{0}\u{a0}".chars {
+    for number, line in lines {
+      for at in 1..=line.size {
+        if line[at - 1] == ' ' { continue }
+        var marked = copy lines
+        marked[number].insert(at, "{mark}")
+        expect network_of(marked.join("\n")) fails :bad_name | :syntax
+      }
+    }
+  }
+}
