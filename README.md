@@ -77,7 +77,7 @@ src/refusal.stet lists the errors, as in `ERR no-valve tap`, and a refused reque
 
 ### Plans
 
-demo/elm.plan is an example. `#` begins a comment.
+demo/elm.plan is an example. A `#` at the start of a word begins a comment.
 
 | Line | Meaning |
 |-|-|

@@ -30,8 +30,7 @@ pub fn Plan.new() -> Plan { Plan {} }
 
 // If this fails, discard the plan, since part of the line may have been added.
 pub fn Plan.add_line(edit self, line: Str) fails Refusal {
-  (statement, _comment) = line.cut('#')
-  words = statement.words().list()
+  words = words_before_comment(line)
   match words {
     [] => {}
     ["COLD", _, ..] => @declare(:cold, words[1..])
@@ -62,6 +61,13 @@ pub fn Plan.finish(take self) -> CheckedPlan fails Refusal {
   }
 
   CheckedPlan { network: take @network }
+}
+
+// A comment can't begin inside a word, or riser#1 and riser#2 would be one point.
+fn words_before_comment(line: Str) -> List<Str> {
+  var words = line.words().list()
+  if words.find_where(word => word.starts_with("#")) is some(comment) { words.truncate(comment) }
+  words
 }
 
 fn Plan.declare(edit self, side: Side, words: [Str]) {

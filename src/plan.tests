@@ -3,8 +3,9 @@ import ./samples { elm_plan, network_of }
 test "a plan becomes a network" {
   network = network_of("""
     COLD a b  # a comment
+    #another
     HOT c
-    MAIN a
+    MAIN a #and a#third
     VALVE v a b
     HEATER h b c
     APARTMENT 1 b c
