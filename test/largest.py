@@ -1,14 +1,9 @@
 #!/usr/bin/env python3
 """Runs the largest building that the limits allow through the built broker, with real devices, and
-kills it partway. The test runner sets PROGRAM and PORT."""
-import os
-import socket
-import subprocess
-import time
+kills it partway."""
+from broker import Client, sign_in, start
 
-TOKEN = "token-for-testing-office"
 POINTS, APARTMENTS, REPAIRS, VALVES_PER_REPAIR, DEVICES = 20_000, 5_000, 100, 200, 500
-PORT = int(os.environ["PORT"])
 
 
 def name(kind, number):
@@ -17,43 +12,6 @@ def name(kind, number):
 
 def until(repair):
     return f"{3000 + repair}-01-01T00:00:00Z"
-
-
-class Client:
-    def __init__(self):
-        self.socket = socket.create_connection(("127.0.0.1", PORT), timeout=60)
-        self.input = self.socket.makefile()
-
-    def line(self):
-        return self.input.readline().rstrip("\n")
-
-    def try_request(self, *lines):
-        self.socket.sendall("".join(f"{line}\n" for line in lines).encode())
-        return self.line()
-
-    def request(self, *lines):
-        status = self.try_request(*lines)
-        assert status.startswith("OK "), status
-        return [self.line() for _ in range(int(status[3:]))]
-
-    def timed(self, label, *lines):
-        began = time.monotonic()
-        reply = self.request(*lines)
-        print(f"{label}: {len(reply)} lines in {time.monotonic() - began:.2f} s")
-        return reply
-
-
-def start():
-    tokens = {"STAFF_TOKENS": f"office:{TOKEN}", "PLUMBER_TOKENS": "ann:token-for-testing-ann"}
-    command = [os.environ["PROGRAM"], "--listen", f"127.0.0.1:{PORT}"]
-    return subprocess.Popen(command, env=os.environ | tokens, stdout=subprocess.PIPE)
-
-
-def sign_in(server):
-    assert server.stdout.readline().startswith(b"listening")
-    office = Client()
-    office.request(f"AUTH {TOKEN}")
-    return office
 
 
 def largest_plan():

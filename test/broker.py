@@ -1,0 +1,45 @@
+"""Starts the built broker and talks to it. The test runner sets PROGRAM and PORT."""
+import os
+import socket
+import subprocess
+import time
+
+TOKEN = "token-for-testing-office"
+PORT = int(os.environ["PORT"])
+
+
+class Client:
+    def __init__(self):
+        self.socket = socket.create_connection(("127.0.0.1", PORT), timeout=60)
+        self.input = self.socket.makefile()
+
+    def line(self):
+        return self.input.readline().rstrip("\n")
+
+    def try_request(self, *lines):
+        self.socket.sendall("".join(f"{line}\n" for line in lines).encode())
+        return self.line()
+
+    def request(self, *lines):
+        status = self.try_request(*lines)
+        assert status.startswith("OK "), status
+        return [self.line() for _ in range(int(status[3:]))]
+
+    def timed(self, label, *lines):
+        began = time.monotonic()
+        reply = self.request(*lines)
+        print(f"{label}: {len(reply)} lines in {time.monotonic() - began:.2f} s")
+        return reply
+
+
+def start():
+    tokens = {"STAFF_TOKENS": f"office:{TOKEN}", "PLUMBER_TOKENS": "ann:token-for-testing-ann"}
+    command = [os.environ["PROGRAM"], "--listen", f"127.0.0.1:{PORT}"]
+    return subprocess.Popen(command, env=os.environ | tokens, stdout=subprocess.PIPE)
+
+
+def sign_in(server):
+    assert server.stdout.readline().startswith(b"listening")
+    office = Client()
+    office.request(f"AUTH {TOKEN}")
+    return office
