@@ -1,7 +1,10 @@
 """Starts the built broker and talks to it. The test runner sets PROGRAM and PORT."""
+import contextlib
 import os
+import resource
 import socket
 import subprocess
+import tempfile
 import time
 
 TOKEN = "token-for-testing-office"
@@ -12,6 +15,10 @@ class Client:
     def __init__(self):
         self.socket = socket.create_connection(("127.0.0.1", PORT), timeout=60)
         self.input = self.socket.makefile()
+
+    def close(self):
+        self.input.close()
+        self.socket.close()
 
     def line(self):
         return self.input.readline().rstrip("\n")
@@ -32,10 +39,27 @@ class Client:
         return reply
 
 
-def start():
+def start(data="data", max_files=None):
     tokens = {"STAFF_TOKENS": f"office:{TOKEN}", "PLUMBER_TOKENS": "ann:token-for-testing-ann"}
-    command = [os.environ["PROGRAM"], "--listen", f"127.0.0.1:{PORT}"]
-    return subprocess.Popen(command, env=os.environ | tokens, stdout=subprocess.PIPE)
+    command = [os.environ["PROGRAM"], "--listen", f"127.0.0.1:{PORT}", "--data", data]
+
+    def set_limits():
+        if max_files:
+            resource.setrlimit(resource.RLIMIT_NOFILE, (max_files, max_files))
+
+    return subprocess.Popen(
+        command, env=os.environ | tokens, stdout=subprocess.PIPE, preexec_fn=set_limits
+    )
+
+
+@contextlib.contextmanager
+def new_broker(**limits):
+    """Runs a broker that has no buildings, and gives a connection that's signed in as staff."""
+    with tempfile.TemporaryDirectory(dir=".") as data, start(data, **limits) as server:
+        try:
+            yield sign_in(server)
+        finally:
+            server.kill()
 
 
 def sign_in(server):

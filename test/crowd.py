@@ -1,0 +1,31 @@
+#!/usr/bin/env python3
+"""Fills the built broker with clients that haven't signed in. A plumber still has to get through,
+from the same address, as everyone has behind a tunnel."""
+from broker import Client, new_broker
+
+MAX_FILES = 256  # That leaves the broker room for 160 connections.
+PLAN = ["LOAD elm", "COLD a b", "MAIN a", "VALVE v a b", "APARTMENT 1 b", "END"]
+
+
+def publish_shutoff():
+    ann = Client()
+    ann.request("AUTH token-for-testing-ann")
+    assert ann.request("CLOSE elm leak v") == ["TELL 1 cold off unknown"]
+
+
+def devices_leave_room_for_a_plumber():
+    with new_broker(max_files=MAX_FILES) as office:
+        office.request(*PLAN)
+        devices = []
+        while (status := (device := Client()).try_request("SUBSCRIBE elm 1")) == "OK 1":
+            assert device.line() == "NOTICE elm 1 cold on"
+            devices.append(device)
+        assert status == "BYE full", status
+        assert len(devices) >= 150, len(devices)
+
+        publish_shutoff()
+        for device in devices:
+            assert device.line() == "NOTICE elm 1 cold off unknown"
+
+
+devices_leave_room_for_a_plumber()
