@@ -1,6 +1,9 @@
 #!/usr/bin/env python3
 """Fills the built broker with clients that haven't signed in. A plumber still has to get through,
 from the same address, as everyone has behind a tunnel."""
+import contextlib
+import time
+
 from broker import Client, new_broker
 
 MAX_FILES = 256  # That leaves the broker room for 160 connections.
@@ -28,4 +31,30 @@ def devices_leave_room_for_a_plumber():
             assert device.line() == "NOTICE elm 1 cold off unknown"
 
 
+def strangers_leave_room_for_a_plumber(message):
+    """They send the message over and over, for longer than a first request may take."""
+    with new_broker(max_files=MAX_FILES) as office:
+        office.request(*PLAN)
+        strangers = [Client() for _ in range(MAX_FILES)]
+        for _ in range(7):
+            for stranger in strangers:
+                with contextlib.suppress(ConnectionError):  # It may have been turned away.
+                    stranger.socket.sendall(message)
+            time.sleep(1)
+        publish_shutoff()
+
+        # However they leave, devices can then have their places.
+        for stranger in strangers:
+            stranger.close()
+        time.sleep(1)
+        devices = [Client() for _ in range(150)]
+        for device in devices:
+            assert device.request("SUBSCRIBE elm 1") == ["NOTICE elm 1 cold off unknown"]
+
+
 devices_leave_room_for_a_plumber()
+
+# Silence, a line that never ends, and requests that are answered, refused or malformed.
+for message in [b"", b"P", b"PING\n", b"SUBSCRIBE elm 2\n", b"AUTH\n"]:
+    print("strangers send", message, flush=True)
+    strangers_leave_room_for_a_plumber(message)
