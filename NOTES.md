@@ -16,6 +16,7 @@ The spec is a short brief. These are the readings that the owner is likeliest to
 5. A preview lists just the people whom the change would reach, and touches nothing.
 6. Once the broker has confirmed a change, no crash makes it forget.
 7. Only staff load a network, and no plumber can end or alter another's repair.
+8. However many devices and strangers stay connected, a plumber can still publish a change.
 
 ## Other rules
 - Every valve is open unless a repair holds it. For one that's normally shut, such as a bypass, staff keep a repair with no end time.

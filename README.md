@@ -92,6 +92,8 @@ demo/elm.plan is an example. A `#` at the start of a word begins a comment.
 
 A line has up to 4,096 bytes, and a connection up to 64 subscriptions. There may be 10,000 buildings, each with 20,000 points, 20,000 pipes, valves and heaters, 5,000 apartments, and 100 repairs of 200 valves. In a building at all of those limits, a change takes about 0.4 s, and other clients wait for it.
 
+The number of connections depends on the machine's memory and its limit on open files. One in 16 is kept for workers. Once the rest are taken, a new client gets `BYE full` unless its first request is `AUTH`.
+
 ## What's proved
 
 A *route* runs from a main to an apartment's cold or hot water, and passes no shut valve.
@@ -136,4 +138,4 @@ src/model.tests is a slow model with two buildings, three workers, two devices, 
 - **building** has the repairs, and who may do what to them.
 - **supply** traces water, **outlook** works out each tap's supply and return time, and **notices** turns a difference into news.
 - **state** is what's saved, **subscriptions** is what one device has heard, and **overruns** withdraws times that have passed.
-- **talk** handles a connection, **protocol** has its words, and **roster** has the tokens.
+- **talk** handles a connection, **protocol** has its words, **roster** has the tokens, and **guests** keeps some connections for workers.

@@ -9,6 +9,7 @@ import tasks
 import server/listener
 import server/saved_state
 import ./building
+import ./guests { Guests, Room }
 import ./overruns
 import ./roster { Roster }
 import ./state { database }
@@ -52,7 +53,8 @@ fn main() {
   options = cli.read<Options>("water-notices")
   workers = roster.from_env()
   data: Path = options.data?.path() else "data"
-  with saved_state.Store = database.open_in(data) {
+  room = Room(talk.options.effective_max_connections())
+  with saved_state.Store = database.open_in(data), Guests = room {
     database.upkeep().run(() => serve(options.listen, workers))
   }
 }

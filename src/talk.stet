@@ -5,6 +5,7 @@ import tasks
 import server/listener
 import server/rules
 import server/saved_state
+import ./guests { Guests, Place }
 import ./names { Name }
 import ./plan { CheckedPlan, Plan }
 import ./protocol { Mode }
@@ -27,28 +28,30 @@ pub const options: listener.Options = listener.Options {
 type Session { worker: Worker? = none, subscriptions: Subscriptions = Subscriptions() }
 
 pub fn handle_connection(edit connection: listener.Connection, workers: Roster) {
-  var session = Session {}
+  var session = Session {}, place: Place? = none
   loop {
     line = session.next_request(edit connection).utf8_lossy()
-    lines = session.respond(edit connection, workers, line) catch e {
+    reply = protocol.reply(session.respond(edit connection, workers, line)) catch e {
       match e {
         Refusal(reason) => {
-          connection.send("ERR {reason.words()}\n")
-          if reason.ends_connection() { return }
+          refusal = "ERR {reason.words()}\n"
+          if reason.ends_connection() { return connection.send(refusal) }
+          refusal
         }
         error.Error(failure) => {
           Log.line("can't save a change: {failure}")
-          connection.send(
-            if failure.had_no_effect() { "ERR not-saved\n" } else { "ERR maybe-saved\n" }
-          )
+          if failure.had_no_effect() { "ERR not-saved\n" } else { "ERR maybe-saved\n" }
         }
         listener.EndReason(reason) => fail reason
       }
-
-      continue
     }
 
-    connection.send(protocol.reply(lines))
+    // The listener can't evict a client after its first request, so it needs a token or a place.
+    if session.worker is none and place is none {
+      place = Guests.admit() else fail listener.EndReason.full
+    }
+
+    connection.send(reply)
   }
 }
 
