@@ -11,9 +11,19 @@ TOKEN = "token-for-testing-office"
 PORT = int(os.environ["PORT"])
 
 
+def name(kind, number):
+    """A name that's as long as is allowed."""
+    return f"{kind}{number}".ljust(64, "_")
+
+
 class Client:
-    def __init__(self):
-        self.socket = socket.create_connection(("127.0.0.1", PORT), timeout=60)
+    def __init__(self, small_buffers=False):
+        self.socket = socket.socket()
+        if small_buffers:  # so that the broker soon has to wait for it, if it stops reading
+            self.socket.setsockopt(socket.SOL_SOCKET, socket.SO_RCVBUF, 2048)
+            self.socket.setsockopt(socket.IPPROTO_TCP, socket.TCP_MAXSEG, 536)
+        self.socket.settimeout(60)
+        self.socket.connect(("127.0.0.1", PORT))
         self.input = self.socket.makefile()
 
     def close(self):
@@ -39,8 +49,10 @@ class Client:
         return reply
 
 
-def start(data="data", max_files=None):
-    tokens = {"STAFF_TOKENS": f"office:{TOKEN}", "PLUMBER_TOKENS": "ann:token-for-testing-ann"}
+def start(data="data", max_files=None, megabytes=None):
+    settings = {"STAFF_TOKENS": f"office:{TOKEN}", "PLUMBER_TOKENS": "ann:token-for-testing-ann"}
+    if megabytes:
+        settings["STET_MEMORY"] = f"{megabytes}M"
     command = [os.environ["PROGRAM"], "--listen", f"127.0.0.1:{PORT}", "--data", data]
 
     def set_limits():
@@ -48,7 +60,7 @@ def start(data="data", max_files=None):
             resource.setrlimit(resource.RLIMIT_NOFILE, (max_files, max_files))
 
     return subprocess.Popen(
-        command, env=os.environ | tokens, stdout=subprocess.PIPE, preexec_fn=set_limits
+        command, env=os.environ | settings, stdout=subprocess.PIPE, preexec_fn=set_limits
     )
 
 

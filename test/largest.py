@@ -1,13 +1,9 @@
 #!/usr/bin/env python3
 """Runs the largest building that the limits allow through the built broker, with real devices, and
 kills it partway."""
-from broker import Client, sign_in, start
+from broker import Client, name, sign_in, start
 
 POINTS, APARTMENTS, REPAIRS, VALVES_PER_REPAIR, DEVICES = 20_000, 5_000, 100, 200, 500
-
-
-def name(kind, number):
-    return f"{kind}{number}".ljust(64, "_")
 
 
 def until(repair):
