@@ -66,10 +66,10 @@ def start(data="data", max_files=None, megabytes=None):
 
 @contextlib.contextmanager
 def new_broker(**limits):
-    """Runs a broker that has no buildings, and gives a connection that's signed in as staff."""
+    """Gives a running broker that has no buildings, and a connection that's signed in as staff."""
     with tempfile.TemporaryDirectory(dir=".") as data, start(data, **limits) as server:
         try:
-            yield sign_in(server)
+            yield server, sign_in(server)
         finally:
             server.kill()
 

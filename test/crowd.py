@@ -17,7 +17,7 @@ def publish_shutoff():
 
 
 def devices_leave_room_for_a_plumber():
-    with new_broker(max_files=MAX_FILES) as office:
+    with new_broker(max_files=MAX_FILES) as (_, office):
         office.request(*PLAN)
         devices = []
         while (status := (device := Client()).try_request("SUBSCRIBE elm 1")) == "OK 1":
@@ -33,7 +33,7 @@ def devices_leave_room_for_a_plumber():
 
 def strangers_leave_room_for_a_plumber(message):
     """They send the message over and over, for longer than a first request may take."""
-    with new_broker(max_files=MAX_FILES) as office:
+    with new_broker(max_files=MAX_FILES) as (_, office):
         office.request(*PLAN)
         strangers = [Client() for _ in range(MAX_FILES)]
         for _ in range(7):

@@ -34,13 +34,28 @@ def send_without_reading(devices, message):
     time.sleep(3)
 
 
+def peak_megabytes(server):
+    with open(f"/proc/{server.pid}/status") as status:
+        return next(int(line.split()[1]) for line in status if line.startswith("VmHWM")) / 1024
+
+
 def stalled_devices_leave_memory_for_a_plumber(message):
-    with new_broker(megabytes=MEGABYTES) as office:
+    """The listener gives connections half of memory, so all of them together have to fit in that."""
+    with new_broker(megabytes=MEGABYTES) as (server, office):
         office.request(f"LOAD {BUILDING}", *plan(APARTMENTS), "END")
+        before = peak_megabytes(server)
         devices = fill_with_devices()
         send_without_reading(devices, message)
-        assert len(office.request(f"CLOSE {BUILDING} leak v")) == 2 * APARTMENTS
-        assert len(office.request(f"FINISH {BUILDING} leak")) == 2 * APARTMENTS
+        for _ in range(5):
+            assert len(office.request(f"CLOSE {BUILDING} leak v")) == 2 * APARTMENTS
+            assert len(office.request(f"FINISH {BUILDING} leak")) == 2 * APARTMENTS
+
+        growth = peak_megabytes(server) - before
+        print(f"{len(devices)} stalled devices: {growth:.0f} MB")
+        assert growth <= MEGABYTES / 2
 
 
-stalled_devices_leave_memory_for_a_plumber(SUBSCRIPTIONS * 20)
+# Each has all the subscriptions that it may. It then leaves long replies, short ones, refusals or
+# notices unread, the last with the longest line half sent.
+for more in [SUBSCRIPTIONS * 20, b"PING\n" * 40_000, b"AUTH\n" * 40_000, b"P" * 4_096]:
+    stalled_devices_leave_memory_for_a_plumber(SUBSCRIPTIONS + more)
