@@ -92,7 +92,7 @@ demo/elm.plan is an example. A `#` at the start of a word begins a comment.
 
 A line has up to 4,096 bytes, and a connection up to 64 subscriptions. There may be 10,000 buildings, each with 20,000 points, 20,000 pipes, valves and heaters, 5,000 apartments, and 100 repairs of 200 valves. In a building at all of those limits, a change takes about 0.4 s, and other clients wait for it.
 
-The number of connections depends on the machine's memory and its limit on open files. One in 16 is kept for workers. Once the rest are taken, a new client gets `BYE full` unless its first request is `AUTH`.
+The number of connections is about 2,700 for each GB of memory, or 70% of the limit on open files if that's fewer. One in 16 is kept for workers. Once the rest are taken, a new client gets `BYE full` unless its first request is `AUTH`.
 
 ## What's proved
 

@@ -21,7 +21,7 @@ pub const options: listener.Options = listener.Options {
   read_timeout: 1m,
   shutdown_timeout: 4s,
   files_per_connection: 0,
-  memory_per_connection: 96 << 10,  // with as many subscriptions as are allowed
+  memory_per_connection: 192 << 10,  // for a stalled device, as in test/memory.py
   limits: tasks.Limits { cpu: :per_slice(10s), memory: 128 << 20 },
 }
 
@@ -52,6 +52,7 @@ pub fn handle_connection(edit connection: listener.Connection, workers: Roster) 
     }
 
     connection.send(reply)
+    connection.flush()  // or replies would pile up in memory for a client that doesn't read them
   }
 }
 
