@@ -55,6 +55,28 @@ def stalled_devices_leave_memory_for_a_plumber(message):
         assert growth <= MEGABYTES / 2
 
 
+def fill_with_plans(office):
+    """Loads smaller and smaller buildings, until there's no room for any."""
+    for apartments in [1_000, 100, 10, 1]:
+        for number in range(2_000):
+            status = office.try_request(f"LOAD {apartments}-{number}", *plan(apartments), "END")
+            if status == "ERR not-saved":
+                break
+            assert status == f"OK {2 * apartments}", status
+            for _ in range(2 * apartments):
+                office.line()
+        assert status == "ERR not-saved", "memory never filled"
+
+
+def plans_leave_memory_for_a_plumber():
+    with new_broker(megabytes=MEGABYTES) as (_, office):
+        office.request("LOAD elm", *plan(1), "END")
+        fill_with_plans(office)
+        assert len(office.request("CLOSE elm leak v")) == 2
+
+
+plans_leave_memory_for_a_plumber()
+
 # Each has all the subscriptions that it may. It then leaves long replies, short ones, refusals or
 # notices unread, the last with the longest line half sent.
 for more in [SUBSCRIPTIONS * 20, b"PING\n" * 40_000, b"AUTH\n" * 40_000, b"P" * 4_096]:
