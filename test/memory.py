@@ -56,23 +56,42 @@ def stalled_devices_leave_memory_for_a_plumber(message):
 
 
 def fill_with_plans(office):
-    """Loads smaller and smaller buildings, until there's no room for any."""
+    """Makes small buildings larger, and then adds smaller ones, until there's no room for any."""
+    for number in range(300):
+        office.request(f"LOAD 1000-{number}", *plan(1), "END")
+
     for apartments in [1_000, 100, 10, 1]:
         for number in range(2_000):
             status = office.try_request(f"LOAD {apartments}-{number}", *plan(apartments), "END")
             if status == "ERR not-saved":
                 break
-            assert status == f"OK {2 * apartments}", status
-            for _ in range(2 * apartments):
+            assert status.startswith("OK "), status
+            for _ in range(int(status[3:])):
                 office.line()
         assert status == "ERR not-saved", "memory never filled"
 
 
 def plans_leave_memory_for_a_plumber():
-    with new_broker(megabytes=MEGABYTES) as (_, office):
-        office.request("LOAD elm", *plan(1), "END")
+    with new_broker(megabytes=2 * MEGABYTES) as (_, office):
+        buildings = {"tower": 5_000, "block": 100, "cottage": 1}
+        for building, apartments in buildings.items():
+            office.request(f"LOAD {building}", *plan(apartments), "END")
         fill_with_plans(office)
-        assert len(office.request("CLOSE elm leak v")) == 2
+
+        for building, apartments in buildings.items():
+            for request in [
+                f"PREVIEW CLOSE {building} leak v",
+                f"CLOSE {building} leak v",
+                f"EXPECT {building} leak 3000-01-01T00:00:00Z",
+                f"OPEN {building} leak v",
+                f"CLOSE {building} leak v",
+                f"FINISH {building} leak",
+            ]:
+                assert len(office.request(request)) == 2 * apartments, request
+
+        # Staff can still correct a plan or shrink it.
+        assert office.request("LOAD block", *plan(100), "END") == []
+        assert len(office.request("LOAD tower", *plan(1), "END")) == 2 * 4_999
 
 
 plans_leave_memory_for_a_plumber()
