@@ -26,6 +26,7 @@ The spec is a short brief. These are the readings that the owner is likeliest to
 - Hot water counts as off as soon as its last heater loses cold supply, whatever a tank still holds.
 - A plan is refused whole if a line is wrong, if it has no apartment, or if a point would be dry with every valve open. Repairs carry over to a new plan, which has to keep the valves that they hold.
 - A building's plan can be replaced, but a building can't be removed.
+- Once saved data is within 32 MB of 70% of memory, a new or larger plan gets `ERR not-saved`, so that there's still room for repairs.
 - Subscribing needs an apartment that's in the plan. The subscription then lasts until the connection closes, even if the apartment leaves the plan and comes back.
 - A device that reads too slowly skips ahead to what's true. A client with no subscription is disconnected after ten silent minutes, and any client after a silent minute in the middle of a request.
 - A blank line isn't a command, so it closes the connection, except in a plan.

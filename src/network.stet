@@ -20,6 +20,8 @@ pub data Network {
   taps: Map<Tap, Point> = Map(),
 }
 
+pub fn Network.part_count(self) -> Int { @mains.size + @links.size + @taps.size }
+
 pub spec fn Network.has_valve(self, name: Name) -> Bool {
   any link in @links { link.kind is :valve(valve) and valve == name }
 }

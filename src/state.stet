@@ -61,6 +61,11 @@ pub fn State.building(self, name: Name) -> Building {
   @buildings.get(name) else fail Refusal.no_building(name)
 }
 
+// Whether the building is new, or this plan has more parts than its last.
+pub fn State.would_grow(self, name: Name, plan: CheckedPlan) -> Bool {
+  plan.network.part_count() > (@buildings.read(name, it => it.network.part_count()) else 0)
+}
+
 // One apartment's supplies, of which there are none if it isn't in the building's plan.
 pub fn State.supplies_at(self, building: Name, apartment: Name) -> Supplies {
   claim every tap: Tap {

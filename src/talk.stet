@@ -2,6 +2,7 @@
 import error
 import net
 import tasks
+import server/config
 import server/listener
 import server/rules
 import server/saved_state
@@ -15,6 +16,7 @@ import ./state { Change, Outcome, State, database }
 import ./subscriptions { Subscriptions }
 
 const max_line_size = 4_096
+const memory_for_repairs = 32 << 20  // enough for a change to the largest building
 
 pub const options: listener.Options = listener.Options {
   idle_timeout: 10m,
@@ -142,7 +144,9 @@ fn Session.respond(
       worker = @signed_in()
       worker.check_may_load()  // State.apply checks too, but this saves reading the plan.
       plan = read_plan(edit connection)
-      run(mode, worker, names.parse(building), :load(plan))
+      name = names.parse(building)
+      check_memory_for(name, plan)
+      run(mode, worker, name, :load(plan))
     }
     :change(mode, building, change) => run(mode, @signed_in(), building, change)
     :list_repairs(building) => {
@@ -188,6 +192,14 @@ fn run(mode: Mode, worker: Worker, building: Name, change: Change) -> List<Text>
 }
 
 fn Session.signed_in(self) -> Worker { @worker else fail Refusal.denied }
+
+// Once memory is full the store refuses repairs too, so plans have to stop short of that.
+fn check_memory_for(building: Name, plan: CheckedPlan) {
+  is_short = not config.has_memory_for_growth(memory_for_repairs)
+  if is_short and database.state().would_grow(building, plan) {
+    fail error.new(507, "there's no memory for a new or larger plan")
+  }
+}
 
 // Reads as far as END even if a line is wrong, so that the rest isn't taken for commands.
 fn read_plan(edit connection: listener.Connection) -> CheckedPlan {
