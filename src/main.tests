@@ -55,6 +55,12 @@ test "a wrong plan gets one reply, which names its first wrong line" {
   })
 }
 
+test "a building's name can't be two words" {
+  with_server(() => {
+    expect load("office", "Elm Court", elm_plan()) == ["ERR bad-name"]
+  })
+}
+
 test "a line that isn't a command closes the connection" {
   with_server(() => {
     reply = write_bytes("stranger", "HELLO\nLOAD elm\nEND\n", 1s)
