@@ -61,6 +61,17 @@ test "a building's name can't be two words" {
   })
 }
 
+test "whatever is wrong with a load, it gets one reply, and none of its lines is run" {
+  with_elm(() => {
+    for first in ["LOAD", "PREVIEW LOAD"] {
+      for name in ["", "oak", "a/b", "oak elm", "oak # the new one", "x".repeat(65)] {
+        reply = send("office", "{first} {name}\nCLOSE elm leak tie\nEND\nREPAIRS elm")
+        expect reply is [refusal, "OK 0"] and refusal.starts_with("ERR ")
+      }
+    }
+  })
+}
+
 test "a line that isn't a command closes the connection" {
   with_server(() => {
     reply = write_bytes("stranger", "HELLO\nLOAD elm\nEND\n", 1s)
