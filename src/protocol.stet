@@ -38,7 +38,7 @@ pub fn parse(line: Str) -> Request {
 
 fn parse_change(mode: Mode, words: [Str]) -> Request {
   action: Action = match words {
-    ["LOAD", building] => return :load(mode, building)
+    ["LOAD", ..] => return :load(mode, words[1..].join(" "))
     ["CLOSE", _, _, _, ..] => match words[words.size - 1].strip_prefix("until=") {
       none => :close(words[3..].map(names.parse), none)
       some(_) if words.size == 4 => fail Refusal.syntax
