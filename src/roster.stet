@@ -1,5 +1,6 @@
 // Who may sign in. Tenants' devices don't need to.
 import net
+import server/auth
 import server/auth_throttle
 import server/config
 import ./names { Name }
@@ -28,15 +29,22 @@ pub fn from_env() -> Roster {
   Roster { staff, plumbers }
 }
 
+// Both lists are searched in one try, or a staff token would count as a wrong guess at a plumber's.
 pub fn Roster.sign_in(self, socket: net.Conn, token: Str) -> Worker {
-  if holder(socket, token, @plumbers) is some(name) { return Worker { name, role: :plumber } }
-  Worker { name: holder(socket, token, @staff) else fail Refusal.bad_token, role: :staff }
-}
-
-fn holder(socket: net.Conn, token: Str, tokens: config.Tokens) -> Name? {
-  match auth_throttle.verify_token_text(socket, token, tokens) {
-    :valid(name) => Name.of(name) else panic("from_env has checked the names")
-    :invalid => none
+  source = auth_throttle.from_conn(socket).unless_long_token_text(token)
+  match auth_throttle.attempt(source, () => @holder(token)) {
+    :valid(worker) => worker
+    :invalid => fail Refusal.bad_token
     :try_later => fail Refusal.too_many(:tries)
   }
+}
+
+fn Roster.holder(self, token: Str) -> Worker? {
+  if name_in(@plumbers, token) is some(name) { return Worker { name, role: :plumber } }
+  Worker { name: try name_in(@staff, token), role: :staff }
+}
+
+fn name_in(tokens: config.Tokens, token: Str) -> Name? {
+  found = try auth.verify_token_text(token, tokens)
+  Name.of(found.subject) else panic("from_env has checked the names")
 }

@@ -14,10 +14,7 @@ with Env = FakeEnv {
 fn sign_in_from_afar(workers: Roster, token: Str) -> Worker {
   _door = net.listen("127.0.0.1", 8090)
   socket = net.connect("127.0.0.1", 8090)
-  for _ in Role.all {  // in case each role's tokens are tried separately
-    Net.peer_key.answer_next(net.PeerKey { network: 1, subnet: 1, is_public: true })
-  }
-
+  Net.peer_key.answer_next(net.PeerKey { network: 1, subnet: 1, is_public: true })
   workers.sign_in(socket, token)
 }
 
