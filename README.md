@@ -73,7 +73,7 @@ A device gets `NOTICE building apartment side news` between replies, and never i
 | `back` | The water has returned |
 | `removed` | The building's plan no longer has this supply |
 
-src/refusal.stet lists the errors, as in `ERR no-valve tap`, and a refused request changes nothing. If the disk fails or memory is short, the reply is `ERR not-saved` or `ERR maybe-saved`. After the second, or no reply, check with `REPAIRS` or send the change again. The broker closes the connection after `ERR unknown-command`, `bad-token`, `too-many tries` and `denied`, and after `BYE` and a reason. A device should then connect and subscribe again.
+src/refusal.stet lists the errors, as in `ERR no-valve tap`, and a refused request changes nothing. If the disk fails or memory is short, the reply is `ERR not-saved` or `ERR maybe-saved`. After the second, or no reply, send the change again until it's accepted or refused. Don't go by `REPAIRS` until then, since it leaves out a change that's still being saved. The broker closes the connection after `ERR unknown-command`, `bad-token`, `too-many tries` and `denied`, and after `BYE` and a reason. A device should then connect and subscribe again.
 
 ### Plans
 

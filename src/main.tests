@@ -293,6 +293,34 @@ test "whatever fails, a confirmed shutoff is kept, and the tenants and plumbers 
   })
 }
 
+test "a change that's sent again isn't answered until the first has been saved" {
+  with_elm(() => {
+    _ = send("ann", "CLOSE elm leak top-floor")
+    set_disk_fault(:slow(20s))
+    expect send("ann", "FINISH elm leak") == []
+    close("ann")
+
+    sign_in("again", "ann")
+    expect send("again", "REPAIRS elm") == ["OK 1", "REPAIR leak ann unknown top-floor"]
+    expect send("again", "FINISH elm leak") == []
+    wait(1m)
+    expect receive("again") == ["ERR no-repair leak"]
+    expect send("again", "REPAIRS elm") == ["OK 0"]
+  })
+}
+
+test "whatever fails, a plumber who is told that a repair is over can rely on it" {
+  with_elm(() => {
+    _ = send("ann", "CLOSE elm leak top-floor")
+    replies = simulate(() => tasks.map(["ann", "office"], who => send(who, "FINISH elm leak")))
+
+    sign_in("later", "ann")
+    if replies.any(reply => reply.has("OK 1") or reply.has("ERR no-repair leak")) {
+      expect send("later", "REPAIRS elm") == ["OK 0"]
+    }
+  })
+}
+
 test "nobody is told of a change that couldn't be saved" {
   with_elm(() => {
     subscribe("2E")
