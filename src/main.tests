@@ -259,6 +259,18 @@ test "a subscription outlasts its apartment's absence from the plan" {
   })
 }
 
+test "a subscription outlasts any other request on its connection" {
+  with_elm(() => {
+    subscribe("lodge")
+    sign_in("lodge", "ann")
+    for request in ["PING", "SUBSCRIBE elm 3", "REPAIRS elm", "FINISH elm leak", "CLOSE elm"] {
+      expect send("lodge", request).size == 1
+    }
+
+    expect send("lodge", "CLOSE elm leak stopcock").last() == "NOTICE elm lodge cold off unknown"
+  })
+}
+
 test "one connection can listen to 64 apartments" {
   with_server(() => {
     _ = load("office", "elm", elm_plan() + List.filled_by(65, i => "APARTMENT {i} top").join("\n"))

@@ -13,7 +13,7 @@ import ./protocol { Mode }
 import ./refusal { Refusal }
 import ./roster { Roster, Worker }
 import ./state { Change, Outcome, State, database }
-import ./subscriptions { Subscriptions }
+import ./subscriptions { Address, Subscriptions }
 
 const max_line_size = 4_096
 const memory_for_repairs = 32 << 20  // enough for a change to the largest building
@@ -115,6 +115,32 @@ fn Session.respond(
   // A request is carried out for whoever has signed in, and only a token changes who that is.
   claim before run(_, worker, _, _) { old @worker == some(worker) }
   claim @worker == old @worker or (last Roster.sign_in returned worker and @worker == some(worker))
+
+  // What's run is what was asked for, so a preview is never published. Its result is the reply.
+  claim before run(mode, _, building, change) {
+    last protocol.parse(line) returned request and match request {
+      :change(asked_mode, name, asked) =>
+        mode == asked_mode and building == name and identical(change, asked)
+      :load(asked_mode, name) => mode == asked_mode
+        and last names.parse(name) returned parsed
+        and building == parsed
+        and last read_plan returned plan
+        and identical(change, :load(plan))
+      else => false
+    }
+  }
+
+  claim if succeeds {
+    after protocol.parse(_) returned :change(_, _, _) | :load(_, _) {
+      last run returned lines and result == lines
+    }
+  }
+
+  // No request ends a subscription, and only subscribing alters what a device has heard.
+  claim Subscriptions.add called or identical(@subscriptions, old @subscriptions)
+  claim every address: Address {
+    if (old @subscriptions).listens_to(address) { @subscriptions.listens_to(address) }
+  }
 
   // The reply to a subscription is its notices, which come from what has been saved.
   claim before Subscriptions.add(_, state, _) {
