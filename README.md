@@ -9,7 +9,7 @@ A broker that works out from a building's pipes and valves which tenants should 
     export PLUMBER_TOKENS=ann:demo-token-for-ann,bo:demo-token-for-bo
     tmp/main --listen 127.0.0.1:7400 --data data
 
-In real use, make each token from 16 random bytes. The broker has no TLS, so keep it on a trusted network or behind a tunnel.
+In real use, make each token from 16 random bytes, written as one word. The broker has no TLS, so keep it on a trusted network or behind a tunnel.
 
 Then, in bash, load the sample building and listen as apartment 2E:
 
@@ -90,9 +90,11 @@ demo/elm.plan is an example. A `#` at the start of a word begins a comment.
 
 ### Limits
 
-A line has up to 4,096 bytes, and a connection up to 64 subscriptions. There may be 10,000 buildings, each with 20,000 points, 20,000 pipes, valves and heaters, 5,000 apartments, and 100 repairs of 200 valves. In a building at all of those limits, a change takes about 0.4 s, and other clients wait for it.
+A line that a client sends has up to 4,096 bytes, though a `REPAIR` line can reach about 13,200. A connection has up to 64 subscriptions. There may be 10,000 buildings, each with 20,000 points, 20,000 pipes, valves and heaters, 5,000 apartments, and 100 repairs of 200 valves. In a building at all of those limits, a change takes about 0.4 s, and other clients wait for it.
 
 The number of connections is about 2,700 for each GB of memory, or 70% of the limit on open files if that's fewer. One in 16 is kept for workers. Once the rest are taken, a new client gets `BYE full` unless its first request is `AUTH`.
+
+Every plan is kept in memory. Add more once the log warns that half is used, since beyond that a crowd of stalled clients can make a plumber's change fail.
 
 ## What's proved
 
@@ -101,18 +103,19 @@ A *route* runs from a main to an apartment's cold or hot water, and passes no sh
 **What tenants hear**
 - No notice says that water is off where there's a route, or that it's on or back where there's none. So no return is announced while any repair's valves still cut the apartment off.
 - Before a connection waits for a request, it's sent one notice for each supply of its apartments that differs from what it last heard, and nothing else. So a device that last heard of water that has lost its route is told that it's off.
+- No request ends a subscription.
 - The reply to a subscription says how each of that apartment's supplies stands. It depends on no other saved data, so it gives away no repair or plumber, and nor does a refusal.
 - Hot water has no route unless one of the heaters that lead to it has cold supply. Every plan that's loaded has only cold mains, and joins cold to hot only by heaters.
 - The time in a notice is the first expected end of a repair that leaves the apartment a route, and is `unknown` only if there's no such end.
 
 **What a change does**
 - It's saved just as it was asked for, and alters no other repair or building. A refused one alters nothing.
-- It isn't refused if its sender may make it, its valves and its repair are there, its time hasn't passed, and it's within the limits even if a valve that's named again counts twice. A checked plan is accepted if there's room and it keeps the valves that are held.
+- Unless the disk fails or memory is short, it isn't refused if its sender may make it, its valves and its repair are there, its time hasn't passed, and it's within the limits even if a valve that's named again counts twice. A checked plan is accepted if there's room and it keeps the valves that are held.
 - Its audience has one true notice for each supply that it changes, and no others.
 - It's made for whoever signed in on that connection, and is only confirmed once the store reports it saved.
 - Only staff add a building or alter its network, and a plumber can't end or alter another's repair.
 - An overrun only withdraws times that have passed, and opens no valve.
-- A preview saves nothing, and gives the audience or the refusal that the change would get from the same saved data at the same time.
+- A preview saves nothing, and gives the audience or the refusal that the change would get from the same saved data at the same time. It doesn't foresee a failure to save.
 
 **What's saved**
 - Whatever code writes to the store, each building's saved supplies are right for its saved plan and repairs, and there are none for an apartment that isn't in the plan. This is proved of a new store and of every change to one. It isn't checked as the broker runs, or when it reads its data back.
@@ -122,15 +125,16 @@ A *route* runs from a main to an apartment's cold or hot water, and passes no sh
 They rest on what Stet's libraries say of the store, and leave out a request that panics or runs out of memory or time. A notice is proved true of the saved data from which it was made, so one that waits behind a slow reader may be out of date until the next arrives.
 
 These are only tested:
-- Reading requests, and the wording of replies and notices.
+- Reading requests, and the wording of replies and notices, including the `ERR` for a change that wasn't saved.
 - That a network has just the pipes that its plan lists, and the other reasons to refuse a plan.
-- Which token belongs to whom, and that `REPAIRS` needs one.
+- Which token belongs to whom, the limit on guesses, and that `REPAIRS` needs a token.
 - Refusing a valve that isn't there or isn't held, a time that has passed, or more than a limit allows.
 - `KEEP-SHUT` lines.
 - That a waiting connection is woken when its supply changes, and that overruns are noticed.
 - That a confirmed change survives a crash or a bad disk.
+- That devices, strangers and plans leave a plumber a connection and enough memory.
 
-src/model.tests is a slow model with two buildings, three workers, two devices, and plans whose mains, valves and apartments come, go and move. src/state.tests compares the saved state with it, and src/main.tests compares the whole broker's replies and notices with it, through power failures. test/largest.py runs the largest building through the built program.
+src/model.tests is a slow model with two buildings, three workers, two devices, and plans whose mains, valves and apartments come, go and move. src/state.tests compares the saved state with it, and src/main.tests compares the whole broker's replies and notices with it, through power failures. test/largest.py runs the largest building through the built program, test/crowd.py fills its connections, and test/memory.py fills its memory.
 
 ## The code
 
