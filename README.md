@@ -94,7 +94,7 @@ A line that a client sends has up to 4,096 bytes, though a `REPAIR` line can rea
 
 The number of connections is about 2,700 for each GB of memory, or 70% of the limit on open files if that's fewer. One in 16 is kept for workers. Once the rest are taken, a new client gets `BYE full` unless its first request is `AUTH`.
 
-Every plan is kept in memory. Add more once the log warns that half is used, since beyond that a crowd of stalled clients can make a plumber's change fail.
+Every plan is kept in memory. Give the broker more memory once its log warns that half is used, since beyond that a crowd of stalled clients can make a plumber's change fail.
 
 ## What's proved
 

@@ -40,7 +40,7 @@ def peak_megabytes(server):
 
 
 def stalled_devices_leave_memory_for_a_plumber(message):
-    """The listener gives connections half of memory, so all of them together have to fit in that."""
+    """The listener gives connections half of memory, so together they have to fit in that."""
     with new_broker(megabytes=MEGABYTES) as (server, office):
         office.request(f"LOAD {BUILDING}", *plan(APARTMENTS), "END")
         before = peak_megabytes(server)
