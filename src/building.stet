@@ -1,5 +1,7 @@
 // A building's network, and the repairs that are under way in it. A valve is shut for as long as
 // any repair holds it, as if each plumber had hung a lock on it.
+part bookings
+
 import server/store
 import ./names { Name }
 import ./network { Network }
@@ -30,7 +32,13 @@ pub fn Action.until(self) -> Moment? {
 // A valve, and a repair that holds it shut.
 pub data Hold { valve: Name, repair: Name, plumber: Name }
 
-pub type Building { pub readonly network: Network, pub readonly repairs: Map<Name, Repair> = Map() }
+pub type Building {
+  pub readonly network: Network,
+  pub readonly repairs: Map<Name, Repair> = Map(),
+  pub readonly bookings: Map<Name, Booking> = Map(),
+}
+  // So a booking can become a repair without taking another's place.
+  claim every name, _ in @bookings { not @repairs.has(name) }
 
 pub Building is store.Row
 
@@ -80,15 +88,21 @@ pub fn Building.forget_past_ends(edit self, now: Moment) {
   }
 }
 
-// Repairs carry over to the new network, so it has to have every valve that they hold.
+// Repairs and bookings carry over to the new network, so it has to have all of their valves.
 pub fn Building.replace_network(edit self, network: Network) {
   claim succeeds == (old self).can_move_to(network)
   claim if succeeds { identical(@network, network) }
-  claim identical(@repairs, old @repairs)
+  claim identical(@repairs, old @repairs) and identical(@bookings, old @bookings)
 
   valves = network.valves()
   for valve in @shut_valves() {
     if not valves.has(valve) { fail Refusal.valve_held(valve) }
+  }
+
+  for _, booking in @bookings {
+    for valve in booking.valves {
+      if not valves.has(valve) { fail Refusal.valve_held(valve) }
+    }
   }
 
   @network = network
@@ -96,12 +110,12 @@ pub fn Building.replace_network(edit self, network: Network) {
 
 // Returns the holds that other repairs still have on the valves that this one let go.
 pub fn Building.act(edit self, worker: Worker, name: Name, action: Action) -> List<Hold> {
-  // Nothing that's done in one repair alters another, or the network.
+  // Nothing that's done in one repair alters another, a booking or the network.
   claim every other: Name {
     other == name or identical(@repairs.get(other), (old @repairs).get(other))
   }
 
-  claim identical(@network, old @network)
+  claim identical(@network, old @network) and identical(@bookings, old @bookings)
 
   // No plumber can end or alter another's repair.
   claim if (old @repairs).get(name) is some(repair)
@@ -148,6 +162,7 @@ pub fn Building.act(edit self, worker: Worker, name: Name, action: Action) -> Li
 fn Building.repair_for(self, worker: Worker, name: Name, action: Action) -> Repair {
   repair = @repairs.get(name) else {
     if action is not :close(_, _) { fail Refusal.no_repair(name) }
+    if @bookings.has(name) { fail Refusal.duplicate(name) }
     if @repairs.size >= max_repairs { fail Refusal.too_many(:repairs) }
     return Repair { plumber: worker.name }
   }
@@ -194,6 +209,7 @@ pub spec fn Building.has_taken(
   action: Action,
 ) -> Bool {
   identical(@network, before.network)
+    and identical(@bookings, before.bookings)
     and (every other: Name {
       other == name or identical(@repairs.get(other), before.repairs.get(other))
     })
@@ -225,7 +241,7 @@ spec fn is_next(was: Repair, action: Action, next: Repair?) -> Bool {
 pub spec fn Building.has_to_accept(self, worker: Worker, name: Name, action: Action) -> Bool {
   if action is :close(valves, _) {
     return (every valve in valves { @network.has_valve(valve) }) and match @repairs.get(name) {
-      none => @repairs.size < 100 and valves.size <= 200
+      none => not @bookings.has(name) and @repairs.size < 100 and valves.size <= 200
       some(repair) => repair.plumber == worker.name and repair.valves.size + valves.size <= 200
     }
   }
@@ -237,11 +253,14 @@ pub spec fn Building.has_to_accept(self, worker: Worker, name: Name, action: Act
     }
 }
 
-// The network has every valve that a repair holds.
+// The network has every valve that a repair holds, or that's booked.
 pub spec fn Building.can_move_to(self, network: Network) -> Bool {
-  every _, repair in @repairs {
+  (every _, repair in @repairs {
     every valve in repair.valves { network.has_valve(valve) }
-  }
+  })
+    and every _, booking in @bookings {
+      every valve in booking.valves { network.has_valve(valve) }
+    }
 }
 
 // This building is `before`, without the times that have come, and with nothing else changed.

@@ -66,3 +66,20 @@ test "a building has room for 100 repairs, and a repair for 200 valves" {
   expect elm.act(ann, "r0", :close(copy valves[..200], none)) == []
   expect elm.act(ann, "r0", :close(["v200"], none)) fails :too_many(:valves)
 }
+
+fn hour(n: Int) -> Moment { Moment.epoch() + 1h * n }
+
+test "a booking has room for 200 valves, however often they're named" {
+  valves = List.filled_by(201, i => names.parse("v{i}"))
+  var elm =
+    Building(network_of(elm_plan() + valves.map(valve => "VALVE {valve} west east").join("\n")))
+  elm.arrange(ann, "tap", :book(valves[..200] + ["v0"], hour(9), hour(12)), hour(0))
+  expect elm.arrange(ann, "tap", :book(valves, hour(9), hour(12)), hour(0)) fails :too_many(:valves)
+  expect elm.bookings["tap"].valves.keys() == valves[..200]
+}
+
+test "a booking can't be made from this very moment" {
+  var elm = elm_with_leak()
+  expect elm.arrange(ann, "tap", :book(["tie"], hour(9), hour(12)), hour(9)) fails :past_time
+  elm.arrange(ann, "tap", :book(["tie"], hour(9), hour(12)), hour(9) - 1us)
+}

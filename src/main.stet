@@ -27,10 +27,11 @@ claim never uses talk.run except [talk.Session.respond]
 claim never uses building.Building.new except [state.State.apply]
 claim never uses building.Building.replace_network except [state.State.apply]
 claim never uses building.Building.act except [state.State.apply]
+claim never uses building.Building.arrange except [state.State.apply]
 
 data Options is cli.Cli {
   listen: net.Address,  // where clients connect
-  data: cli.File?,      // the folder that holds the networks and repairs (data by default)
+  data: cli.File?,      // the folder that holds all that's saved (data by default)
 }
 
 fn serve(address: net.Address, workers: Roster) {

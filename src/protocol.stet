@@ -1,6 +1,6 @@
 // The words of requests and replies. README.md describes them.
 import time
-import ./building { Action, Repair }
+import ./building { Action, Arrangement, Booking, Repair }
 import ./names { Name }
 import ./notices { Notice }
 import ./refusal { Refusal }
@@ -9,6 +9,7 @@ import ./subscriptions { Address }
 
 const commands: [Str] = [
   "PING", "SUBSCRIBE", "AUTH", "REPAIRS", "PREVIEW", "LOAD", "CLOSE", "OPEN", "EXPECT", "FINISH",
+  "BOOKINGS", "BOOK", "CANCEL",
 ]
 
 pub type Mode = publish | preview
@@ -18,6 +19,7 @@ pub type Request =
   | subscribe(Address)
   | sign_in(token: Text)
   | list_repairs(building: Name)
+  | list_bookings(building: Name)
   | load(mode: Mode, building: Text)  // The name is checked once the plan's lines have been read.
   | change(mode: Mode, building: Name, change: Change)
 
@@ -30,6 +32,7 @@ pub fn parse(line: Str) -> Request {
     }
     ["AUTH", token] => :sign_in(token)
     ["REPAIRS", building] => :list_repairs(names.parse(building))
+    ["BOOKINGS", building] => :list_bookings(names.parse(building))
     ["PREVIEW", ..] => parse_change(:preview, words[1..])
     [command, ..] if commands.has(command) => parse_change(:publish, words)
     else => fail Refusal.unknown_command
@@ -39,6 +42,7 @@ pub fn parse(line: Str) -> Request {
 fn parse_change(mode: Mode, words: [Str]) -> Request {
   action: Action = match words {
     ["LOAD", ..] => return :load(mode, words[1..].join(" "))
+    ["BOOK" | "CANCEL", ..] => return parse_arrangement(mode, words)
     ["CLOSE", _, _, _, ..] => match words[words.size - 1].strip_prefix("until=") {
       none => :close(words[3..].map(names.parse), none)
       some(_) if words.size == 4 => fail Refusal.syntax
@@ -52,6 +56,20 @@ fn parse_change(mode: Mode, words: [Str]) -> Request {
   }
 
   :change(mode, names.parse(words[1]), :act(names.parse(words[2]), action))
+}
+
+fn parse_arrangement(mode: Mode, words: [Str]) -> Request {
+  action: Arrangement = match words {
+    ["BOOK", _, _, _, _, _, ..] => {
+      from = words[words.size - 2].strip_prefix("from=") else fail Refusal.syntax
+      until = words[words.size - 1].strip_prefix("until=") else fail Refusal.syntax
+      :book(words[3..words.size - 2].map(names.parse), parse_time(from), parse_time(until))
+    }
+    ["CANCEL", _, _] => :cancel
+    else => fail Refusal.syntax
+  }
+
+  :change(mode, names.parse(words[1]), :arrange(names.parse(words[2]), action))
 }
 
 fn parse_time(word: Str) -> Moment { time.parse(word) else fail Refusal.bad_time }
@@ -82,6 +100,12 @@ fn notice_words(notice: Notice) -> Text {
 }
 
 pub fn repair_line(name: Name, repair: Repair) -> Text {
-  "REPAIR {name} {repair.plumber} {time_word(repair.until)}"
-    + repair.valves.keys().map(valve => " {valve}").join("")
+  "REPAIR {name} {repair.plumber} {time_word(repair.until)}" + valve_words(repair.valves)
 }
+
+pub fn booking_line(name: Name, booking: Booking) -> Text {
+  "BOOKING {name} {booking.plumber} {time_word(booking.from)} {time_word(booking.until)}"
+    + valve_words(booking.valves)
+}
+
+fn valve_words(valves: Set<Name>) -> Text { valves.keys().map(valve => " {valve}").join("") }

@@ -15,6 +15,16 @@ test "a malformed request is told what's wrong" {
     ("CLOSE elm leak tie until=2027-03-01T12:00:00", "bad-time"),
     ("EXPECT elm leak noon", "bad-time"),
     ("EXPECT elm leak 9999-12-31T23:59:59-01:00", "bad-time"),
+    ("BOOK elm x from=2040-05-01T09:00:00Z until=2040-05-01T12:00:00Z", "syntax"),
+    ("BOOK elm x tie top-floor from=2040-05-01T09:00:00Z", "syntax"),
+    ("BOOK elm x tie top-floor until=2040-05-01T12:00:00Z", "syntax"),
+    ("BOOK elm x tie until=2040-05-01T12:00:00Z from=2040-05-01T09:00:00Z", "syntax"),
+    ("BOOK elm x tie from=2040-05-01T09:00:00Z until=unknown", "bad-time"),
+    ("BOOK elm x a,b from=2040-05-01T09:00:00Z until=2040-05-01T12:00:00Z", "bad-name"),
+    ("BOOK", "syntax"),
+    ("CANCEL elm x tie", "syntax"),
+    ("BOOKINGS", "syntax"),
+    ("PREVIEW BOOKINGS elm", "syntax"),
     ("PREVIEW", "syntax"),
     ("PREVIEW PING", "syntax"),
     ("PREVIEW PREVIEW FINISH elm leak", "syntax"),

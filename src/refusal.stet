@@ -1,7 +1,16 @@
 // Why a request was refused. A refused request changes nothing.
 import ./names { Name }
 
-pub type Quota = buildings | points | links | apartments | repairs | valves | subscriptions | tries
+pub type Quota =
+  | buildings
+  | points
+  | links
+  | apartments
+  | repairs
+  | bookings
+  | valves
+  | subscriptions
+  | tries
 
 pub type Refusal =
   | unknown_command
@@ -12,16 +21,17 @@ pub type Refusal =
   | bad_time
   | past_time
   | too_many(Quota)
-  | duplicate(Name)    // A plan gives a name twice, or joins a point to itself.
+  | duplicate(Name)    // A name is already in use, or a plan joins a point to itself.
   | no_point(Name)     // A plan uses a point that it hasn't declared.
   | wrong_side(Name)   // A plan has a hot point where a cold one belongs, or the reverse.
   | unconnected(Name)  // A point would have no water even with every valve open.
   | no_apartments
   | on_line(Int, Refusal)  // Which line of a plan is wrong, counting from 1.
-  | valve_held(Name)       // A plan leaves out a valve that a repair holds.
+  | valve_held(Name)       // A plan leaves out a valve that a repair holds, or that's booked.
   | no_building(Name)
   | no_apartment(Name)
   | no_repair(Name)
+  | no_booking(Name)
   | no_valve(Name)
   | not_held(Name)  // The repair doesn't hold this valve, so it can't open it.
   | not_yours(plumber: Name)
@@ -47,6 +57,7 @@ pub fn Refusal.words(self) -> Text {
     :no_building(name) => "no-building {name}"
     :no_apartment(name) => "no-apartment {name}"
     :no_repair(name) => "no-repair {name}"
+    :no_booking(name) => "no-booking {name}"
     :no_valve(name) => "no-valve {name}"
     :not_held(name) => "not-held {name}"
     :not_yours(plumber) => "not-yours {plumber}"

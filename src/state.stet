@@ -1,7 +1,7 @@
 // What the broker saves.
 import server/saved_state
 import server/store
-import ./building { Action, Building, Hold }
+import ./building { Action, Arrangement, Building, Hold }
 import ./names { Name }
 import ./network { Side, Tap }
 import ./notices { Notice, Supplies, Supply }
@@ -52,7 +52,10 @@ pub proof fn always_valid(before: State, after: State) {
   claim if before.is_valid() and after.has_traced_edits(before) { after.is_valid() }
 }
 
-pub type Change = load(CheckedPlan) | act(repair: Name, action: Action)
+pub type Change =
+  | load(CheckedPlan)
+  | act(repair: Name, action: Action)
+  | arrange(booking: Name, action: Arrangement)
 
 // Who is told about a change, and which of the valves that it let go have to stay shut.
 pub data Outcome { audience: List<Notice>, holds: List<Hold> = [] }
@@ -126,6 +129,15 @@ pub fn State.apply(edit self, worker: Worker, name: Name, change: Change, now: M
     }
   }
 
+  // Nor alter, start or cancel another's booking.
+  claim if worker.role is :plumber and (old @buildings).row(name) is some(before) {
+    every job, booking in before.bookings {
+      booking.plumber == worker.name
+        or (@buildings.row(name) is some(after)
+          and identical(after.bookings.get(job), some(booking)))
+    }
+  }
+
   match change {
     :load(plan) => {
       worker.check_may_load()
@@ -142,6 +154,11 @@ pub fn State.apply(edit self, worker: Worker, name: Name, change: Change, now: M
       var building = @building(name)
       holds = building.act(worker, repair, action)
       Outcome { audience: @save(name, building), holds }
+    }
+    :arrange(booking, action) => {
+      var building = @building(name)
+      building.arrange(worker, booking, action, now)
+      Outcome { audience: @save(name, building) }
     }
   }
 }
@@ -239,6 +256,8 @@ spec fn State.has_to_accept(self, worker: Worker, name: Name, change: Change, no
     :act(repair, action) => @buildings.row(name) is some(building)
       and building.has_to_accept(worker, repair, action)
       and if action is :close(_, some(end)) | :reschedule(some(end)) { end > now }
+    :arrange(booking, action) => @buildings.row(name) is some(building)
+      and building.has_to_arrange(worker, booking, action, now)
   }
 }
 
@@ -247,11 +266,14 @@ spec fn State.has_made(self, before: State, worker: Worker, name: Name, change: 
   building = @buildings.row(name) else return false
   match change {
     :load(plan) => identical(building.network, plan.network) and match before.buildings.row(name) {
-      none => building.repairs.is_empty()
-      some(was) => identical(building.repairs, was.repairs)
+      none => building.repairs.is_empty() and building.bookings.is_empty()
+      some(was) =>
+        identical(building.repairs, was.repairs) and identical(building.bookings, was.bookings)
     }
     :act(repair, action) =>
       before.buildings.row(name) is some(was) and building.has_taken(was, worker, repair, action)
+    :arrange(booking, action) => before.buildings.row(name) is some(was)
+      and building.has_arranged(was, worker, booking, action)
   }
 }
 

@@ -179,6 +179,11 @@ fn Session.respond(
       _ = @signed_in()
       database.state().building(building).repairs.map(protocol.repair_line)
     }
+    :list_bookings(building) => {
+      _ = @signed_in()
+      diary = database.state().building(building).diary()
+      diary.map(((name, booking)) => protocol.booking_line(name, booking))
+    }
   }
 }
 
