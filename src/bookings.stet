@@ -9,10 +9,11 @@ pub data Booking { plumber: Name, valves: Set<Name>, from: Moment, until: Moment
 // What a worker does with one booking.
 pub type Arrangement =
   | book(valves: List<Name>, from: Moment, until: Moment)  // This replaces the booking whole.
+  | start                                                  // The booking becomes a repair.
   | cancel
 
 pub fn Building.arrange(edit self, worker: Worker, name: Name, action: Arrangement, now: Moment) {
-  // No plumber can alter or cancel another's booking, and staff can only cancel it.
+  // No plumber can alter, start or cancel another's booking, and staff can only cancel it.
   claim if (old @bookings).get(name) is some(booking)
       and booking.plumber != worker.name
       and (worker.role is :plumber or action is not :cancel) {
@@ -37,6 +38,15 @@ pub fn Building.arrange(edit self, worker: Worker, name: Name, action: Arrangeme
       booking = Booking { plumber: worker.name, valves: Set.of(valves), from, until }
       if booking.valves.size > max_valves_per_repair { fail Refusal.too_many(:valves) }
       @bookings[name] = booking
+    }
+    :start => {
+      booking = @booking(name)
+      booking.check_made_by(worker)
+      if booking.until <= now { fail Refusal.past_time }
+      if @repairs.size >= max_repairs { fail Refusal.too_many(:repairs) }
+      repair = Repair { plumber: booking.plumber, valves: booking.valves, until: booking.until }
+      @bookings.retain((other, _) => other != name)
+      @repairs[name] = repair
     }
     :cancel => {
       booking = @booking(name)
@@ -63,7 +73,8 @@ fn Booking.check_made_by(self, worker: Worker) {
 
 // ## What each change has to do
 
-// This building is `before`, with that one booking made or dropped, and nothing else changed.
+// This building is `before`, with that one booking made, started or dropped, and nothing else
+// changed.
 pub spec fn Building.has_arranged(
   self,
   before: Building,
@@ -80,6 +91,16 @@ pub spec fn Building.has_arranged(
         and @bookings.get(name) is some(booking)
         and (booking.plumber, booking.from, booking.until) == (worker.name, from, until)
         and every valve: Name { booking.valves.has(valve) == valves.has(valve) }
+      :start => before.bookings.get(name) is some(booking)
+        and not @bookings.has(name)
+        and not before.repairs.has(name)
+        and @repairs.get(name) is some(repair)
+        and repair.plumber == booking.plumber
+        and repair.until == some(booking.until)
+        and identical(repair.valves, booking.valves)
+        and every other: Name {
+          other == name or identical(@repairs.get(other), before.repairs.get(other))
+        }
       :cancel => identical(@repairs, before.repairs) and not @bookings.has(name)
     }
 }
@@ -99,6 +120,7 @@ pub spec fn Building.has_to_arrange(
       and (is_theirs or (not @bookings.has(name) and @bookings.size < 50))
       and valves.size <= 200
       and every valve in valves { @network.has_valve(valve) }
+    :start => is_theirs and now < @bookings[name].until and @repairs.size < 100
     :cancel => is_theirs or (@bookings.has(name) and worker.role is :staff)
   }
 }

@@ -72,7 +72,8 @@ pub fn Building.shut_valves(self) -> Set<Name> {
   shut
 }
 
-// A repair that has overrun goes on holding its valves, but nobody knows for how long.
+// A repair that has overrun goes on holding its valves, but nobody knows for how long. A booking
+// that was never started is dropped.
 pub fn Building.forget_past_ends(edit self, now: Moment) {
   // Time alone never opens a valve.
   claim every name: Name {
@@ -86,6 +87,8 @@ pub fn Building.forget_past_ends(edit self, now: Moment) {
   for _, edit repair in @repairs {
     if repair.until is some(end) and end <= now { repair.until = none }
   }
+
+  @bookings.retain((_, booking) => booking.until > now)
 }
 
 // Repairs and bookings carry over to the new network, so it has to have all of their valves.
@@ -263,15 +266,21 @@ pub spec fn Building.can_move_to(self, network: Network) -> Bool {
     }
 }
 
-// This building is `before`, without the times that have come, and with nothing else changed.
+// This building is `before`, without the times that have come and the bookings that have run out,
+// and with nothing else changed.
 pub spec fn Building.has_forgotten(self, before: Building, now: Moment) -> Bool {
-  identical(@network, before.network) and every name: Name {
-    match before.repairs.get(name) {
-      none => not @repairs.has(name)
-      some(was) => {
-        has_passed = was.until is some(end) and end <= now
-        is_next(was, :reschedule(if has_passed { none } else { was.until }), @repairs.get(name))
+  identical(@network, before.network)
+    and (every name: Name {
+      has_run_out = before.bookings.get(name) is some(booking) and booking.until <= now
+      identical(@bookings.get(name), if has_run_out { none } else { before.bookings.get(name) })
+    })
+    and every name: Name {
+      match before.repairs.get(name) {
+        none => not @repairs.has(name)
+        some(was) => {
+          has_passed = was.until is some(end) and end <= now
+          is_next(was, :reschedule(if has_passed { none } else { was.until }), @repairs.get(name))
+        }
       }
     }
-  }
 }

@@ -83,3 +83,25 @@ test "a booking can't be made from this very moment" {
   expect elm.arrange(ann, "tap", :book(["tie"], hour(9), hour(12)), hour(9)) fails :past_time
   elm.arrange(ann, "tap", :book(["tie"], hour(9), hour(12)), hour(9) - 1us)
 }
+
+test "a booking can be started early or late, but not once its end has come" {
+  var elm = Building(network_of(elm_plan()))
+  elm.arrange(ann, "tap", :book(["tie", "stopcock"], hour(9), hour(12)), hour(0))
+  expect elm.shut_valves().is_empty()
+  expect elm.arrange(ann, "tap", :start, hour(12)) fails :past_time
+  expect elm.arrange(each(bo, office), "tap", :start, hour(9)) fails :not_yours("ann")
+
+  elm.arrange(ann, "tap", :start, each(hour(1), hour(11)))
+  expect elm.repairs["tap"]
+    == Repair { plumber: "ann", valves: Set.of(["tie", "stopcock"]), until: hour(12) }
+  expect elm.arrange(ann, "tap", :start, hour(11)) fails :no_booking("tap")
+}
+
+test "a booking can't be started as a 101st repair" {
+  var elm = elm_with_leak()
+  for i in 1..100 { _ = elm.act(ann, "r{i}", :close(["tie"], none)) }
+  elm.arrange(ann, "tap", :book(["tie"], hour(9), hour(12)), hour(0))
+  expect elm.arrange(ann, "tap", :start, hour(9)) fails :too_many(:repairs)
+  _ = elm.act(ann, "leak", :finish)
+  elm.arrange(ann, "tap", :start, hour(9))
+}

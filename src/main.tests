@@ -139,6 +139,7 @@ test "a client that hasn't signed in can't see or change a repair or a booking" 
       "REPAIRS elm",
       "PREVIEW CLOSE elm x tie",
       "BOOK elm x tie from={t(9)} until={t(12)}",
+      "START elm x",
       "CANCEL elm x",
       "BOOKINGS elm",
     ] {
@@ -541,6 +542,7 @@ test "a request about a booking is told why it's refused" {
       ("BOOK elm leak tie from={t(9)} until={t(12)}", "ERR duplicate leak"),
       ("CLOSE elm tap tie", "ERR duplicate tap"),
       ("FINISH elm tap", "ERR no-repair tap"),
+      ("START elm leak", "ERR no-booking leak"),
       ("CANCEL elm leak", "ERR no-booking leak"),
       ("BOOK elm x tie from={t(9)} until={t(9)}", "ERR bad-time"),
       ("BOOK elm x tie from=2020-05-01T09:00:00Z until={t(9)}", "ERR past-time"),
@@ -567,6 +569,47 @@ test "a new plan has to keep a booked valve, which never causes a KEEP-SHUT" {
     expect send("ann", "CLOSE elm leak tie") == ["OK 0"]
       and send("ann", "FINISH elm leak") == ["OK 0"]
     expect send("bo", "BOOKINGS elm") == ["OK 1", "BOOKING rust bo {t(9)} {t(12)} tie"]
+  })
+}
+
+test "when a booking is started and canceled at once, just one of those happens" {
+  with_elm(() => {
+    expect book("ann", "leak tie", 9, 12) == ["OK 0"]
+    (started, canceled) = simulate(
+      only: [],
+      () => tasks.all(() => send("ann", "START elm leak"), () => send("office", "CANCEL elm leak")),
+    )
+    expect [started, canceled].sorted() == [["ERR no-booking leak"], ["OK 0"]]
+    expect send("bo", "REPAIRS elm").has("REPAIR leak ann {t(12)} tie") == (started == ["OK 0"])
+  })
+}
+
+test "whatever fails, a booking that's being started is either a booking or a repair" {
+  with_elm(() => {
+    expect book("ann", "leak tie", 9, 12) == ["OK 0"]
+    reply = simulate(() => send("ann", "START elm leak"))
+
+    sign_in("later", "ann")
+    lists = send("later", "BOOKINGS elm\nREPAIRS elm")
+    if lists != ["OK 0", "OK 1", "REPAIR leak ann {t(12)} tie"] {
+      expect lists == ["OK 1", "BOOKING leak ann {t(9)} {t(12)} tie", "OK 0"] and reply != ["OK 0"]
+    }
+  })
+}
+
+test "a booking that runs out while the broker is down is dropped" {
+  with_elm(() => {
+    _ = send("ann", "BOOK elm tap top-floor from={at("09:10")} until={at("09:20")}")
+    _ = send("ann", "BOOK elm late tie from={at("09:10")} until={at("12:00")}")
+    power_loss()
+    move_clock(1h)
+    start([])
+    wait(10s)
+    sign_in("later", "ann")
+    expect send("later", "BOOKINGS elm")
+      == ["OK 1", "BOOKING late ann {at("09:10")} {at("12:00")} tie"]
+    expect send("2E", "SUBSCRIBE elm 2E")
+      == ["OK 2", "NOTICE elm 2E cold on", "NOTICE elm 2E hot on"]
   })
 }
 

@@ -1,4 +1,5 @@
-// Withdraws the times that repairs have missed, so that no tenant is left with one that has passed.
+// Withdraws the times that repairs have missed, and the bookings that nobody started, so that no
+// tenant is left with an end that has passed.
 import tasks
 import server/rules
 import ./state { database }

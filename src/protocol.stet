@@ -9,7 +9,7 @@ import ./subscriptions { Address }
 
 const commands: [Str] = [
   "PING", "SUBSCRIBE", "AUTH", "REPAIRS", "PREVIEW", "LOAD", "CLOSE", "OPEN", "EXPECT", "FINISH",
-  "BOOKINGS", "BOOK", "CANCEL",
+  "BOOKINGS", "BOOK", "START", "CANCEL",
 ]
 
 pub type Mode = publish | preview
@@ -42,7 +42,7 @@ pub fn parse(line: Str) -> Request {
 fn parse_change(mode: Mode, words: [Str]) -> Request {
   action: Action = match words {
     ["LOAD", ..] => return :load(mode, words[1..].join(" "))
-    ["BOOK" | "CANCEL", ..] => return parse_arrangement(mode, words)
+    ["BOOK" | "START" | "CANCEL", ..] => return parse_arrangement(mode, words)
     ["CLOSE", _, _, _, ..] => match words[words.size - 1].strip_prefix("until=") {
       none => :close(words[3..].map(names.parse), none)
       some(_) if words.size == 4 => fail Refusal.syntax
@@ -65,6 +65,7 @@ fn parse_arrangement(mode: Mode, words: [Str]) -> Request {
       until = words[words.size - 1].strip_prefix("until=") else fail Refusal.syntax
       :book(words[3..words.size - 2].map(names.parse), parse_time(from), parse_time(until))
     }
+    ["START", _, _] => :start
     ["CANCEL", _, _] => :cancel
     else => fail Refusal.syntax
   }

@@ -22,6 +22,7 @@ test "a malformed request is told what's wrong" {
     ("BOOK elm x tie from=2040-05-01T09:00:00Z until=unknown", "bad-time"),
     ("BOOK elm x a,b from=2040-05-01T09:00:00Z until=2040-05-01T12:00:00Z", "bad-name"),
     ("BOOK", "syntax"),
+    ("START elm", "syntax"),
     ("CANCEL elm x tie", "syntax"),
     ("BOOKINGS", "syntax"),
     ("PREVIEW BOOKINGS elm", "syntax"),

@@ -17,9 +17,9 @@ data BuildingIndexes { first_end: store.Index<Moment> }
 
 BuildingIndexes is store.Indexes<Name, Building> {
   fn add_keys(edit self, _name: Name, building: Building) {
-    if building.repairs.filter_map((_, repair) => repair.until).min() is some(first) {
-      @first_end.add(first)
-    }
+    ends = building.repairs.filter_map((_, repair) => repair.until)
+      + building.bookings.map((_, booking) => booking.until)
+    if ends.min() is some(first) { @first_end.add(first) }
   }
 }
 
@@ -190,7 +190,7 @@ pub fn preview_is_exact(
   foreseen == (state.apply(worker, name, change, now) catch _ { return false })
 }
 
-// The buildings in which a repair should have ended by now.
+// The buildings in which a repair or a booking should have ended by now.
 pub fn State.overdue(self, now: Moment) -> List<Name> {
   @buildings.all_by(it => it.first_end).through(now).keys()
 }
