@@ -4,6 +4,7 @@ import ./names { Name }
 import ./network { Point, Tap }
 import ./notices { Supplies, Supply }
 import ./supply { has_route, same_valves_same_routes, wet_points }
+import ./timetable { has_route_at }
 
 pub fn supplies(building: Building) -> Supplies {
   claim every tap: Tap { result.has(tap) == building.network.taps.has(tap) }
@@ -11,24 +12,34 @@ pub fn supplies(building: Building) -> Supplies {
     result.get(tap) is some(told) and is_right(building, point, told)
   }
 
-  shut = building.shut_valves()
-  wet = wet_points(building.network, shut)
-  proof same_valves_same_routes(building.network, shut.keys(), building.held_valves())
-  times = return_times(building)
+  forecasts = forecast_taps(building)
   var found = Supplies()
-  for tap, point in building.network.taps {
-    invariant every done, place in building.network.taps {
-      _rest.has(done) or (found.get(done) is some(told) and is_right(building, place, told))
-    }
-
-    supply: Supply = if wet.has(point) { :on } else { :off(times.get(point)) }
-    found[tap] = supply
-  }
-
+  for tap, point in building.network.taps { found[tap] = forecasts[point] }
   found
 }
 
+// Goes through the timetable, with one trace for each time at which a valve may be turned.
+fn forecast_taps(building: Building) -> Map<Point, Supply> {
+  shut = building.shut_valves()
+  wet_now = wet_points(building.network, shut)
+  proof same_valves_same_routes(building.network, shut.keys(), building.held_valves())
+  var forecasts = Map<Point, Supply>()
+  for _, point in building.network.taps {
+    forecasts[point] = if wet_now.has(point) { :on } else { :off(none) }
+  }
+
+  for time in timetable.turns(building) {
+    wet = timetable.wet_points_at(building, time)
+    for point, edit supply in forecasts {
+      if supply is :off(none) and wet.has(point) { supply = :off(time) }
+    }
+  }
+
+  forecasts
+}
+
 // A point is on exactly when it has a route from a main, past the valves of all repairs together.
+// Bookings play no part in that.
 pub spec fn is_right(building: Building, point: Point, told: Supply) -> Bool {
   opaque
 
@@ -39,22 +50,15 @@ pub spec fn is_right(building: Building, point: Point, told: Supply) -> Bool {
   }
 }
 
-// The point will have a route at that time. No repair's end gives it one sooner, or at all if
-// there's no time.
+// The point will have a route at that time. It has none sooner, or at all if there's no time.
 spec fn is_first_return(building: Building, point: Point, until: Moment?) -> Bool {
-  (if until is some(time) {
-    has_route(building.network, held_after(building, time), point)
-  }) and every _, repair in building.repairs { is_no_sooner(building, point, repair, until) }
-}
-
-spec fn is_no_sooner(building: Building, point: Point, repair: Repair, until: Moment?) -> Bool {
-  if repair.until is some(end) and has_route(building.network, held_after(building, end), point) {
-    until is some(time) and time <= end
+  (if until is some(end) { has_route_at(building, point, end) }) and every time: Moment {
+    if has_route_at(building, point, time) { until is some(end) and end <= time }
   }
 }
 
-// If one repair's valves are enough to cut a point off, then whatever the other repairs do, it has
-// no route now, nor at any time before that repair ends.
+// If one repair's valves are enough to cut a point off, then whatever other work does, it has no
+// route now, nor at any time before that repair ends.
 pub proof fn one_repair_keeps_it_off(
   building: Building,
   name: Name,
@@ -67,79 +71,6 @@ pub proof fn one_repair_keeps_it_off(
 
   claim not has_route(building.network, building.held_valves(), point)
   claim if not (repair.until is some(end) and end <= time) {
-    not has_route(building.network, held_after(building, time), point)
+    not has_route_at(building, point, time)
   }
-}
-
-// A supply can only return when a repair ends, so those are the times to try.
-fn return_times(building: Building) -> Map<Point, Moment> {
-  claim every point: Point { is_first_return(building, point, result.get(point)) }
-
-  var times = Map<Point, Moment>()
-  for _, repair in building.repairs {
-    invariant every point, time in times {
-      has_route(building.network, held_after(building, time), point)
-    }
-
-    invariant every point: Point {
-      every name, done in building.repairs {
-        _rest.has(name) or is_no_sooner(building, point, done, times.get(point))
-      }
-    }
-
-    end = repair.until else continue
-    shut = shut_after(building, end)
-    proof same_valves_same_routes(building.network, shut.keys(), held_after(building, end))
-    bring_forward(edit times, wet_points(building.network, shut), end)
-  }
-
-  times
-}
-
-// The valves that will still be shut after this time, if every repair ends when it's expected to.
-spec fn held_after(building: Building, time: Moment) -> [Name] {
-  opaque
-
-  claim every valve: Name {
-    result.has(valve) == any _, repair in building.repairs {
-      repair.valves.has(valve) and not (repair.until is some(end) and end <= time)
-    }
-  }
-
-  building.repairs.values()
-    .filter(repair => not (repair.until is some(end) and end <= time))
-    .flat_map(repair => repair.valves.keys())
-}
-
-fn shut_after(building: Building, time: Moment) -> Set<Name> {
-  claim every valve: Name { result.has(valve) == held_after(building, time).has(valve) }
-
-  var shut = Set<Name>()
-  for _, repair in building.repairs {
-    invariant every valve: Name {
-      shut.has(valve) == any name, done in building.repairs {
-        not _rest.has(name)
-          and done.valves.has(valve)
-          and not (done.until is some(end) and end <= time)
-      }
-    }
-
-    if repair.until is some(end) and end <= time { continue }
-    shut.add_all(repair.valves)
-  }
-
-  shut
-}
-
-fn bring_forward(edit times: Map<Point, Moment>, points: Set<Point>, time: Moment) {
-  claim every point: Point {
-    times.get(point)
-      == if points.has(point) {
-        some(min((old times).get(point) else time, time))
-      } else {
-        (old times).get(point)
-      }
-  }
-
-  for point in points { times[point] = min(times.get(point) else time, time) }
 }

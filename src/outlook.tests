@@ -36,3 +36,18 @@ test "closing another valve keeps the repair's time, unless it gives a new one" 
   _ = elm.act(ann, "leak", :close(["tie"], hour(12)))
   expect cold_in(elm, "1E") == :off(hour(12))
 }
+
+fn Building.book(edit self, name: Name, valve: Name, from: Int, until: Int) {
+  @arrange(bo, name, :book([valve], hour(from), hour(until)), hour(0))
+}
+
+test "booked work puts off a return only if it leaves no gap" {
+  var elm = Building(network_of(elm_plan()))
+  _ = elm.act(ann, "tap", :close(["top-floor"], hour(10)))
+  elm.book("later", "stopcock", 12, 14)
+  expect cold_in(elm, "2E") == :off(hour(10))
+  elm.book("sooner", "top-floor", 10, 11)
+  expect cold_in(elm, "2E") == :off(hour(11))
+  elm.book("sooner", "top-floor", 9, 12)
+  expect cold_in(elm, "2E") == :off(hour(14)) and cold_in(elm, "1E") == :on
+}
