@@ -5,6 +5,17 @@ import ./network { Tap }
 pub type Supply = on | off(until: Moment?)
 pub type Supplies = Map<Tap, Supply>
 
+// An unbroken stretch without water, from `start` up to `end`.
+pub data Spell { start: Moment, end: Moment }
+
+// The spells that each tap is warned of. A tap that has none is left out.
+pub type Warnings = Map<Tap, List<Spell>>
+
+// All that tenants are told of some taps.
+pub data Outlook { supplies: Supplies = Supplies(), warnings: Warnings = Warnings() }
+
+pub fn Outlook.warnings_of(self, tap: Tap) -> [Spell] { @warnings.get(tap) else [] }
+
 pub type News =
   | on  // The tap is new to the listener, and has water.
   | off(until: Moment?)

@@ -1,60 +1,58 @@
-// Which of a building's taps have water, and when the others should get it back.
+// Which of a building's taps have water, when the others should get it back, and what each is
+// warned of.
 import ./building { Building, Repair }
+import ./forecast
 import ./names { Name }
 import ./network { Point, Tap }
-import ./notices { Supplies, Supply }
-import ./supply { has_route, same_valves_same_routes, wet_points }
+import ./notices { Outlook, Spell, Supply }
+import ./supply { has_route }
 import ./timetable { has_route_at }
 
-pub fn supplies(building: Building) -> Supplies {
-  claim every tap: Tap { result.has(tap) == building.network.taps.has(tap) }
-  claim every tap, point in building.network.taps {
-    result.get(tap) is some(told) and is_right(building, point, told)
+pub fn of(building: Building) -> Outlook {
+  claim is_complete(building, result)
+
+  forecasts = forecast.of_taps(building, :all_work)
+  is_needed = not building.bookings.is_empty() and forecasts.any((_, it) => it.supply is :off(none))
+  fallbacks = if is_needed { forecast.of_taps(building, :bookings_alone) } else { Map() }
+  var found = Outlook {}
+  for tap, point in building.network.taps {
+    own = forecasts[point]
+    spells = if is_needed and own.supply is :off(none) {
+      fallbacks[point].spells
+    } else {
+      own.spells
+    }
+
+    found.supplies[tap] = own.supply
+    if not spells.is_empty() { found.warnings[tap] = spells }
   }
 
-  forecasts = forecast_taps(building)
-  var found = Supplies()
-  for tap, point in building.network.taps { found[tap] = forecasts[point] }
   found
 }
 
-// Goes through the timetable, with one trace for each time at which a valve may be turned.
-fn forecast_taps(building: Building) -> Map<Point, Supply> {
-  shut = building.shut_valves()
-  wet_now = wet_points(building.network, shut)
-  proof same_valves_same_routes(building.network, shut.keys(), building.held_valves())
-  var forecasts = Map<Point, Supply>()
-  for _, point in building.network.taps {
-    forecasts[point] = if wet_now.has(point) { :on } else { :off(none) }
-  }
-
-  for time in timetable.turns(building) {
-    wet = timetable.wet_points_at(building, time)
-    for point, edit supply in forecasts {
-      if supply is :off(none) and wet.has(point) { supply = :off(time) }
+// The outlook is right for each of the building's taps, and has no others.
+pub spec fn is_complete(building: Building, outlook: Outlook) -> Bool {
+  (every tap, _ in outlook.supplies { building.network.taps.has(tap) })
+    and (every tap, _ in outlook.warnings { building.network.taps.has(tap) })
+    and every tap, point in building.network.taps {
+      outlook.supplies.get(tap) is some(told)
+        and is_right(building, point, told, outlook.warnings_of(tap))
     }
-  }
-
-  forecasts
 }
 
 // A point is on exactly when it has a route from a main, past the valves of all repairs together.
-// Bookings play no part in that.
-pub spec fn is_right(building: Building, point: Point, told: Supply) -> Bool {
+// If its present spell has no end, it's warned of those that the bookings alone would give it.
+pub spec fn is_right(building: Building, point: Point, told: Supply, warnings: [Spell]) -> Bool {
   opaque
 
-  has_water = has_route(building.network, building.held_valves(), point)
-  match told {
-    :on => has_water
-    :off(until) => not has_water and is_first_return(building, point, until)
-  }
-}
-
-// The point will have a route at that time. It has none sooner, or at all if there's no time.
-spec fn is_first_return(building: Building, point: Point, until: Moment?) -> Bool {
-  (if until is some(end) { has_route_at(building, point, end) }) and every time: Moment {
-    if has_route_at(building, point, time) { until is some(end) and end <= time }
-  }
+  has_route(building.network, building.held_valves(), point) == (told is :on)
+    and if told is :off(none) {
+      forecast.is_right(building, :all_work, point, told, [])
+        and (forecast.is_right(building, :bookings_alone, point, :on, warnings)
+          or (warnings.is_empty() and not has_route(building.network, [], point)))
+    } else {
+      forecast.is_right(building, :all_work, point, told, warnings)
+    }
 }
 
 // If one repair's valves are enough to cut a point off, then whatever other work does, it has no
@@ -71,6 +69,6 @@ pub proof fn one_repair_keeps_it_off(
 
   claim not has_route(building.network, building.held_valves(), point)
   claim if not (repair.until is some(end) and end <= time) {
-    not has_route_at(building, point, time)
+    not has_route_at(building, :all_work, point, time)
   }
 }

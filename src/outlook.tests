@@ -7,7 +7,7 @@ const bo = Worker { name: "bo", role: :plumber }
 fn hour(n: Int) -> Moment { Moment.epoch() + 1h * n }
 
 fn cold_in(building: Building, apartment: Name) -> Supply {
-  supplies(building)[Tap { apartment, side: :cold }]
+  of(building).supplies[Tap { apartment, side: :cold }]
 }
 
 test "with repairs in a row, water returns with the last, and on a loop with the first" {
@@ -50,4 +50,33 @@ test "booked work puts off a return only if it leaves no gap" {
   expect cold_in(elm, "2E") == :off(hour(11))
   elm.book("sooner", "top-floor", 9, 12)
   expect cold_in(elm, "2E") == :off(hour(14)) and cold_in(elm, "1E") == :on
+}
+
+// The apartment's cold warnings, in hours.
+fn warned_in(building: Building, apartment: Name) -> List<(Int, Int)> {
+  of(building)
+    .warnings_of(Tap { apartment, side: :cold })
+    .map(spell => (spell.start.seconds() / 3_600, spell.end.seconds() / 3_600))
+}
+
+test "the third warning runs to its end, however many bookings make it" {
+  var elm = Building(network_of(elm_plan()))
+  for from in [11, 7, 6, 5, 3, 1, 9] { elm.book("b{from}", "top-floor", from, from + 1) }
+  expect warned_in(elm, "2E") == [(1, 2), (3, 4), (5, 8)] and warned_in(elm, "1E") == []
+}
+
+test "the present spell isn't one of the three warnings" {
+  var elm = Building(network_of(elm_plan()))
+  for from in [1, 3, 5, 7, 9] { elm.book("b{from}", "top-floor", from, from + 1) }
+  _ = elm.act(ann, "tap", :close(["top-floor"], hour(1)))
+  expect cold_in(elm, "2E") == :off(hour(2)) and warned_in(elm, "2E") == [(3, 4), (5, 6), (7, 8)]
+}
+
+test "only a supply whose present spell has no end is warned of the bookings alone" {
+  var elm = Building(network_of(elm_plan()))
+  _ = elm.act(ann, "tap", :close(["top-floor", "east-foot"], none))
+  elm.book("rust", "tie", 3, 4)
+  elm.book("mains", "stopcock", 5, 6)
+  expect cold_in(elm, "2E") == :off(none) and warned_in(elm, "2E") == [(5, 6)]
+  expect cold_in(elm, "1E") == :on and warned_in(elm, "1E") == [(3, 4), (5, 6)]
 }

@@ -215,7 +215,7 @@ fn State.save(edit self, name: Name, building: Building) -> List<Notice> {
   claim @tells_changes(old self, name, result)
   claim every notice in result { @is_honest(name, notice) }
 
-  after = outlook.supplies(building)
+  after = outlook.of(building).supplies
   audience = notices.between(@supplies.get(name) else Supplies(), after)
   @buildings.put(name, building)
   @supplies.put(name, after)
@@ -297,7 +297,7 @@ spec fn State.is_traced(self, name: Name) -> Bool {
   supplies = @supplies.row(name) else return false
   (every tap, _ in supplies { building.network.taps.has(tap) })
     and every tap, point in building.network.taps {
-      supplies.get(tap) is some(told) and outlook.is_right(building, point, told)
+      supplies.get(tap) is some(told) and outlook.is_right(building, point, told, [])
     }
 }
 
