@@ -1,7 +1,8 @@
 // These tests run the real main on a simulated network, disk and clock.
 import tasks
 import server/scenarios {
-  checkpoint, close, move_clock, power_loss, send_sigterm, set_disk_fault, start, wait, write_bytes,
+  checkpoint, close, kill, move_clock, power_loss, send_sigterm, set_disk_fault, start, wait,
+  write_bytes,
 }
 import ./model { Device, Model, Step, as_modeled, likely_steps, opening_steps }
 import ./samples { elm_plan }
@@ -610,6 +611,167 @@ test "a booking that runs out while the broker is down is dropped" {
       == ["OK 1", "BOOKING late ann {at("09:10")} {at("12:00")} tie"]
     expect send("2E", "SUBSCRIBE elm 2E")
       == ["OK 2", "NOTICE elm 2E cold on", "NOTICE elm 2E hot on"]
+  })
+}
+
+// ## Warnings
+
+// Words such as "cold planned T09/T12", with each hour written out.
+fn in_full(words: Str) -> Text {
+  var text = copy words
+  for hour in 0..24 { text = text.replace("T{hour.zero_pad(2)}", "<{hour}>") }
+  for hour in 0..24 { text = text.replace("<{hour}>", t(hour)) }
+  text
+}
+
+const tenants: [Str] = ["lodge", "1W", "1E", "2E"]
+
+fn with_tenants(scenario: fn()) {
+  with_elm(() => {
+    for apartment in tenants { subscribe(apartment) }
+    scenario()
+  })
+}
+
+// Previews the request and then sends it. Both replies have just these lines after "TELL". Devices
+// hear nothing of the preview, and then the same lines.
+fn expect_told(who: Str, request: Str, told: [Str]) {
+  lines = told.map(in_full)
+  reply = ["OK {lines.size}"] + lines.map(line => "TELL {line}")
+  expect send(who, "PREVIEW {in_full(request)}") == reply
+  expect tenants.flat_map(apartment => receive(apartment)) == []
+
+  expect send(who, in_full(request)) == reply
+  for apartment in tenants {
+    expect receive(apartment)
+      == lines.filter(line => line.starts_with("{apartment} ")).map(line => "NOTICE elm {line}")
+  }
+}
+
+test "tenants are told of booked work from its booking to the return, across a crash" {
+  with_tenants(() => {
+    expect_told("ann", "BOOK elm flue boiler-feed from=T09 until=T12", [
+      "1W hot planned T09/T12",
+      "1E hot planned T09/T12",
+      "2E hot planned T09/T12",
+    ])
+
+    kill()
+    start([])
+    for name in tenants + ["ann"] { close(name) }
+    sign_in("ann", "ann")
+    for apartment in ["lodge", "1W", "1E"] { subscribe(apartment) }
+    expect send("2E", "SUBSCRIBE elm 2E") == [
+      "OK 3",
+      "NOTICE elm 2E cold on",
+      "NOTICE elm 2E hot on",
+      "NOTICE elm 2E hot planned {t(9)}/{t(12)}",
+    ]
+    expect send("ann", "BOOKINGS elm") == ["OK 1", "BOOKING flue ann {t(9)} {t(12)} boiler-feed"]
+
+    expect_told("ann", "START elm flue", [
+      "1W hot off T12",
+      "1E hot off T12",
+      "2E hot off T12",
+      "1W hot planned none",
+      "1E hot planned none",
+      "2E hot planned none",
+    ])
+    expect send("ann", "BOOKINGS elm") == ["OK 0"]
+    expect send("ann", "REPAIRS elm") == ["OK 1", "REPAIR flue ann {t(12)} boiler-feed"]
+    expect_told("ann", "FINISH elm flue", ["1W hot back", "1E hot back", "2E hot back"])
+  })
+}
+
+test "two bookings on the ring make a spell that neither makes alone" {
+  with_tenants(() => {
+    expect_told("ann", "BOOK elm leak east-foot from=T09 until=T12", [])
+    expect_told("bo", "BOOK elm rust tie from=T11 until=T14", [
+      "1E cold planned T11/T12",
+      "2E cold planned T11/T12",
+    ])
+    expect send("ann", "CANCEL elm rust") == ["ERR not-yours bo"]
+    expect send("office", "START elm rust") == ["ERR not-yours bo"]
+    expect_told("bo", "BOOK elm rust tie from=T12 until=T14", [
+      "1E cold planned none",
+      "2E cold planned none",
+    ])
+  })
+}
+
+test "spells that touch are one, and a fourth waits its turn" {
+  with_tenants(() => {
+    for (booking, warnings) in [
+      ("a top-floor from=T01 until=T02", "T01/T02"),
+      ("b top-floor from=T02 until=T03", "T01/T03"),
+      ("c top-floor from=T05 until=T06", "T01/T03 T05/T06"),
+      ("d top-floor from=T07 until=T08", "T01/T03 T05/T06 T07/T08"),
+    ] {
+      expect_told("ann", "BOOK elm {booking}", ["2E cold planned {warnings}"])
+    }
+
+    expect_told("ann", "BOOK elm e top-floor from=T09 until=T10", [])
+    expect_told("office", "CANCEL elm c", ["2E cold planned T01/T03 T07/T08 T09/T10"])
+  })
+}
+
+test "a booking and a repair make a spell together" {
+  with_tenants(() => {
+    expect_told("ann", "CLOSE elm leak east-foot until=T10", [])
+    for (who, request, warnings) in [
+      ("bo", "BOOK elm rust tie from=T09 until=T12", "T09/T10"),
+      ("ann", "EXPECT elm leak unknown", "T09/T12"),
+      ("ann", "FINISH elm leak", "none"),
+    ] {
+      expect_told(who, request, ["1E cold planned {warnings}", "2E cold planned {warnings}"])
+    }
+  })
+}
+
+test "a booking prolongs a present spell, and is a warning if that has no end" {
+  with_tenants(() => {
+    expect_told("ann", "CLOSE elm tap top-floor until=T10", ["2E cold off T10"])
+    expect_told("bo", "BOOK elm rust top-floor from=T09 until=T12", ["2E cold still-off T12"])
+    expect_told("ann", "EXPECT elm tap unknown", [
+      "2E cold still-off unknown",
+      "2E cold planned T09/T12",
+    ])
+    expect_told("ann", "FINISH elm tap", ["2E cold back"])
+  })
+}
+
+test "if nobody comes, the warning stands until its end, and the water is never said to be off" {
+  with_tenants(() => {
+    (from, until) = (Clock.now().round_up(1s) + 1m, Clock.now().round_up(1s) + 2m)
+    _ = send("ann", "BOOK elm tap top-floor from={from} until={until}")
+    warning = "NOTICE elm 2E cold planned {from}/{until}".replace(".000", "")
+    expect receive("2E") == [warning]
+
+    wait(from + 30s - Clock.now())
+    expect receive("2E") == []
+    expect send("new", "SUBSCRIBE elm 2E")
+      == ["OK 3", "NOTICE elm 2E cold on", "NOTICE elm 2E hot on", warning]
+
+    wait(until + 10s - Clock.now())
+    expect receive("2E") == ["NOTICE elm 2E cold planned none"]
+    expect send("ann", "START elm tap") == ["ERR no-booking tap"]
+  })
+}
+
+test "a new plan warns the supplies that it adds, and not those that it removes" {
+  with_tenants(() => {
+    expect_told("ann", "BOOK elm tap top-floor from=T09 until=T12", ["2E cold planned T09/T12"])
+    expect load("office", "elm", elm_plan().replace("VALVE top-floor", "PIPE"))
+      == ["ERR valve-held top-floor"]
+
+    plan = elm_plan().replace("APARTMENT 2E top hot-east", "APARTMENT 3E top")
+    expect_told("office", "LOAD elm\n{plan}END", [
+      "3E cold on",
+      "2E cold removed",
+      "2E hot removed",
+      "3E cold planned T09/T12",
+    ])
+    expect_told("office", "LOAD elm\n{plan}PIPE west top\nEND", ["3E cold planned none"])
   })
 }
 

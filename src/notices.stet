@@ -1,4 +1,4 @@
-// What tenants are told when their supply changes.
+// What tenants are told when their supply changes, or their warnings do.
 import ./network { Tap }
 
 // `until` is when the water should be back, or none if nobody knows.
@@ -21,7 +21,8 @@ pub type News =
   | off(until: Moment?)
   | still_off(until: Moment?)  // The time has changed.
   | back
-  | removed  // The tap is no longer in the building's plan.
+  | removed               // The tap is no longer in the building's plan.
+  | planned(List<Spell>)  // These warnings replace the last ones.
 
 pub data Notice { tap: Tap, news: News }
 
@@ -33,73 +34,145 @@ fn news_of(before: Supply?, after: Supply) -> News? {
   }
 }
 
-// A supply is none if the tap isn't there.
-pub spec fn is_true(news: News, before: Supply?, after: Supply?) -> Bool {
-  match news {
-    :on => before is none and after is some(:on)
-    :off(until) => before is not some(:off(_)) and after == some(:off(until))
-    :still_off(until) =>
-      before is some(:off(earlier)) and earlier != until and after == some(:off(until))
-    :back => before is some(:off(_)) and after is some(:on)
-    :removed => before is not none and after is none
+// What to tell someone who knows the outlook `before`, so that they know the one `after`.
+pub fn between(before: Outlook, after: Outlook) -> List<Notice> {
+  claim tells_changes(result, before, after)
+
+  supply_notices(before, after) + warning_notices(before, after)
+}
+
+fn supply_notices(before: Outlook, after: Outlook) -> List<Notice> {
+  claim tells_topic(result, :supply, before, after)
+
+  var found = List<Notice>()
+  for tap, supply in after.supplies {
+    invariant are_true(found, before, after) and are_in_order(found)
+    invariant every notice in found {
+      notice.news.topic() is :supply
+        and after.supplies.has(notice.tap)
+        and not _rest.has(notice.tap)
+    }
+
+    invariant every done: Tap {
+      if after.supplies.has(done)
+          and not _rest.has(done)
+          and before.supplies.get(done) != after.supplies.get(done) {
+        mentions(found, done, :supply)
+      }
+    }
+
+    if news_of(before.supplies.get(tap), supply) is some(news) { found.push(Notice { tap, news }) }
+  }
+
+  for tap, _ in before.supplies {
+    invariant are_true(found, before, after) and are_in_order(found)
+    invariant every notice in found {
+      notice.news.topic() is :supply
+        and (after.supplies.has(notice.tap) or not _rest.has(notice.tap))
+    }
+
+    invariant every done: Tap {
+      if (after.supplies.has(done) or not _rest.has(done))
+          and before.supplies.get(done) != after.supplies.get(done) {
+        mentions(found, done, :supply)
+      }
+    }
+
+    if not after.supplies.has(tap) { found.push(Notice { tap, news: :removed }) }
+  }
+
+  found
+}
+
+fn warning_notices(before: Outlook, after: Outlook) -> List<Notice> {
+  claim tells_topic(result, :warnings, before, after)
+
+  var found = List<Notice>()
+  for tap, _ in after.supplies {
+    spells = after.warnings_of(tap)
+    if spells != before.warnings_of(tap) { found.push(Notice { tap, news: :planned(spells) }) }
+  }
+
+  found
+}
+
+// ## What the claims mean
+
+// One tap's part of an outlook. It has no supply if the tap isn't there.
+pub spec data Status { supply: Supply? = none, warnings: List<Spell>? = none }
+
+pub spec fn Outlook.status(self, tap: Tap) -> Status {
+  Status { supply: @supplies.get(tap), warnings: @warnings.get(tap) }
+}
+
+pub type Topic = supply | warnings
+
+pub spec fn News.topic(self) -> Topic {
+  if self is :planned(_) { :warnings } else { :supply }
+}
+
+// A tap that's gone has nothing to hear about its warnings.
+pub spec fn has_changed(topic: Topic, before: Status, after: Status) -> Bool {
+  match topic {
+    :supply => before.supply != after.supply
+    :warnings => after.supply is not none and (before.warnings else []) != (after.warnings else [])
   }
 }
 
-pub spec fn mentions(notices: [Notice], tap: Tap) -> Bool {
-  any notice in notices { notice.tap == tap }
+pub spec fn is_true(news: News, before: Status, after: Status) -> Bool {
+  match news {
+    :on => before.supply is none and after.supply is some(:on)
+    :off(until) => before.supply is not some(:off(_)) and after.supply == some(:off(until))
+    :still_off(until) => before.supply is some(:off(earlier))
+      and earlier != until
+      and after.supply == some(:off(until))
+    :back => before.supply is some(:off(_)) and after.supply is some(:on)
+    :removed => before.supply is not none and after.supply is none
+    :planned(spells) => has_changed(:warnings, before, after) and spells == (after.warnings else [])
+  }
+}
+
+pub spec fn mentions(notices: [Notice], tap: Tap, topic: Topic) -> Bool {
+  any notice in notices { notice.tap == tap and notice.news.topic() == topic }
 }
 
 pub spec fn says_off(notices: [Notice], tap: Tap) -> Bool {
   any notice in notices { notice.tap == tap and notice.news is :off(_) }
 }
 
-// Each notice is true. A tap has one if its own supply has changed, and not otherwise.
-pub spec fn tells_changes(notices: [Notice], before: Supplies, after: Supplies) -> Bool {
-  are_true(notices, before, after) and has_no_repeats(notices) and every tap: Tap {
-    mentions(notices, tap) == (before.get(tap) != after.get(tap))
+// Each notice is true. A tap has one if its own supply has changed, then one if its own warnings
+// have, and no others.
+pub spec fn tells_changes(notices: [Notice], before: Outlook, after: Outlook) -> Bool {
+  are_true(notices, before, after) and are_in_order(notices) and every tap: Tap {
+    every topic: Topic {
+      mentions(notices, tap, topic) == has_changed(topic, before.status(tap), after.status(tap))
+    }
   }
 }
 
-spec fn are_true(notices: [Notice], before: Supplies, after: Supplies) -> Bool {
+// The same, for notices that are all on one topic.
+spec fn tells_topic(notices: [Notice], topic: Topic, before: Outlook, after: Outlook) -> Bool {
+  are_true(notices, before, after)
+    and are_in_order(notices)
+    and (every notice in notices { notice.news.topic() == topic })
+    and every tap: Tap {
+      mentions(notices, tap, topic) == has_changed(topic, before.status(tap), after.status(tap))
+    }
+}
+
+spec fn are_true(notices: [Notice], before: Outlook, after: Outlook) -> Bool {
   every notice in notices {
-    is_true(notice.news, before.get(notice.tap), after.get(notice.tap))
+    is_true(notice.news, before.status(notice.tap), after.status(notice.tap))
   }
 }
 
-spec fn has_no_repeats(notices: [Notice]) -> Bool {
+spec fn are_in_order(notices: [Notice]) -> Bool {
   every later in 0..notices.size {
-    every earlier in 0..later { notices[earlier].tap != notices[later].tap }
+    every earlier in 0..later { may_precede(notices[earlier], notices[later]) }
   }
 }
 
-// What to tell someone who knows of the supplies `before`, so that they know of those `after`.
-pub fn between(before: Supplies, after: Supplies) -> List<Notice> {
-  claim tells_changes(result, before, after)
-
-  var found = List<Notice>()
-  for tap, supply in after {
-    invariant are_true(found, before, after) and has_no_repeats(found)
-    invariant every notice in found { after.has(notice.tap) and not _rest.has(notice.tap) }
-    invariant every done: Tap {
-      if after.has(done) and not _rest.has(done) and before.get(done) != after.get(done) {
-        mentions(found, done)
-      }
-    }
-
-    if news_of(before.get(tap), supply) is some(news) { found.push(Notice { tap, news }) }
-  }
-
-  for tap, _ in before {
-    invariant are_true(found, before, after) and has_no_repeats(found)
-    invariant every notice in found { after.has(notice.tap) or not _rest.has(notice.tap) }
-    invariant every done: Tap {
-      if (after.has(done) or not _rest.has(done)) and before.get(done) != after.get(done) {
-        mentions(found, done)
-      }
-    }
-
-    if not after.has(tap) { found.push(Notice { tap, news: :removed }) }
-  }
-
-  found
+// A tap has one notice at most on each topic, and its warnings come last.
+pub spec fn may_precede(earlier: Notice, later: Notice) -> Bool {
+  earlier.tap != later.tap or (earlier.news.topic() is :supply and later.news.topic() is :warnings)
 }

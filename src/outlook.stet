@@ -55,6 +55,17 @@ pub spec fn is_right(building: Building, point: Point, told: Supply, warnings: [
     }
 }
 
+// The point would have no route at any time in these spells.
+pub spec fn is_dry_throughout(building: Building, point: Point, spells: [Spell]) -> Bool {
+  opaque
+
+  every spell in spells {
+    every time: Moment {
+      if spell.start <= time < spell.end { not has_route_at(building, :all_work, point, time) }
+    }
+  }
+}
+
 // If one repair's valves are enough to cut a point off, then whatever other work does, it has no
 // route now, nor at any time before that repair ends.
 pub proof fn one_repair_keeps_it_off(

@@ -95,6 +95,9 @@ fn notice_words(notice: Notice) -> Text {
     :still_off(until) => "still-off {time_word(until)}"
     :back => "back"
     :removed => "removed"
+    :planned(spells) if spells.is_empty() => "planned none"
+    :planned(spells) =>
+      "planned " + spells.map(it => "{time_word(it.start)}/{time_word(it.end)}").join(" ")
   }
 
   "{notice.tap.apartment} {notice.tap.side.name} {news}"

@@ -4,7 +4,7 @@ import server/store
 import ./building { Action, Arrangement, Building, Hold }
 import ./names { Name }
 import ./network { Side, Tap }
-import ./notices { Notice, Supplies, Supply }
+import ./notices { Notice, Outlook, Status, Supplies, Warnings }
 import ./outlook
 import ./plan { CheckedPlan }
 import ./refusal { Refusal }
@@ -29,6 +29,9 @@ pub type State {
 
   // What each building's tenants are told, so that a subscriber doesn't have to trace it.
   supplies: store.Table<Name, Supplies> = store.Table(max_rows: max_buildings),
+
+  // And what they're warned of. A building in which nobody is warned has no row.
+  warnings: store.Table<Name, Warnings> = store.Table(max_rows: max_buildings),
 }
 
 pub State is store.Tables
@@ -69,16 +72,23 @@ pub fn State.would_grow(self, name: Name, plan: CheckedPlan) -> Bool {
   plan.network.part_count() > (@buildings.read(name, it => it.network.part_count()) else 0)
 }
 
-// One apartment's supplies, of which there are none if it isn't in the building's plan.
-pub fn State.supplies_at(self, building: Name, apartment: Name) -> Supplies {
+// One apartment's outlook, which is empty if it isn't in the building's plan.
+pub fn State.outlook_at(self, building: Name, apartment: Name) -> Outlook {
   claim every tap: Tap {
-    result.get(tap) == if tap.apartment == apartment { @supply(building, tap) } else { none }
+    result.status(tap)
+      == if tap.apartment == apartment { @status(building, tap) } else { Status {} }
   }
 
-  var found = Supplies()
+  var found = Outlook {}
   for side in Side.all {
     tap = Tap { apartment, side }
-    if @supplies.read(building, all => all.get(tap)) is some(some(supply)) { found[tap] = supply }
+    if @supplies.read(building, all => all.get(tap)) is some(some(supply)) {
+      found.supplies[tap] = supply
+    }
+
+    if @warnings.read(building, all => all.get(tap)) is some(some(spells)) {
+      found.warnings[tap] = spells
+    }
   }
 
   found
@@ -95,18 +105,18 @@ pub fn State.apply(edit self, worker: Worker, name: Name, change: Change, now: M
   claim @differs_only_at(old self, name)
   claim if fails { identical(self, old self) }
 
-  // The audience is just those whose supply has changed.
+  // The audience is just those whose supply or warnings have changed.
   claim if succeeds { @tells_changes(old self, name, result.audience) }
   claim if succeeds {
     every notice in result.audience { @is_honest(name, notice) }
   }
 
-  // Whoever loses their route is told, and whoever keeps one isn't bothered.
+  // Whoever loses their route is told, and whoever keeps one can only get a warning.
   claim if succeeds and (old self).is_traced(name) {
     every tap: Tap {
       if (old self).has_water(name, tap) == true {
         if @has_water(name, tap) == true {
-          not notices.mentions(result.audience, tap)
+          not notices.mentions(result.audience, tap, :supply)
         } else if @has_water(name, tap) == false {
           notices.says_off(result.audience, tap)
         }
@@ -208,26 +218,40 @@ pub fn State.forget_past_ends(edit self, name: Name, now: Moment) {
   _ = @save(name, building)
 }
 
-// Saves a building along with its supplies, and returns the notices that this causes.
+// Saves a building along with its outlook, and returns the notices that this causes.
 fn State.save(edit self, name: Name, building: Building) -> List<Notice> {
   claim identical(@buildings.row(name), some(building)) and @is_traced(name)
   claim @differs_only_at(old self, name)
   claim @tells_changes(old self, name, result)
   claim every notice in result { @is_honest(name, notice) }
 
-  after = outlook.of(building).supplies
-  audience = notices.between(@supplies.get(name) else Supplies(), after)
+  after = outlook.of(building)
+  before = Outlook {
+    supplies: @supplies.get(name) else Supplies(),
+    warnings: @warnings.get(name) else Warnings(),
+  }
+
+  audience = notices.between(before, after)
   @buildings.put(name, building)
-  @supplies.put(name, after)
+  @supplies.put(name, after.supplies)
+  if after.warnings.is_empty() {
+    @warnings.remove(name)
+  } else {
+    @warnings.put(name, after.warnings)
+  }
+
   audience
 }
 
 // ## What the claims mean
 
-// Every building has the right supplies saved, and there are no others.
+// Every building has the right supplies and warnings saved, and there are no others.
 pub spec fn State.is_valid(self) -> Bool {
   every name: Name {
-    @is_traced(name) or (@buildings.row(name) is none and @supplies.row(name) is none)
+    @is_traced(name)
+      or (@buildings.row(name) is none
+        and @supplies.row(name) is none
+        and @warnings.row(name) is none)
   }
 }
 
@@ -237,11 +261,12 @@ spec fn State.keeps_sides_apart(self) -> Bool {
   }
 }
 
-// Wherever either of a building's rows has been written, both are there, and they agree.
+// Wherever any of a building's rows has been written, they all agree.
 spec fn State.has_traced_edits(self, before: State) -> Bool {
   every name: Name {
     is_untouched = identical(@buildings.row(name), before.buildings.row(name))
       and identical(@supplies.row(name), before.supplies.row(name))
+      and identical(@warnings.row(name), before.warnings.row(name))
     is_untouched or @is_traced(name)
   }
 }
@@ -280,31 +305,29 @@ spec fn State.has_made(self, before: State, worker: Worker, name: Name, change: 
 spec fn State.differs_only_at(self, before: State, name: Name) -> Bool {
   @buildings.differs_only_at(before.buildings, name)
     and @supplies.differs_only_at(before.supplies, name)
+    and @warnings.differs_only_at(before.warnings, name)
 }
 
 spec fn State.tells_changes(self, before: State, name: Name, audience: [Notice]) -> Bool {
-  notices.tells_changes(
-    audience,
-    before.supplies.row(name) else Supplies(),
-    @supplies.row(name) else Supplies(),
-  )
+  notices.tells_changes(audience, before.saved_outlook(name), @saved_outlook(name))
 }
 
-// The building's saved supplies are right for its saved network and repairs, and there are none for
-// a tap that isn't in its plan.
+// The building's saved supplies and warnings are right for its saved network, repairs and bookings,
+// and there are none for a tap that isn't in its plan.
 spec fn State.is_traced(self, name: Name) -> Bool {
   building = @buildings.row(name) else return false
-  supplies = @supplies.row(name) else return false
-  (every tap, _ in supplies { building.network.taps.has(tap) })
-    and every tap, point in building.network.taps {
-      supplies.get(tap) is some(told) and outlook.is_right(building, point, told, [])
-    }
+  @supplies.row(name) is not none and outlook.is_complete(building, @saved_outlook(name))
 }
 
-// What's saved of a tap's supply.
-pub spec fn State.supply(self, name: Name, tap: Tap) -> Supply? {
-  (try @supplies.row(name)).get(tap)
+spec fn State.saved_outlook(self, name: Name) -> Outlook {
+  Outlook {
+    supplies: @supplies.row(name) else Supplies(),
+    warnings: @warnings.row(name) else Warnings(),
+  }
 }
+
+// What's saved of a tap's supply and warnings.
+pub spec fn State.status(self, name: Name, tap: Tap) -> Status { @saved_outlook(name).status(tap) }
 
 // Whether the tap has a route from a main, or none if it isn't in the building's plan.
 pub spec fn State.has_water(self, name: Name, tap: Tap) -> Bool? {
@@ -313,18 +336,22 @@ pub spec fn State.has_water(self, name: Name, tap: Tap) -> Bool? {
 }
 
 // A notice doesn't say that water is off where it has a route, or that it's on where it has none.
+// Nor does it warn of a time at which there would be one.
 pub spec fn State.is_honest(self, name: Name, notice: Notice) -> Bool {
   match notice.news {
     :on | :back => @has_water(name, notice.tap) == true
     :off(_) | :still_off(_) => @has_water(name, notice.tap) == false
     :removed => @has_water(name, notice.tap) is none
+    :planned(spells) => @buildings.row(name) is some(building)
+      and building.network.taps.get(notice.tap) is some(point)
+      and outlook.is_dry_throughout(building, point, spells)
   }
 }
 
 // In a valid state, what's saved of a tap says whether it has a route.
 pub proof fn supply_is_right(state: State, name: Name, tap: Tap) {
   require state.is_valid()
-  claim state.has_water(name, tap) == state.supply(name, tap).map(supply => supply is :on)
+  claim state.has_water(name, tap) == state.status(name, tap).supply.map(supply => supply is :on)
 }
 
 // An honest notice never announces a return while some repair's valves still cut the tap off.

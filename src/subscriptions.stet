@@ -1,8 +1,8 @@
 // The apartments that one connection listens to. Nothing is queued for a device. It's told how the
-// saved supplies differ from what it last heard, so a slow one skips ahead to what's true now.
+// saved outlook differs from what it last heard, so a slow one skips ahead to what's true now.
 import ./names { Name }
 import ./network { Tap }
-import ./notices { Notice, Supplies, Supply, is_true, mentions }
+import ./notices { Notice, Outlook, Status, Topic, has_changed, is_true, mentions }
 import ./refusal { Refusal }
 import ./state { State }
 
@@ -10,9 +10,11 @@ const max_subscriptions = 64
 
 pub data Address { building: Name, apartment: Name }
 
-pub type Subscriptions { told: Map<Address, Supplies> = Map() }
+pub type Subscriptions { told: Map<Address, Outlook> = Map() }
   claim every address, told in @told {
-    every tap, _ in told { tap.apartment == address.apartment }
+    every tap: Tap {
+      tap.apartment == address.apartment or told.status(tap) == Status {}
+    }
   }
 
 pub fn Subscriptions.new() -> Subscriptions {
@@ -21,19 +23,23 @@ pub fn Subscriptions.new() -> Subscriptions {
   Subscriptions {}
 }
 
-// Returns how the apartment's supplies stand.
+// Returns how the apartment's supplies stand, and their warnings if they have any.
 pub fn Subscriptions.add(edit self, state: State, address: Address) -> List<Notice> {
-  // The reply has a true notice for each of the apartment's supplies, and for nobody else's.
+  // The reply has a true notice for each of the apartment's supplies and lists of warnings, and for
+  // nobody else's.
   claim if succeeds {
     every notice in result {
-      is_true(notice.news, none, state.supply(address.building, notice.tap))
+      is_true(notice.news, Status {}, state.status(address.building, notice.tap))
     }
   }
 
   claim if succeeds {
     every tap: Tap {
-      mentions(result, tap)
-        == (tap.apartment == address.apartment and state.supply(address.building, tap) is not none)
+      every topic: Topic {
+        mentions(result, tap, topic)
+          == (tap.apartment == address.apartment
+            and has_changed(topic, Status {}, state.status(address.building, tap)))
+      }
     }
   }
 
@@ -43,7 +49,7 @@ pub fn Subscriptions.add(edit self, state: State, address: Address) -> List<Noti
 
   // It's accepted if the apartment is there and there's room, and it leaves the others alone.
   claim if old @told.size < 64
-      and state.supply(address.building, Tap { apartment: address.apartment, side: :cold })
+      and state.status(address.building, Tap { apartment: address.apartment, side: :cold }).supply
         is not none {
     succeeds
   }
@@ -58,20 +64,20 @@ pub fn Subscriptions.add(edit self, state: State, address: Address) -> List<Noti
     other == address or identical(@told.get(other), (old @told).get(other))
   }
 
-  supplies = state.supplies_at(address.building, address.apartment)
-  if supplies.is_empty() { fail Refusal.no_apartment(address.apartment) }
+  outlook = state.outlook_at(address.building, address.apartment)
+  if outlook.supplies.is_empty() { fail Refusal.no_apartment(address.apartment) }
   if not @told.has(address) and @told.size >= max_subscriptions {
     fail Refusal.too_many(:subscriptions)
   }
 
-  @told[address] = supplies
-  notices.between(Supplies(), supplies)
+  @told[address] = outlook
+  notices.between(Outlook {}, outlook)
 }
 
 pub fn Subscriptions.has_news(self, state: State) -> Bool {
   claim result == any address, _ in @told { not @is_up_to_date(state, address) }
 
-  @told.any((address, told) => told != state.supplies_at(address.building, address.apartment))
+  @told.any((address, told) => told != state.outlook_at(address.building, address.apartment))
 }
 
 // Returns what the device has yet to hear, with the building that each notice is about.
@@ -79,14 +85,19 @@ pub fn Subscriptions.take_news(edit self, state: State) -> List<(Name, Notice)> 
   // Each notice is true, and is about an apartment that the device listens to.
   claim every (building, notice) in result { (old self).is_news(state, building, notice) }
 
-  // Each supply that differs from what the device last heard gets a notice, and just one.
+  // Each supply or list of warnings that differs from what the device last heard gets a notice, and
+  // just one.
   claim every building: Name {
     every tap: Tap {
-      if (old self).is_behind(state, building, tap) { has_notice(result, building, tap) }
+      every topic: Topic {
+        if (old self).is_behind(state, building, tap, topic) {
+          has_notice(result, building, tap, topic)
+        }
+      }
     }
   }
 
-  claim has_no_repeats(result)
+  claim are_in_order(result)
 
   // The device has then caught up, and goes on listening.
   claim every address: Address {
@@ -94,7 +105,8 @@ pub fn Subscriptions.take_news(edit self, state: State) -> List<(Name, Notice)> 
       and if @listens_to(address) { @is_up_to_date(state, address) }
   }
 
-  // It's never told that water is off where there's a route, or on where there's none.
+  // It's never told that water is off where there's a route, or on where there's none. Nor is it
+  // warned of a time at which there would be one.
   claim if state.is_valid() {
     every (building, notice) in result { state.is_honest(building, notice) }
   }
@@ -103,7 +115,7 @@ pub fn Subscriptions.take_news(edit self, state: State) -> List<(Name, Notice)> 
   claim if state.is_valid() {
     every building: Name {
       every tap: Tap {
-        if (old self).heard(building, tap) is some(:on)
+        if (old self).heard(building, tap).supply is some(:on)
             and state.has_water(building, tap) == false {
           result.any(
             ((about, notice)) => about == building and notice.tap == tap and notice.news is :off(_)
@@ -122,24 +134,27 @@ pub fn Subscriptions.take_news(edit self, state: State) -> List<(Name, Notice)> 
 
     invariant every building: Name {
       every tap: Tap {
-        if (old self).is_behind(state, building, tap) and not _rest.has(address_of(building, tap)) {
-          has_notice(news, building, tap)
+        every topic: Topic {
+          if (old self).is_behind(state, building, tap, topic)
+              and not _rest.has(address_of(building, tap)) {
+            has_notice(news, building, tap, topic)
+          }
         }
       }
     }
 
-    supplies = state.supplies_at(address.building, address.apartment)
-    news.append(notices.between(told, supplies).map(notice => (address.building, notice)))
-    told = supplies
+    outlook = state.outlook_at(address.building, address.apartment)
+    news.append(notices.between(told, outlook).map(notice => (address.building, notice)))
+    told = outlook
   }
 
   news
 }
 
-// Anyone may subscribe, so the reply mustn't give away a repair or a plumber. In any two states
-// where the apartment's supplies are the same, so is the reply or the refusal. Nothing calls this,
-// since it's here to be proved.
-pub fn reveals_only_supplies(
+// Anyone may subscribe, so the reply mustn't give away a repair, a booking or a plumber. In any two
+// states where the apartment's supplies and warnings are the same, so is the reply or the refusal.
+// Nothing calls this, since it's here to be proved.
+pub fn reveals_only_outlook(
   device: Subscriptions,
   one: State,
   other: State,
@@ -147,8 +162,8 @@ pub fn reveals_only_supplies(
 ) -> ProofOnly<Bool> fails nothing {
   claim result
 
-  here = one.supplies_at(address.building, address.apartment)
-  there = other.supplies_at(address.building, address.apartment)
+  here = one.outlook_at(address.building, address.apartment)
+  there = other.outlook_at(address.building, address.apartment)
   var first = copy device, second = copy device
   reply = first.answer(one, address)
   other_reply = second.answer(other, address)
@@ -170,35 +185,45 @@ spec fn address_of(building: Name, tap: Tap) -> Address {
 }
 
 // What the device was last told of this tap.
-spec fn Subscriptions.heard(self, building: Name, tap: Tap) -> Supply? {
-  (try @told.get(address_of(building, tap))).get(tap)
+spec fn Subscriptions.heard(self, building: Name, tap: Tap) -> Status {
+  told = @told.get(address_of(building, tap)) else return Status {}
+  told.status(tap)
 }
 
 spec fn Subscriptions.is_up_to_date(self, state: State, address: Address) -> Bool {
   every tap: Tap {
     if tap.apartment == address.apartment {
-      @heard(address.building, tap) == state.supply(address.building, tap)
+      @heard(address.building, tap) == state.status(address.building, tap)
     }
   }
 }
 
-spec fn Subscriptions.is_behind(self, state: State, building: Name, tap: Tap) -> Bool {
-  @listens_to(address_of(building, tap)) and @heard(building, tap) != state.supply(building, tap)
+spec fn Subscriptions.is_behind(
+  self,
+  state: State,
+  building: Name,
+  tap: Tap,
+  topic: Topic,
+) -> Bool {
+  @listens_to(address_of(building, tap))
+    and has_changed(topic, @heard(building, tap), state.status(building, tap))
 }
 
 spec fn Subscriptions.is_news(self, state: State, building: Name, notice: Notice) -> Bool {
   @listens_to(address_of(building, notice.tap))
-    and is_true(notice.news, @heard(building, notice.tap), state.supply(building, notice.tap))
+    and is_true(notice.news, @heard(building, notice.tap), state.status(building, notice.tap))
 }
 
-spec fn has_notice(news: [(Name, Notice)], building: Name, tap: Tap) -> Bool {
-  any item in news { item.0 == building and item.1.tap == tap }
+spec fn has_notice(news: [(Name, Notice)], building: Name, tap: Tap, topic: Topic) -> Bool {
+  any item in news {
+    item.0 == building and item.1.tap == tap and item.1.news.topic() == topic
+  }
 }
 
-spec fn has_no_repeats(news: [(Name, Notice)]) -> Bool {
+spec fn are_in_order(news: [(Name, Notice)]) -> Bool {
   every later in 0..news.size {
     every earlier in 0..later {
-      news[earlier].0 != news[later].0 or news[earlier].1.tap != news[later].1.tap
+      news[earlier].0 != news[later].0 or notices.may_precede(news[earlier].1, news[later].1)
     }
   }
 }
