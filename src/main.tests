@@ -815,6 +815,6 @@ test "every line that's sent agrees with the model, through power failures" (see
   set_time_limit(120s)
   with_server(() => {
     var expected = Model()
-    for step in opening_steps() + likely_steps(seed, 50) { take_step(edit expected, step) }
+    for step in opening_steps() + likely_steps(seed, 70) { take_step(edit expected, step) }
   })
 }

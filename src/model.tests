@@ -1,5 +1,5 @@
-// A slow model of the broker, for small buildings. It's written from the spec and README.md, speaks
-// the protocol's lines, and calls none of the broker's code.
+// A slow model of the broker, for small buildings. It's written from the spec, the tickets and
+// README.md, speaks the protocol's lines, and calls none of the broker's code.
 import random
 
 // Points 0 to 3 are cold, and 4 and 5 are hot.
@@ -8,8 +8,9 @@ pub type ColdSpot = Int where 0 <= it < 4
 pub type HotSpot = Int where 4 <= it < 6
 pub type Valve = Int where 0 <= it < 7
 pub type Apartment = Int where 0 <= it < 5
-pub type Job = Int where 0 <= it < 3
+pub type Job = Int where 0 <= it < 6
 pub type Hours = Int where 0 <= it <= 3  // from now, so 0 is too late
+pub type Lead = Int where 0 <= it <= 9   // the same, for the start of a booking
 pub type Pipes = List<(Spot, Spot)> where it.size <= 3
 pub type Edits = List<Edit> where it.size <= 3
 pub type Valves = List<Valve> where 1 <= it.size <= 2
@@ -32,6 +33,9 @@ pub type Ask =
   | open(Job, Valves)
   | reschedule(Job, Hours?)
   | finish(Job)
+  | book(Job, Valves, Lead, length: Hours)
+  | start(Job)
+  | cancel(Job)
   | load(Edits)
 
 pub type Step =
@@ -58,7 +62,10 @@ data House {
   held: List<(Int, Int)> = [],   // a job, and a valve that it holds
   ends: Map<Int, Int?> = Map(),  // the hour at which each job should end
   owners: Map<Int, Person> = Map(),
+  booked: Map<Int, Booked> = Map(),
 }
+
+data Booked { owner: Person, valves: List<Int>, from: Int, until: Int }
 
 data Refused { word: Text }
 
@@ -112,6 +119,9 @@ fn House.check_plan(self) {
   if @apartments.is_empty() { fail Refused { word: "no-apartments" } }
   if @wet_without([]).has(false) { fail Refused { word: "unconnected" } }
   if @held.any(((_, valve)) => not @valves.has(valve)) { fail Refused { word: "valve-held" } }
+  if @booked.any((_, it) => it.valves.any(valve => not @valves.has(valve))) {
+    fail Refused { word: "valve-held" }
+  }
 }
 
 fn House.wet_without(self, shut: [Int]) -> List<Bool> {
@@ -130,23 +140,53 @@ fn House.wet_without(self, shut: [Int]) -> List<Bool> {
   wet
 }
 
-// Maps each tap, such as "2 hot", to "on", or to "off" and a time.
+// Which points would have water during that hour.
+fn House.wet_during(self, hour: Int) -> List<Bool> {
+  var shut = @held.filter(((job, _)) => (@ends[job] else 999) > hour).map(((_, valve)) => valve)
+  for _, booking in @booked {
+    if booking.from <= hour < booking.until { shut += booking.valves }
+  }
+
+  @wet_without(shut)
+}
+
+// The runs of dry hours, each with its first hour and its end. Item 0 of `hours` is `first_hour`.
+fn spells(hours: [List<Bool>], first_hour: Int, spot: Int) -> List<(Int, Int?)> {
+  var found = List<(Int, Int?)>()
+  for at, wet in hours {
+    if wet[spot] or (at > 0 and not hours[at - 1][spot]) { continue }
+    length = hours[at..].find_where(later => later[spot])
+    found.push((first_hour + at, length.map(n => first_hour + at + n)))
+  }
+
+  found
+}
+
+// Maps each tap, such as "2 hot", to "on", or to "off" and a time. "2 hot planned" has its
+// warnings.
 fn House.supplies(self, hour: Int) -> Map<Text, Text> {
-  forecast = List.filled_by(4, hours => {
-    still_held = @held.filter(((job, _)) => (@ends[job] else 999) > hour + hours)
-    @wet_without(still_held.map(((_, valve)) => valve))
-  })
+  first = (@booked.values().map(it => it.from) + [hour]).min() else hour
+  last =
+    (@booked.values().map(it => it.until) + @ends.values().filter_map(it => it)).max() else hour
+  without_repairs = House { ..self, held: [] }
+  all_work = List.filled_by(last - first + 1, at => @wet_during(first + at))
+  bookings_alone = List.filled_by(last - first + 1, at => without_repairs.wet_during(first + at))
+  wet_now = @wet_without(@held.map(((_, valve)) => valve))
 
   var found = Map<Text, Text>()
   for n, (cold, hot) in @apartments {
     for (side, place) in [("cold", some(cold)), ("hot", hot)] {
       spot = place else continue
-      wait = forecast.find_where(wet => wet[spot])
-      found["{n} {side}"] = if wait == 0 {
-        "on"
-      } else {
-        "off {time_word(wait.map(it => hour + it))}"
+      var warnings = spells(all_work, first, spot)
+      found["{n} {side}"] = "on"
+      if not wet_now[spot] {
+        (_, end) = warnings.remove(0)
+        found["{n} {side}"] = "off {time_word(end)}"
+        if end is none { warnings = spells(bookings_alone, first, spot) }
       }
+
+      words = warnings.first_items(3).map(((start, end)) => "{time_word(start)}/{time_word(end)}")
+      found["{n} {side} planned"] = if words.is_empty() { "none" } else { words.join(" ") }
     }
   }
 
@@ -155,6 +195,7 @@ fn House.supplies(self, hour: Int) -> Map<Text, Text> {
 
 // Returns the valves that were let go.
 fn House.act(edit self, who: Person, job: Int, ask: Ask, hour: Int) -> List<Int> {
+  if ask is :close(_, _, _) and @booked.has(job) { fail Refused { word: "duplicate" } }
   if ask is :close(_, _, _) and not @owners.has(job) { (@owners[job], @ends[job]) = (who, none) }
   owner = @owners.get(job) else fail Refused { word: "no-repair" }
   if who != owner and (who != :office or ask is :close(_, _, _)) {
@@ -177,16 +218,44 @@ fn House.act(edit self, who: Person, job: Int, ask: Ask, hour: Int) -> List<Int>
       _ = (@ends.swap_remove(job), @owners.swap_remove(job))
       @held.retain(((holder, _)) => holder != job)
     }
-    :load(_) => panic("a load isn't part of a repair")
+    :load(_) | :book(_, _, _, _) | :start(_) | :cancel(_) => panic("that isn't part of a repair")
   }
 
   was_held.filter(hold => not @held.has(hold)).map(((_, valve)) => valve)
 }
 
+fn House.book(edit self, job: Int, booking: Booked, hour: Int) {
+  if booking.until <= booking.from { fail Refused { word: "bad-time" } }
+  if booking.from <= hour { fail Refused { word: "past-time" } }
+  if @owners.has(job) { fail Refused { word: "duplicate" } }
+  if (@booked.get(job)?.owner else booking.owner) != booking.owner {
+    fail Refused { word: "not-yours" }
+  }
+
+  if booking.valves.any(valve => not @valves.has(valve)) { fail Refused { word: "no-valve" } }
+  @booked[job] = booking
+}
+
+fn House.start_or_cancel(edit self, who: Person, job: Int, is_start: Bool) {
+  booking = @booked.swap_remove(job) else fail Refused { word: "no-booking" }
+  if who != booking.owner and (who != :office or is_start) { fail Refused { word: "not-yours" } }
+  if is_start {
+    (@owners[job], @ends[job]) = (who, booking.until)
+    for valve in booking.valves { @held.push_unique((job, valve)) }
+  }
+}
+
 // What takes a tenant from one belief to the next, each line beginning with `prefix`.
 fn news_lines(prefix: Str, before: Map<Text, Text>, after: Map<Text, Text>) -> List<Text> {
-  var lines = before.keys().filter(tap => not after.has(tap)).map(tap => "{prefix} {tap} removed")
+  var lines = before.keys()
+    .filter(tap => not after.has(tap) and not tap.ends_with("planned"))
+    .map(tap => "{prefix} {tap} removed")
   for tap, now in after {
+    if tap.ends_with("planned") {
+      if now != (before.get(tap) else "none") { lines.push("{prefix} {tap} {now}") }
+      continue
+    }
+
     was = before.get(tap) else "absent"
     if was == now { continue }
     news = if not was.starts_with("off") {
@@ -223,6 +292,10 @@ pub fn Model.request(self, site: Site, ask: Ask) -> Text {
     :open(job, valves) => "OPEN {site.name} {job} {valves.map(n => "{n}").join(" ")}"
     :reschedule(job, hours) => "EXPECT {site.name} {job} {time_word(hours.map(n => @hour + n))}"
     :finish(job) => "FINISH {site.name} {job}"
+    :book(job, valves, lead, length) => "BOOK {site.name} {job} {valves.map(n => "{n}").join(" ")} "
+      + "from={time_word(@hour + lead)} until={time_word(@hour + lead + length)}"
+    :start(job) => "START {site.name} {job}"
+    :cancel(job) => "CANCEL {site.name} {job}"
     :load(edits) => "LOAD {site.name}\n{@house(site).edited(edits).plan()}END"
   }
 }
@@ -256,6 +329,21 @@ fn Model.changed(self, who: Person, site: Site, ask: Ask) -> (House, List<Int>) 
       let_go = house.act(who, job, ask, @hour)
       (house, let_go)
     }
+    :book(job, valves, lead, length) => {
+      var house = @houses.get(site) else fail Refused { word: "no-building" }
+      from = @hour + lead
+      house.book(
+        job,
+        Booked { owner: who, valves: valves.map(n => Int(n)), from, until: from + length },
+        @hour,
+      )
+      (house, [])
+    }
+    :start(job) | :cancel(job) => {
+      var house = @houses.get(site) else fail Refused { word: "no-building" }
+      house.start_or_cancel(who, job, ask is :start(_))
+      (house, [])
+    }
   }
 }
 
@@ -265,6 +353,8 @@ pub fn Model.wait_an_hour(edit self) {
     for _, edit end in house.ends {
       if end == @hour { end = none }
     }
+
+    house.booked.retain((_, booking) => booking.until != @hour)
   }
 }
 
@@ -330,11 +420,12 @@ pub fn likely_steps(seed: u64, count: Int) -> List<Step> {
 
 fn likely_step(edit rng: random.Rng) -> Step {
   site: Site = if rng.below(3) == 0 { :oak } else { :elm }
-  job = rng.below(3)
-  who = Person.all[if rng.below(5) == 0 { rng.below(3) } else { job }]
+  job = rng.below(if rng.below(3) == 0 { 6 } else { 3 })
+  booking = if rng.below(3) == 0 { job } else { 3 + job % 3 }
+  who = Person.all[if rng.below(5) == 0 { rng.below(3) } else { job % 3 }]
   valves = List.filled_by(1 + rng.below(2), _ => Valve(rng.below(7)))
   hours: Hours? = if rng.below(3) == 0 { none } else { 1 + rng.below(3) }
-  match rng.below(20) {
+  match rng.below(28) {
     0..=5 => :ask(who, site, :close(job, valves, hours))
     6 | 7 => :ask(who, site, :open(job, [valves[0]]))
     8 => :ask(who, site, :reschedule(job, hours))
@@ -342,7 +433,10 @@ fn likely_step(edit rng: random.Rng) -> Step {
     11..=14 =>
       :ask(:office, site, :load(List.filled_by(1 + rng.below(2), _ => likely_edit(edit rng))))
     15..=17 => :subscribe(Device.all[rng.below(2)], site, rng.below(5))
-    18 => :wait_an_hour
+    18 | 19 => :wait_an_hour
+    20..=24 => :ask(who, site, :book(booking, valves, 1 + rng.below(4), 1 + rng.below(3)))
+    25 => :ask(who, site, :start(booking))
+    26 => :ask(who, site, :cancel(booking))
     else => :interlude
   }
 }
@@ -358,4 +452,27 @@ fn likely_edit(edit rng: random.Rng) -> Edit {
     6 => :toggle_main(cold)
     else => :lay([(cold, rng.below(6))])
   }
+}
+
+// Six short bookings, which are likely to cut the ring and to leave gaps. Then the hours pass,
+// while some are started, changed or left to run out.
+pub fn booked_steps(seed: u64) -> List<Step> {
+  var rng = random.new(seed), steps = List<Step>()
+  for round in 0..14 {
+    job = if round < 6 { round } else { rng.below(6) }
+    valves: Valves = if rng.below(2) == 0 { [0, 3] } else { [rng.below(6), rng.below(6)] }
+    hours: Hours? = if rng.below(2) == 0 { none } else { 1 + rng.below(3) }
+    ask: Ask = match if round < 6 { 0 } else { rng.below(7) } {
+      0 | 1 => :book(job, valves, 1 + rng.below(9), if rng.below(4) == 0 { 3 } else { 1 })
+      2 | 3 => :start(job)
+      4 => :finish(job)
+      5 => :reschedule(job, hours)
+      else => :close(job, valves, hours)
+    }
+
+    steps.push(:ask(:ann, :elm, ask))
+    if round >= 6 and rng.below(2) == 0 { steps.push(:wait_an_hour) }
+  }
+
+  steps
 }

@@ -1,5 +1,7 @@
 // Compares the saved state and two devices with the slow model, without a network or a disk.
-import ./model { Device, Model, Person, Step, as_modeled, likely_steps, moment, opening_steps }
+import ./model {
+  Device, Model, Person, Step, as_modeled, booked_steps, likely_steps, moment, opening_steps,
+}
 import ./names
 import ./protocol
 import ./samples { plan_of }
@@ -82,7 +84,11 @@ fn check_against_model(steps: [Step]) {
 test "what devices are told agrees with the model" (steps: Steps) { check_against_model(steps) }
 
 test "the model agrees through a long day's work" (seed: u64) {
-  check_against_model(likely_steps(seed, 80))
+  check_against_model(likely_steps(seed, 110))
+}
+
+test "the model agrees through a diary that's full of bookings" (seed: u64) {
+  check_against_model(booked_steps(seed))
 }
 
 // Random steps seldom shut enough of the ring at once, so this tries every set of valves.
