@@ -671,10 +671,10 @@ test "tenants are told of booked work from its booking to the return, across a c
 
     expect_told("ann", "START elm flue", [
       "1W hot off T12",
-      "1E hot off T12",
-      "2E hot off T12",
       "1W hot planned none",
+      "1E hot off T12",
       "1E hot planned none",
+      "2E hot off T12",
       "2E hot planned none",
     ])
     expect send("ann", "BOOKINGS elm") == ["OK 0"]
@@ -750,7 +750,7 @@ test "if nobody comes, the warning stands until its end, and the water is never 
     wait(from + 30s - Clock.now())
     expect receive("2E") == []
     expect send("new", "SUBSCRIBE elm 2E")
-      == ["OK 3", "NOTICE elm 2E cold on", "NOTICE elm 2E hot on", warning]
+      == ["OK 3", "NOTICE elm 2E cold on", warning, "NOTICE elm 2E hot on"]
 
     wait(until + 10s - Clock.now())
     expect receive("2E") == ["NOTICE elm 2E cold planned none"]
@@ -767,9 +767,9 @@ test "a new plan warns the supplies that it adds, and not those that it removes"
     plan = elm_plan().replace("APARTMENT 2E top hot-east", "APARTMENT 3E top")
     expect_told("office", "LOAD elm\n{plan}END", [
       "3E cold on",
+      "3E cold planned T09/T12",
       "2E cold removed",
       "2E hot removed",
-      "3E cold planned T09/T12",
     ])
     expect_told("office", "LOAD elm\n{plan}PIPE west top\nEND", ["3E cold planned none"])
   })

@@ -11,10 +11,15 @@ pub data Spell { start: Moment, end: Moment }
 // The spells that each tap is warned of. A tap that has none is left out.
 pub type Warnings = Map<Tap, List<Spell>>
 
-// All that tenants are told of some taps.
+// All that a building's tenants are told.
 pub data Outlook { supplies: Supplies = Supplies(), warnings: Warnings = Warnings() }
 
-pub fn Outlook.warnings_of(self, tap: Tap) -> [Spell] { @warnings.get(tap) else [] }
+// One tap's part of that. It has no supply if the tap isn't there.
+pub data Status { supply: Supply? = none, warnings: List<Spell> = [] }
+
+pub fn Outlook.status(self, tap: Tap) -> Status {
+  Status { supply: @supplies.get(tap), warnings: @warnings.get(tap) else [] }
+}
 
 pub type News =
   | on  // The tap is new to the listener, and has water.
@@ -26,56 +31,53 @@ pub type News =
 
 pub data Notice { tap: Tap, news: News }
 
-fn news_of(before: Supply?, after: Supply) -> News? {
+fn news_of(before: Supply?, after: Supply?) -> News? {
   if before == after { return none }
   match after {
-    :on => if before is none { :on } else { :back }
-    :off(until) => if before is some(:off(_)) { :still_off(until) } else { :off(until) }
+    none => :removed
+    some(:on) => if before is none { :on } else { :back }
+    some(:off(until)) => if before is some(:off(_)) { :still_off(until) } else { :off(until) }
   }
 }
 
-// What to tell someone who knows the outlook `before`, so that they know the one `after`.
+// What to tell someone who knows the tap's status `before`, so that they know the one `after`.
+pub fn about(tap: Tap, before: Status, after: Status) -> List<Notice> {
+  claim every notice in result { notice.tap == tap and is_true(notice.news, before, after) }
+  claim every topic: Topic {
+    mentions(result, tap, topic) == has_changed(topic, before, after)
+  }
+
+  claim are_in_order(result)
+
+  var found = List<Notice>()
+  if news_of(before.supply, after.supply) is some(news) { found.push(Notice { tap, news }) }
+  if after.supply is not none and after.warnings != before.warnings {
+    found.push(Notice { tap, news: :planned(after.warnings) })
+  }
+
+  found
+}
+
+// The same, for each of a building's taps.
 pub fn between(before: Outlook, after: Outlook) -> List<Notice> {
   claim tells_changes(result, before, after)
 
-  supply_notices(before, after) + warning_notices(before, after)
-}
-
-fn supply_notices(before: Outlook, after: Outlook) -> List<Notice> {
-  claim tells_topic(result, :supply, before, after)
-
   var found = List<Notice>()
-  for tap, supply in after.supplies {
+  for tap, _ in after.supplies {
     invariant are_true(found, before, after) and are_in_order(found)
-    invariant every notice in found {
-      notice.news.topic() is :supply
-        and after.supplies.has(notice.tap)
-        and not _rest.has(notice.tap)
-    }
-
+    invariant every notice in found { after.supplies.has(notice.tap) and not _rest.has(notice.tap) }
     invariant every done: Tap {
-      if after.supplies.has(done)
-          and not _rest.has(done)
-          and before.supplies.get(done) != after.supplies.get(done) {
-        mentions(found, done, :supply)
-      }
+      if after.supplies.has(done) and not _rest.has(done) { covers(found, done, before, after) }
     }
 
-    if news_of(before.supplies.get(tap), supply) is some(news) { found.push(Notice { tap, news }) }
+    found.append(about(tap, before.status(tap), after.status(tap)))
   }
 
   for tap, _ in before.supplies {
     invariant are_true(found, before, after) and are_in_order(found)
-    invariant every notice in found {
-      notice.news.topic() is :supply
-        and (after.supplies.has(notice.tap) or not _rest.has(notice.tap))
-    }
-
+    invariant every notice in found { after.supplies.has(notice.tap) or not _rest.has(notice.tap) }
     invariant every done: Tap {
-      if (after.supplies.has(done) or not _rest.has(done))
-          and before.supplies.get(done) != after.supplies.get(done) {
-        mentions(found, done, :supply)
-      }
+      if after.supplies.has(done) or not _rest.has(done) { covers(found, done, before, after) }
     }
 
     if not after.supplies.has(tap) { found.push(Notice { tap, news: :removed }) }
@@ -84,26 +86,7 @@ fn supply_notices(before: Outlook, after: Outlook) -> List<Notice> {
   found
 }
 
-fn warning_notices(before: Outlook, after: Outlook) -> List<Notice> {
-  claim tells_topic(result, :warnings, before, after)
-
-  var found = List<Notice>()
-  for tap, _ in after.supplies {
-    spells = after.warnings_of(tap)
-    if spells != before.warnings_of(tap) { found.push(Notice { tap, news: :planned(spells) }) }
-  }
-
-  found
-}
-
 // ## What the claims mean
-
-// One tap's part of an outlook. It has no supply if the tap isn't there.
-pub spec data Status { supply: Supply? = none, warnings: List<Spell>? = none }
-
-pub spec fn Outlook.status(self, tap: Tap) -> Status {
-  Status { supply: @supplies.get(tap), warnings: @warnings.get(tap) }
-}
 
 pub type Topic = supply | warnings
 
@@ -115,7 +98,7 @@ pub spec fn News.topic(self) -> Topic {
 pub spec fn has_changed(topic: Topic, before: Status, after: Status) -> Bool {
   match topic {
     :supply => before.supply != after.supply
-    :warnings => after.supply is not none and (before.warnings else []) != (after.warnings else [])
+    :warnings => after.supply is not none and before.warnings != after.warnings
   }
 }
 
@@ -128,7 +111,7 @@ pub spec fn is_true(news: News, before: Status, after: Status) -> Bool {
       and after.supply == some(:off(until))
     :back => before.supply is some(:off(_)) and after.supply is some(:on)
     :removed => before.supply is not none and after.supply is none
-    :planned(spells) => has_changed(:warnings, before, after) and spells == (after.warnings else [])
+    :planned(spells) => has_changed(:warnings, before, after) and spells == after.warnings
   }
 }
 
@@ -143,21 +126,15 @@ pub spec fn says_off(notices: [Notice], tap: Tap) -> Bool {
 // Each notice is true. A tap has one if its own supply has changed, then one if its own warnings
 // have, and no others.
 pub spec fn tells_changes(notices: [Notice], before: Outlook, after: Outlook) -> Bool {
-  are_true(notices, before, after) and are_in_order(notices) and every tap: Tap {
-    every topic: Topic {
-      mentions(notices, tap, topic) == has_changed(topic, before.status(tap), after.status(tap))
-    }
-  }
-}
-
-// The same, for notices that are all on one topic.
-spec fn tells_topic(notices: [Notice], topic: Topic, before: Outlook, after: Outlook) -> Bool {
   are_true(notices, before, after)
     and are_in_order(notices)
-    and (every notice in notices { notice.news.topic() == topic })
-    and every tap: Tap {
-      mentions(notices, tap, topic) == has_changed(topic, before.status(tap), after.status(tap))
-    }
+    and every tap: Tap { covers(notices, tap, before, after) }
+}
+
+spec fn covers(notices: [Notice], tap: Tap, before: Outlook, after: Outlook) -> Bool {
+  every topic: Topic {
+    mentions(notices, tap, topic) == has_changed(topic, before.status(tap), after.status(tap))
+  }
 }
 
 spec fn are_true(notices: [Notice], before: Outlook, after: Outlook) -> Bool {
@@ -166,7 +143,7 @@ spec fn are_true(notices: [Notice], before: Outlook, after: Outlook) -> Bool {
   }
 }
 
-spec fn are_in_order(notices: [Notice]) -> Bool {
+pub spec fn are_in_order(notices: [Notice]) -> Bool {
   every later in 0..notices.size {
     every earlier in 0..later { may_precede(notices[earlier], notices[later]) }
   }

@@ -36,7 +36,7 @@ pub spec fn is_complete(building: Building, outlook: Outlook) -> Bool {
     and (every tap, _ in outlook.warnings { building.network.taps.has(tap) })
     and every tap, point in building.network.taps {
       outlook.supplies.get(tap) is some(told)
-        and is_right(building, point, told, outlook.warnings_of(tap))
+        and is_right(building, point, told, outlook.status(tap).warnings)
     }
 }
 

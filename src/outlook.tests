@@ -55,7 +55,7 @@ test "booked work puts off a return only if it leaves no gap" {
 // The apartment's cold warnings, in hours.
 fn warned_in(building: Building, apartment: Name) -> List<(Int, Int)> {
   of(building)
-    .warnings_of(Tap { apartment, side: :cold })
+    .status(Tap { apartment, side: :cold }).warnings
     .map(spell => (spell.start.seconds() / 3_600, spell.end.seconds() / 3_600))
 }
 

@@ -3,7 +3,7 @@ import server/saved_state
 import server/store
 import ./building { Action, Arrangement, Building, Hold }
 import ./names { Name }
-import ./network { Side, Tap }
+import ./network { Tap }
 import ./notices { Notice, Outlook, Status, Supplies, Warnings }
 import ./outlook
 import ./plan { CheckedPlan }
@@ -72,26 +72,14 @@ pub fn State.would_grow(self, name: Name, plan: CheckedPlan) -> Bool {
   plan.network.part_count() > (@buildings.read(name, it => it.network.part_count()) else 0)
 }
 
-// One apartment's outlook, which is empty if it isn't in the building's plan.
-pub fn State.outlook_at(self, building: Name, apartment: Name) -> Outlook {
-  claim every tap: Tap {
-    result.status(tap)
-      == if tap.apartment == apartment { @status(building, tap) } else { Status {} }
+// What's saved of a tap's supply and warnings.
+pub fn State.status(self, name: Name, tap: Tap) -> Status {
+  claim result == @saved_outlook(name).status(tap)
+
+  Status {
+    supply: @supplies.read(name, all => all.get(tap)) else none,
+    warnings: (@warnings.read(name, all => all.get(tap)) else none) else [],
   }
-
-  var found = Outlook {}
-  for side in Side.all {
-    tap = Tap { apartment, side }
-    if @supplies.read(building, all => all.get(tap)) is some(some(supply)) {
-      found.supplies[tap] = supply
-    }
-
-    if @warnings.read(building, all => all.get(tap)) is some(some(spells)) {
-      found.warnings[tap] = spells
-    }
-  }
-
-  found
 }
 
 // Makes a change that a plumber or a member of staff has asked for.
@@ -325,9 +313,6 @@ spec fn State.saved_outlook(self, name: Name) -> Outlook {
     warnings: @warnings.row(name) else Warnings(),
   }
 }
-
-// What's saved of a tap's supply and warnings.
-pub spec fn State.status(self, name: Name, tap: Tap) -> Status { @saved_outlook(name).status(tap) }
 
 // Whether the tap has a route from a main, or none if it isn't in the building's plan.
 pub spec fn State.has_water(self, name: Name, tap: Tap) -> Bool? {

@@ -41,7 +41,7 @@ fn catch_up(edit device: Subscriptions, state: State) -> List<Text> {
   has_news = device.has_news(state)
   news = device.take_news(state)
   expect has_news == not news.is_empty()
-  news.map(((building, notice)) => protocol.notice_line(building, notice)).sorted()
+  news.map(((building, notice)) => protocol.notice_line(building.value, notice)).sorted()
 }
 
 // The prompt device hears of each step, and the slow one only catches up at an interlude.

@@ -2,7 +2,7 @@
 // saved outlook differs from what it last heard, so a slow one skips ahead to what's true now.
 import ./names { Name }
 import ./network { Tap }
-import ./notices { Notice, Outlook, Status, Topic, has_changed, is_true, mentions }
+import ./notices { Notice, Status, Topic, has_changed, is_true, mentions }
 import ./refusal { Refusal }
 import ./state { State }
 
@@ -10,12 +10,23 @@ const max_subscriptions = 64
 
 pub data Address { building: Name, apartment: Name }
 
-pub type Subscriptions { told: Map<Address, Outlook> = Map() }
-  claim every address, told in @told {
-    every tap: Tap {
-      tap.apartment == address.apartment or told.status(tap) == Status {}
-    }
+// How an apartment's two taps stand. This is kept small, since a connection holds one for each of
+// its subscriptions.
+data Standing { cold: Status = Status {}, hot: Status = Status {} }
+
+fn Standing.of(state: State, address: Address) -> Standing {
+  Standing {
+    cold: state.status(address.building, Tap { apartment: address.apartment, side: :cold }),
+    hot: state.status(address.building, Tap { apartment: address.apartment, side: :hot }),
   }
+}
+
+fn Standing.notices_since(self, before: Standing, apartment: Name) -> List<Notice> {
+  notices.about(Tap { apartment, side: :cold }, before.cold, @cold)
+    + notices.about(Tap { apartment, side: :hot }, before.hot, @hot)
+}
+
+pub type Subscriptions { told: Map<Address, Standing> = Map() }
 
 pub fn Subscriptions.new() -> Subscriptions {
   claim every address: Address { not result.listens_to(address) }
@@ -64,26 +75,27 @@ pub fn Subscriptions.add(edit self, state: State, address: Address) -> List<Noti
     other == address or identical(@told.get(other), (old @told).get(other))
   }
 
-  outlook = state.outlook_at(address.building, address.apartment)
-  if outlook.supplies.is_empty() { fail Refusal.no_apartment(address.apartment) }
+  standing = Standing.of(state, address)
+  if standing.cold.supply is none { fail Refusal.no_apartment(address.apartment) }
   if not @told.has(address) and @told.size >= max_subscriptions {
     fail Refusal.too_many(:subscriptions)
   }
 
-  @told[address] = outlook
-  notices.between(Outlook {}, outlook)
+  @told[address] = standing
+  standing.notices_since(Standing {}, address.apartment)
 }
 
 pub fn Subscriptions.has_news(self, state: State) -> Bool {
   claim result == any address, _ in @told { not @is_up_to_date(state, address) }
 
-  @told.any((address, told) => told != state.outlook_at(address.building, address.apartment))
+  @told.any((address, told) => told != Standing.of(state, address))
 }
 
-// Returns what the device has yet to hear, with the building that each notice is about.
-pub fn Subscriptions.take_news(edit self, state: State) -> List<(Name, Notice)> {
+// Returns what the device has yet to hear, with the building that each notice is about. An
+// apartment's notices share that name, since a stalled device holds on to them all.
+pub fn Subscriptions.take_news(edit self, state: State) -> List<(Frozen<Name>, Notice)> {
   // Each notice is true, and is about an apartment that the device listens to.
-  claim every (building, notice) in result { (old self).is_news(state, building, notice) }
+  claim every (building, notice) in result { (old self).is_news(state, building.value, notice) }
 
   // Each supply or list of warnings that differs from what the device last heard gets a notice, and
   // just one.
@@ -108,7 +120,7 @@ pub fn Subscriptions.take_news(edit self, state: State) -> List<(Name, Notice)> 
   // It's never told that water is off where there's a route, or on where there's none. Nor is it
   // warned of a time at which there would be one.
   claim if state.is_valid() {
-    every (building, notice) in result { state.is_honest(building, notice) }
+    every (building, notice) in result { state.is_honest(building.value, notice) }
   }
 
   // If it was last told of water that has now lost its route, it's told that the water is off.
@@ -118,18 +130,20 @@ pub fn Subscriptions.take_news(edit self, state: State) -> List<(Name, Notice)> 
         if (old self).heard(building, tap).supply is some(:on)
             and state.has_water(building, tap) == false {
           result.any(
-            ((about, notice)) => about == building and notice.tap == tap and notice.news is :off(_)
+            ((about, notice)) => about.value == building
+              and notice.tap == tap
+              and notice.news is :off(_)
           )
         }
       }
     }
   }
 
-  var news = List<(Name, Notice)>()
+  var news = List<(Frozen<Name>, Notice)>()
   for address, edit told in @told {
     invariant every (building, notice) in news {
-      (old self).is_news(state, building, notice)
-        and not _rest.has(address_of(building, notice.tap))
+      (old self).is_news(state, building.value, notice)
+        and not _rest.has(address_of(building.value, notice.tap))
     }
 
     invariant every building: Name {
@@ -143,9 +157,12 @@ pub fn Subscriptions.take_news(edit self, state: State) -> List<(Name, Notice)> 
       }
     }
 
-    outlook = state.outlook_at(address.building, address.apartment)
-    news.append(notices.between(told, outlook).map(notice => (address.building, notice)))
-    told = outlook
+    standing = Standing.of(state, address)
+    shared_name = Frozen.of(address.building)
+    news.append(
+      standing.notices_since(told, address.apartment).map(notice => (shared_name, notice))
+    )
+    told = standing
   }
 
   news
@@ -162,8 +179,8 @@ pub fn reveals_only_outlook(
 ) -> ProofOnly<Bool> fails nothing {
   claim result
 
-  here = one.outlook_at(address.building, address.apartment)
-  there = other.outlook_at(address.building, address.apartment)
+  here = Standing.of(one, address)
+  there = Standing.of(other, address)
   var first = copy device, second = copy device
   reply = first.answer(one, address)
   other_reply = second.answer(other, address)
@@ -187,7 +204,7 @@ spec fn address_of(building: Name, tap: Tap) -> Address {
 // What the device was last told of this tap.
 spec fn Subscriptions.heard(self, building: Name, tap: Tap) -> Status {
   told = @told.get(address_of(building, tap)) else return Status {}
-  told.status(tap)
+  if tap.side is :cold { told.cold } else { told.hot }
 }
 
 spec fn Subscriptions.is_up_to_date(self, state: State, address: Address) -> Bool {
@@ -214,16 +231,17 @@ spec fn Subscriptions.is_news(self, state: State, building: Name, notice: Notice
     and is_true(notice.news, @heard(building, notice.tap), state.status(building, notice.tap))
 }
 
-spec fn has_notice(news: [(Name, Notice)], building: Name, tap: Tap, topic: Topic) -> Bool {
+spec fn has_notice(news: [(Frozen<Name>, Notice)], building: Name, tap: Tap, topic: Topic) -> Bool {
   any item in news {
-    item.0 == building and item.1.tap == tap and item.1.news.topic() == topic
+    item.0.value == building and item.1.tap == tap and item.1.news.topic() == topic
   }
 }
 
-spec fn are_in_order(news: [(Name, Notice)]) -> Bool {
+spec fn are_in_order(news: [(Frozen<Name>, Notice)]) -> Bool {
   every later in 0..news.size {
     every earlier in 0..later {
-      news[earlier].0 != news[later].0 or notices.may_precede(news[earlier].1, news[later].1)
+      news[earlier].0.value != news[later].0.value
+        or notices.may_precede(news[earlier].1, news[later].1)
     }
   }
 }

@@ -92,7 +92,7 @@ fn send_news(edit connection: listener.Connection, edit subscriptions: Subscript
   claim before listener.Connection.send(_, bytes) {
     last Subscriptions.take_news returned news
       and news.get(listener.Connection.send.calls.size) is some((building, notice))
-      and bytes == "{protocol.notice_line(building, notice)}\n".bytes
+      and bytes == "{protocol.notice_line(building.value, notice)}\n".bytes
   }
 
   claim if succeeds {
@@ -101,7 +101,8 @@ fn send_news(edit connection: listener.Connection, edit subscriptions: Subscript
 
   news = subscriptions.take_news(database.state())
   for (building, notice) in news {
-    connection.send("{protocol.notice_line(building, notice)}\n")
+    connection.send("{protocol.notice_line(building.value, notice)}\n")
+    connection.flush()  // or they'd pile up in memory behind a request that's waiting
   }
 }
 

@@ -17,6 +17,15 @@ def plan(apartments):
     return pipes + [f"APARTMENT {name('a', n)} b c" for n in range(apartments)]
 
 
+def at(hour):
+    """A time that's as long as is allowed."""
+    return f"3000-01-01T{hour:02}:00:00.000001Z"
+
+
+def booking(building, hour):
+    return f"BOOK {building} b{hour} v from={at(hour)} until={at(hour + 1)}"
+
+
 def fill_with_devices():
     devices = []
     while (status := (device := Client(small_buffers=True)).try_request("PING")) == "OK 0":
@@ -52,6 +61,27 @@ def stalled_devices_leave_memory_for_a_plumber(message):
 
         growth = peak_megabytes(server) - before
         print(f"{len(devices)} stalled devices: {growth:.0f} MB")
+        assert growth <= MEGABYTES / 2
+
+
+def warned_devices_leave_memory_for_a_plumber(message):
+    """The same, once each supply has three warnings, which change whenever it does."""
+    with new_broker(megabytes=MEGABYTES) as (server, office):
+        office.request(f"LOAD {BUILDING}", *plan(APARTMENTS), "END")
+        for hour in [1, 3, 5, 7]:
+            office.request(booking(BUILDING, hour))
+        before = peak_megabytes(server)
+        devices = fill_with_devices()
+        for device in devices:
+            for request in SUBSCRIPTIONS.decode().splitlines():
+                assert len(device.request(request)) == 4
+        send_without_reading(devices, message)
+        for _ in range(5):
+            assert len(office.request(f"CLOSE {BUILDING} leak v until={at(1)}")) == 4 * APARTMENTS
+            assert len(office.request(f"FINISH {BUILDING} leak")) == 4 * APARTMENTS
+
+        growth = peak_megabytes(server) - before
+        print(f"{len(devices)} stalled devices with warnings: {growth:.0f} MB")
         assert growth <= MEGABYTES / 2
 
 
@@ -100,3 +130,4 @@ plans_leave_memory_for_a_plumber()
 # notices unread, the last with the longest line half sent.
 for more in [SUBSCRIPTIONS * 20, b"PING\n" * 40_000, b"AUTH\n" * 40_000, b"P" * 4_096]:
     stalled_devices_leave_memory_for_a_plumber(SUBSCRIPTIONS + more)
+    warned_devices_leave_memory_for_a_plumber(more)
