@@ -2,6 +2,7 @@
 
 ## Open questions
 - **Should a `BOOK` line be allowed more than 4,096 bytes?** A booking may have 200 valves, and is sent whole in one request. The limit on a line is as it was, so 200 only fit if their names average 18 bytes or less. About 60 of the longest names fit.
+- **Should some memory be kept for bookings?** They share the plans' 70%, so once plans have taken all of that, nothing more can be booked. The rest is needed for repairs. Stopping plans sooner would leave room, but fewer buildings would fit. They also count toward the half in rule 8.
 
 ## Rules that must always hold
 1. If my apartment still has a supply route, I'm never told that my water is off. Bookings and the clock turn no valve.
@@ -11,7 +12,7 @@
 5. A preview lists just the people whom the change would reach, and touches nothing.
 6. Once the broker has confirmed a change, no crash makes it forget.
 7. Only staff load a network, and no plumber can end or alter another's repair.
-8. However many devices and strangers stay connected, a plumber can still publish a change, so long as plans take under half of memory.
+8. However many devices and strangers stay connected, a plumber can still publish a change, so long as plans, with their bookings and warnings, take under half of memory.
 9. The warnings that I last heard are my earliest three, and I'm never warned of a time when I'd have a route.
 10. No plumber can alter, start or cancel another's booking.
 
@@ -26,7 +27,7 @@
 - Hot water counts as off as soon as its last heater loses cold supply, whatever a tank still holds.
 - A plan is refused whole if a line is wrong, if it has no apartment, or if a point would be dry with every valve open. Repairs and bookings carry over to a new plan, which has to keep their valves.
 - A building's plan can be replaced, but a building can't be removed.
-- Once saved data is within 32 MB of 70% of memory, a new or larger plan gets `ERR not-saved`, so that there's still room for repairs.
+- Once saved data is within 32 MB of 70% of memory, a `BOOK` or a new or larger plan gets `ERR not-saved`, so that there's still room for repairs.
 - Anyone who can reach the port may subscribe to any apartment. They learn its supplies and warnings, and nothing else about repairs, bookings or plumbers.
 - A device is told how things stand now, and not the notices that it missed.
 - Subscribing needs an apartment that's in the plan. The subscription then lasts until the connection closes, even if the apartment leaves the plan and comes back.

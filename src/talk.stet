@@ -175,7 +175,11 @@ fn Session.respond(
       check_memory_for(name, plan)
       run(mode, worker, name, :load(plan))
     }
-    :change(mode, building, change) => run(mode, @signed_in(), building, change)
+    :change(mode, building, change) => {
+      worker = @signed_in()
+      if change is :arrange(_, :book(_, _, _)) { check_memory_for_booking() }
+      run(mode, worker, building, change)
+    }
     :list_repairs(building) => {
       _ = @signed_in()
       database.state().building(building).repairs.map(protocol.repair_line)
@@ -230,6 +234,13 @@ fn check_memory_for(building: Name, plan: CheckedPlan) {
   is_short = not config.has_memory_for_growth(memory_for_repairs)
   if is_short and database.state().would_grow(building, plan) {
     fail error.new(507, "there's no memory for a new or larger plan")
+  }
+}
+
+// So do bookings, since their warnings can take more than half as much as the plan does.
+fn check_memory_for_booking() {
+  if not config.has_memory_for_growth(memory_for_repairs) {
+    fail error.new(507, "there's no memory for a booking")
   }
 }
 

@@ -124,7 +124,26 @@ def plans_leave_memory_for_a_plumber():
         assert len(office.request("LOAD tower", *plan(1), "END")) == 2 * 4_999
 
 
+def bookings_leave_memory_for_a_plumber():
+    """The plans fit, but not with warnings for all of their apartments."""
+    with new_broker(megabytes=4 * MEGABYTES) as (_, office):
+        for number in range(46):
+            office.request(f"LOAD {number}", *plan(5_000), "END")
+        for number in range(46):
+            if (status := office.try_request(booking(number, 1))) == "ERR not-saved":
+                break
+            for _ in range(int(status[3:])):
+                office.line()
+        assert status == "ERR not-saved", "memory never filled"
+        print(f"{number} buildings had room for a booking")
+
+        assert len(office.request("CLOSE 45 leak v")) == 2 * 5_000
+        assert len(office.request("START 0 b1")) == 4 * 5_000
+        assert len(office.request("CANCEL 1 b1")) == 2 * 5_000
+
+
 plans_leave_memory_for_a_plumber()
+bookings_leave_memory_for_a_plumber()
 
 # Each has all the subscriptions that it may. It then leaves long replies, short ones, refusals or
 # notices unread, the last with the longest line half sent.
