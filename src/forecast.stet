@@ -21,15 +21,49 @@ pub fn of_taps(building: Building, scope: Scope) -> Map<Point, Forecast> {
   wet_now = timetable.wet_points_now(building, scope)
   var forecasts = Map<Point, Forecast>()
   for _, point in building.network.taps {
+    invariant every tap, done in building.network.taps { _rest.has(tap) or forecasts.has(done) }
+    invariant every done, forecast in forecasts {
+      forecast.spells.is_empty()
+        and forecast.supply == if wet_now.has(done) { Supply.on } else { Supply.off(none) }
+    }
+
     forecasts[point] = Forecast { supply: if wet_now.has(point) { :on } else { :off(none) } }
   }
 
   turns = timetable.turns(building, scope)
+  prove every point, forecast in forecasts {
+    forecast.is_right_before(building, scope, point, turns.get(0))
+  } by {
+    begins_right(building, scope, turns, point, forecast)
+  }
+
   for at, time in turns {
+    invariant every _, point in building.network.taps { forecasts.has(point) }
+    invariant every point, forecast in forecasts {
+      forecast.is_right_before(building, scope, point, turns.get(at))
+    }
+
     wet = timetable.wet_points_at(building, scope, time)
     for point, edit forecast in forecasts {
+      invariant every _, place in building.network.taps { forecasts.has(place) }
+      invariant every place, other in forecasts {
+        other.is_right_before(
+          building,
+          scope,
+          place,
+          if _rest.has(place) { some(time) } else { turns.get(at + 1) },
+        )
+      }
+
+      proof turns_make_stretches(building, scope, turns, point, at)
       forecast.add_stretch(time, turns.get(at + 1), wet.has(point))
     }
+  }
+
+  prove every point, forecast in forecasts {
+    is_right(building, scope, point, forecast.supply, forecast.spells)
+  } by {
+    ends_right(building, scope, point, forecast)
   }
 
   forecasts
@@ -38,6 +72,17 @@ pub fn of_taps(building: Building, scope: Scope) -> Map<Point, Forecast> {
 // Adds the time from one turn to the next. If there's no next turn, a point can only be dry if it
 // has been all along.
 fn Forecast.add_stretch(edit self, start: Moment, next_turn: Moment?, is_wet: Bool) {
+  claim every building: Building {
+    every scope: Scope {
+      every point: Point {
+        if (old self).is_right_before(building, scope, point, start)
+            and is_stretch(building, scope, point, start, next_turn, is_wet) {
+          @is_right_before(building, scope, point, next_turn)
+        }
+      }
+    }
+  }
+
   if @supply is :off(none) {
     if is_wet { @supply = :off(start) }
   } else if not is_wet and next_turn is some(end) {
@@ -58,6 +103,8 @@ pub spec fn is_right(
   supply: Supply,
   spells: [Spell],
 ) -> Bool {
+  opaque
+
   has_route_now(building, scope, point) == (supply is :on) and match supply {
     :on => are_earliest(building, scope, point, none, spells)
     :off(none) => spells.is_empty()
@@ -88,4 +135,128 @@ spec fn are_earliest(
           == not any spell in spells { spell.start <= time < spell.end }
       }
     }
+}
+
+// ## Why the forecast is right
+
+spec fn is_before(time: Moment, horizon: Moment?) -> Bool {
+  not (horizon is some(end) and end <= time)
+}
+
+// As `is_right`, but only of the times before the horizon, if there is one.
+spec fn Forecast.is_right_before(
+  self,
+  building: Building,
+  scope: Scope,
+  point: Point,
+  horizon: Moment?,
+) -> Bool {
+  opaque
+
+  has_route_now(building, scope, point) == (@supply is :on)
+    and @spells.size <= 3
+    and (if @supply is :off(none) { @spells.is_empty() })
+    and (if @supply is :off(some(back)) {
+      is_before(back, horizon)
+        and has_route_at(building, scope, point, back)
+        and every spell in @spells { back <= spell.start }
+    })
+    and (every spell in @spells { spell.start < spell.end <= (horizon else spell.end) })
+    and (every i in 1..@spells.size { @spells[i - 1].end < @spells[i].start })
+    and every time: Moment {
+      if is_before(time, horizon) and (@spells.size < 3 or time <= @spells[2].end) {
+        has_route_at(building, scope, point, time) == not @is_dry_at(time)
+      }
+    }
+}
+
+spec fn Forecast.is_dry_at(self, time: Moment) -> Bool {
+  (@supply is :off(until) and is_before(time, until))
+    or any spell in @spells { spell.start <= time < spell.end }
+}
+
+// The point is wet or dry for all of this time. If it's dry for ever, it always has been.
+spec fn is_stretch(
+  building: Building,
+  scope: Scope,
+  point: Point,
+  start: Moment,
+  end: Moment?,
+  is_wet: Bool,
+) -> Bool {
+  opaque
+
+  is_before(start, end)
+    and has_route_at(building, scope, point, start) == is_wet
+    and (every time: Moment {
+      if start <= time and is_before(time, end) {
+        has_route_at(building, scope, point, time) == is_wet
+      }
+    })
+    and if end is none and not is_wet {
+      not has_route_now(building, scope, point)
+        and every time: Moment { not has_route_at(building, scope, point, time) }
+    }
+}
+
+spec fn are_turns(building: Building, scope: Scope, turns: [Moment]) -> Bool {
+  timetable.has_all_turns(building, scope, turns) and every later in 0..turns.size {
+    every earlier in 0..later { turns[earlier] < turns[later] }
+  }
+}
+
+proof fn begins_right(
+  building: Building,
+  scope: Scope,
+  turns: [Moment],
+  point: Point,
+  forecast: Forecast,
+) {
+  require are_turns(building, scope, turns), forecast.spells.is_empty()
+  require forecast.supply
+    == if has_route_now(building, scope, point) { Supply.on } else { Supply.off(none) }
+  claim forecast.is_right_before(building, scope, point, turns.get(0))
+
+  prove every time: Moment {
+    if is_before(time, turns.get(0)) {
+      has_route_at(building, scope, point, time) == has_route_now(building, scope, point)
+    }
+  } by {
+    timetable.same_before_first_turn(building, scope, turns, point, time)
+  }
+}
+
+proof fn turns_make_stretches(
+  building: Building,
+  scope: Scope,
+  turns: [Moment],
+  point: Point,
+  at: Int,
+) {
+  require are_turns(building, scope, turns), 0 <= at < turns.size
+  claim is_stretch(
+    building,
+    scope,
+    point,
+    turns[at],
+    turns.get(at + 1),
+    has_route_at(building, scope, point, turns[at]),
+  )
+
+  prove every time: Moment {
+    if turns[at] <= time and is_before(time, turns.get(at + 1)) {
+      has_route_at(building, scope, point, time) == has_route_at(building, scope, point, turns[at])
+    }
+  } by {
+    timetable.same_between_turns(building, scope, turns, point, turns[at], time)
+  }
+
+  if at + 1 == turns.size and not has_route_at(building, scope, point, turns[at]) {
+    timetable.best_after_last_turn(building, scope, turns, point, turns[at])
+  }
+}
+
+proof fn ends_right(building: Building, scope: Scope, point: Point, forecast: Forecast) {
+  require forecast.is_right_before(building, scope, point, none)
+  claim is_right(building, scope, point, forecast.supply, forecast.spells)
 }

@@ -132,9 +132,9 @@ pub spec fn tells_changes(notices: [Notice], before: Outlook, after: Outlook) ->
 }
 
 spec fn covers(notices: [Notice], tap: Tap, before: Outlook, after: Outlook) -> Bool {
-  every topic: Topic {
-    mentions(notices, tap, topic) == has_changed(topic, before.status(tap), after.status(tap))
-  }
+  mentions(notices, tap, :supply) == has_changed(:supply, before.status(tap), after.status(tap))
+    and mentions(notices, tap, :warnings)
+      == has_changed(:warnings, before.status(tap), after.status(tap))
 }
 
 spec fn are_true(notices: [Notice], before: Outlook, after: Outlook) -> Bool {

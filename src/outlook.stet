@@ -16,6 +16,20 @@ pub fn of(building: Building) -> Outlook {
   fallbacks = if is_needed { forecast.of_taps(building, :bookings_alone) } else { Map() }
   var found = Outlook {}
   for tap, point in building.network.taps {
+    invariant every done, _ in found.supplies {
+      building.network.taps.has(done) and not _rest.has(done)
+    }
+
+    invariant every done, _ in found.warnings {
+      building.network.taps.has(done) and not _rest.has(done)
+    }
+
+    invariant every done, place in building.network.taps {
+      _rest.has(done)
+        or (found.supplies.get(done) is some(told)
+          and is_right(building, place, told, found.status(done).warnings))
+    }
+
     own = forecasts[point]
     spells = if is_needed and own.supply is :off(none) {
       fallbacks[point].spells
@@ -23,6 +37,8 @@ pub fn of(building: Building) -> Outlook {
       own.spells
     }
 
+    proof if building.bookings.is_empty() { no_bookings_no_spells(building, point) }
+    prove is_right(building, point, own.supply, spells)
     found.supplies[tap] = own.supply
     if not spells.is_empty() { found.warnings[tap] = spells }
   }
@@ -63,6 +79,27 @@ pub spec fn is_dry_throughout(building: Building, point: Point, spells: [Spell])
     every time: Moment {
       if spell.start <= time < spell.end { not has_route_at(building, :all_work, point, time) }
     }
+  }
+}
+
+// So a tap is off only if it really has no route, and is never warned of a time when it would have
+// one.
+pub proof fn right_is_honest(building: Building, point: Point, told: Supply, warnings: [Spell]) {
+  require is_right(building, point, told, warnings)
+  claim has_route(building.network, building.held_valves(), point) == (told is :on)
+  claim is_dry_throughout(building, point, warnings)
+}
+
+proof fn no_bookings_no_spells(building: Building, point: Point) {
+  require building.bookings.is_empty()
+  claim if has_route(building.network, [], point) {
+    forecast.is_right(building, :bookings_alone, point, :on, [])
+  }
+
+  prove every time: Moment {
+    has_route_at(building, :bookings_alone, point, time) == has_route(building.network, [], point)
+  } by {
+    timetable.same_before_first_turn(building, :bookings_alone, [], point, time)
   }
 }
 

@@ -228,6 +228,11 @@ fn State.save(edit self, name: Name, building: Building) -> List<Notice> {
     @warnings.put(name, after.warnings)
   }
 
+  prove @is_traced(name)
+  prove every notice in audience { @is_honest(name, notice) } by {
+    news_is_honest(self, name, notice, before.status(notice.tap))
+  }
+
   audience
 }
 
@@ -337,6 +342,20 @@ pub spec fn State.is_honest(self, name: Name, notice: Notice) -> Bool {
 pub proof fn supply_is_right(state: State, name: Name, tap: Tap) {
   require state.is_valid()
   claim state.has_water(name, tap) == state.status(name, tap).supply.map(supply => supply is :on)
+}
+
+// True news of what's saved is honest.
+pub proof fn news_is_honest(state: State, name: Name, notice: Notice, before: Status) {
+  require state.is_valid() or state.is_traced(name)
+  require notices.is_true(notice.news, before, state.status(name, notice.tap))
+  claim state.is_honest(name, notice)
+
+  status = state.status(name, notice.tap)
+  if state.buildings.row(name) is some(building)
+      and building.network.taps.get(notice.tap) is some(point)
+      and status.supply is some(told) {
+    outlook.right_is_honest(building, point, told, status.warnings)
+  }
 }
 
 // An honest notice never announces a return while some repair's valves still cut the tap off.

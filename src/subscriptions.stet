@@ -4,7 +4,7 @@ import ./names { Name }
 import ./network { Tap }
 import ./notices { Notice, Status, Topic, has_changed, is_true, mentions }
 import ./refusal { Refusal }
-import ./state { State }
+import ./state { State, news_is_honest, supply_is_right }
 
 const max_subscriptions = 64
 
@@ -163,6 +163,26 @@ pub fn Subscriptions.take_news(edit self, state: State) -> List<(Frozen<Name>, N
       standing.notices_since(told, address.apartment).map(notice => (shared_name, notice))
     )
     told = standing
+  }
+
+  prove every (building, notice) in news {
+    if state.is_valid() { state.is_honest(building.value, notice) }
+  } by {
+    news_is_honest(state, building.value, notice, (old self).heard(building.value, notice.tap))
+  }
+
+  prove every building: Name {
+    every tap: Tap {
+      if state.is_valid()
+          and (old self).heard(building, tap).supply is some(:on)
+          and state.has_water(building, tap) == false {
+        state.status(building, tap).supply is some(:off(_))
+          and has_notice(news, building, tap, :supply)
+      }
+    }
+  } by {
+    supply_is_right(state, building, tap)
+    prove (old self).is_behind(state, building, tap, :supply)
   }
 
   news
