@@ -9,7 +9,7 @@ import ./outlook
 import ./plan { CheckedPlan }
 import ./refusal { Refusal }
 import ./roster { Worker }
-import ./supply { has_route }
+import ./supply { has_route, more_valves_never_help }
 
 const max_buildings = 10_000
 
@@ -367,4 +367,12 @@ pub proof fn no_return_while_cut_off(state: State, name: Name, notice: Notice, b
     and every _, repair in building.repairs {
       has_route(building.network, repair.valves.keys(), point)
     }
+
+  if building.network.taps.get(notice.tap) is some(place) {
+    prove every _, repair in building.repairs {
+      has_route(building.network, repair.valves.keys(), place)
+    } by {
+      more_valves_never_help(building.network, repair.valves.keys(), building.held_valves(), place)
+    }
+  }
 }

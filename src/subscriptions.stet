@@ -82,7 +82,14 @@ pub fn Subscriptions.add(edit self, state: State, address: Address) -> List<Noti
   }
 
   @told[address] = standing
-  standing.notices_since(Standing {}, address.apartment)
+  reply = standing.notices_since(Standing {}, address.apartment)
+  prove every notice in reply {
+    if state.is_valid() { state.is_honest(address.building, notice) }
+  } by {
+    news_is_honest(state, address.building, notice, Status {})
+  }
+
+  reply
 }
 
 pub fn Subscriptions.has_news(self, state: State) -> Bool {
