@@ -95,12 +95,6 @@ proof fn no_bookings_no_spells(building: Building, point: Point) {
   claim if has_route(building.network, [], point) {
     forecast.is_right(building, :bookings_alone, point, :on, [])
   }
-
-  prove every time: Moment {
-    has_route_at(building, :bookings_alone, point, time) == has_route(building.network, [], point)
-  } by {
-    timetable.same_before_first_turn(building, :bookings_alone, [], point, time)
-  }
 }
 
 // If one repair's valves are enough to cut a point off, then whatever other work does, it has no

@@ -221,17 +221,3 @@ pub proof fn best_after_last_turn(
     more_valves_never_help(building.network, valves_at(building, scope, last), [], point)
   }
 }
-
-// Repairs never give a point a route that the bookings alone would cut.
-pub proof fn repairs_never_help(building: Building, point: Point, time: Moment) {
-  claim if has_route_at(building, :all_work, point, time) {
-    has_route_at(building, :bookings_alone, point, time)
-  }
-
-  more_valves_never_help(
-    building.network,
-    valves_at(building, :bookings_alone, time),
-    valves_at(building, :all_work, time),
-    point,
-  )
-}
