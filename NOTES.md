@@ -29,6 +29,7 @@
 - A building's plan can be replaced, but a building can't be removed.
 - Once saved data is within 32 MB of 70% of memory, a `BOOK` or a new or larger plan gets `ERR not-saved`, so that there's still room for repairs.
 - Anyone who can reach the port may subscribe to any apartment. They learn its supplies and warnings, and nothing else about repairs, bookings or plumbers.
+- The reply to a subscription replaces all that a device knew of the apartment, so a supply with no `planned` in it has no warnings.
 - A device is told how things stand now, and not the notices that it missed.
 - Subscribing needs an apartment that's in the plan. The subscription then lasts until the connection closes, even if the apartment leaves the plan and comes back.
 - A device that reads too slowly skips ahead to what's true. A client with no subscription is disconnected after ten silent minutes, and any client after a silent minute in the middle of a request.

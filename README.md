@@ -1,6 +1,6 @@
 # Who Loses Water Notices
 
-A broker that works out from a building's pipes and valves which tenants should hear about a shutoff, and when their supply returns. Staff load each building's plan, plumbers publish the valves that they turn, and tenants' devices subscribe by apartment. It speaks lines of text over TCP, and keeps its data on disk.
+A broker that works out from a building's pipes and valves which tenants should hear about a shutoff, and when their supply returns. Staff load each building's plan, plumbers book shutoffs and publish the valves that they turn, and tenants' devices subscribe by apartment. It speaks lines of text over TCP, and keeps its data on disk.
 
 ## Running it
 
@@ -50,7 +50,7 @@ A request is one line of words. Its reply is `OK n` followed by n lines, or one 
 
 | Request | Who | What it does |
 |-|-|-|
-| `SUBSCRIBE building apartment` | anyone | Replies with a `NOTICE` for how each supply stands, and sends another whenever one changes |
+| `SUBSCRIBE building apartment` | anyone | Replies with a `NOTICE` for how each supply stands and one for its warnings, if it has any. Sends another whenever either changes |
 | `PING` | anyone | Nothing |
 | `AUTH token` | anyone | Signs in |
 | `LOAD building`, a plan's lines, `END` | staff | Adds a building, or replaces its plan |
@@ -58,10 +58,14 @@ A request is one line of words. Its reply is `OK n` followed by n lines, or one 
 | `OPEN building repair valve…` | the repair's plumber, staff | Lets some of its valves go |
 | `EXPECT building repair time` | the same | Changes when it should end. The time may be `unknown` |
 | `FINISH building repair` | the same | Ends it, and lets all of its valves go |
-| `PREVIEW` and any of those five | as for that request | Gives the same reply, and changes nothing |
+| `BOOK building name valve… from=time until=time` | plumbers, staff | Books a shutoff, which shuts nothing. Its maker can book that name again, to replace it whole |
+| `START building name` | the booking's maker | Says that its valves are being shut now, even if early or late. It becomes a repair with its name, plumber, valves and `until` |
+| `CANCEL building name` | the booking's maker, staff | Drops it |
+| `PREVIEW` and any of those eight | as for that request | Gives the same reply, and changes nothing |
 | `REPAIRS building` | plumbers, staff | Lists `REPAIR name plumber time valve…` |
+| `BOOKINGS building` | plumbers, staff | Lists `BOOKING name plumber from until valve…`, by `from` and then by name |
 
-A change's reply has a line `TELL apartment side news` for each notice that it causes. A valve is shut while any repair holds it, so if one that was let go is still needed, the reply begins with `KEEP-SHUT valve repair plumber`. Preview an `OPEN` or a `FINISH` to learn that before you turn anything.
+A change's reply has a line `TELL apartment side news` for each notice that it causes. A valve is shut while any repair holds it, so if one that was let go is still needed, the reply begins with `KEEP-SHUT valve repair plumber`. Preview an `OPEN` or a `FINISH` to learn that before you turn anything. A booking never causes a `KEEP-SHUT`, and can't share a name with a repair.
 
 A device gets `NOTICE building apartment side news` between replies, and never inside one. The side is `cold` or `hot`.
 
@@ -71,9 +75,23 @@ A device gets `NOTICE building apartment side news` between replies, and never i
 | `off time` | It has no water, and should be back at that time, which may be `unknown` |
 | `still-off time` | That time has changed |
 | `back` | The water has returned |
-| `removed` | The building's plan no longer has this supply |
+| `removed` | The building's plan no longer has this supply, so forget its warnings too |
+| `planned start/end…`, `planned none` | Its earliest three warnings, which replace the last such list. This comes after any other notice for the supply. On subscribing, or when a plan adds the supply, it's left out if there are none |
 
-src/refusal.stet lists the errors, as in `ERR no-valve tap`, and a refused request changes nothing. If the disk fails or memory is short, the reply is `ERR not-saved` or `ERR maybe-saved`. After the second, or no reply, send the change again until it's accepted or refused. Don't go by `REPAIRS` until then, since it leaves out a change that's still being saved. The broker closes the connection after `ERR unknown-command`, `bad-token`, `too-many tries` and `denied`, and after `BYE` and a reason. A device should then connect and subscribe again.
+src/refusal.stet lists the errors, as in `ERR no-valve tap`, and a refused request changes nothing. If the disk fails or memory is short, the reply is `ERR not-saved` or `ERR maybe-saved`. After the second, or no reply, send the change again until it's accepted or refused. Don't go by `REPAIRS` or `BOOKINGS` until then, since they leave out a change that's still being saved. The broker closes the connection after `ERR unknown-command`, `bad-token`, `too-many tries` and `denied`, and after `BYE` and a reason. A device should then connect and subscribe again.
+
+### Warnings
+
+Picture each repair's valves shut until its time, or for ever if that's unknown, and each booking's shut from its `from` up to its `until`. A *spell* is an unbroken stretch in which a supply would then have no route. So two bookings, or a booking and a repair, may make a spell that neither makes alone:
+
+    > BOOK elm leak east-foot from=2040-05-01T09:00:00Z until=2040-05-01T12:00:00Z
+    OK 0
+    > BOOK elm rust tie from=2040-05-01T11:00:00Z until=2040-05-01T14:00:00Z
+    OK 2
+    TELL 1E cold planned 2040-05-01T11:00:00Z/2040-05-01T12:00:00Z
+    TELL 2E cold planned 2040-05-01T11:00:00Z/2040-05-01T12:00:00Z
+
+If a supply is off, its first spell is the present one, and the time in `off` and `still-off` is that spell's end. Its other spells are its *warnings*. But if the present spell has no end, its warnings are the spells that the bookings alone would give it.
 
 ### Plans
 
@@ -90,11 +108,11 @@ demo/elm.plan is an example. A `#` at the start of a word begins a comment.
 
 ### Limits
 
-A line that a client sends has up to 4,096 bytes, though a `REPAIR` line can reach about 13,200. A connection has up to 64 subscriptions. There may be 10,000 buildings, each with 20,000 points, 20,000 pipes, valves and heaters, 5,000 apartments, and 100 repairs of 200 valves. In a building at all of those limits, a change takes about 0.4 s, and other clients wait for it.
+A line that a client sends has up to 4,096 bytes, though a `REPAIR` line can reach about 13,200. A connection has up to 64 subscriptions. There may be 10,000 buildings, each with 20,000 points, 20,000 pipes, valves and heaters, 5,000 apartments, 100 repairs of 200 valves and 50 bookings of 200 valves. A `BOOK` has to fit in one line. In a building at all of those limits, a change takes about 0.7 s, or 0.4 s with no bookings, and other clients wait for it.
 
 The number of connections is about 2,700 for each GB of memory, or 70% of the limit on open files if that's fewer. One in 16 is kept for workers. Once the rest are taken, a new client gets `BYE full` unless its first request is `AUTH`.
 
-Every plan is kept in memory. Give the broker more memory once its log warns that half is used, since beyond that a crowd of stalled clients can make a plumber's change fail.
+Every plan is kept in memory, and its warnings can take nearly as much again. Give the broker more memory once its log warns that half is used, since beyond that a crowd of stalled clients can make a plumber's change fail.
 
 ## What's proved
 
@@ -102,44 +120,45 @@ A *route* runs from a main to an apartment's cold or hot water, and passes no sh
 
 **What tenants hear**
 - No notice says that water is off where there's a route, or that it's on or back where there's none. So no return is announced while any repair's valves still cut the apartment off.
-- Before a connection waits for a request, it's sent one notice for each supply of its apartments that differs from what it last heard, and nothing else. So a device that last heard of water that has lost its route is told that it's off.
+- A supply's warnings are its earliest three, in order and each from its start to its end, or all of them if it has fewer. None covers a time at which the supply would have a route.
+- Before a connection waits for a request, it's sent one notice for each supply of its apartments that differs from what it last heard, then one if that supply's warnings differ, and nothing else. So a device that last heard of water that has lost its route is told that it's off.
 - No request ends a subscription.
-- The reply to a subscription says how each of that apartment's supplies stands. It depends on no other saved data, so it gives away no repair or plumber, and nor does a refusal.
+- The reply to a subscription says how each of that apartment's supplies stands, and gives any warnings. It depends on no other saved data, so it names no repair, booking or plumber, and nor does a refusal.
 - Hot water has no route unless one of the heaters that lead to it has cold supply. Every plan that's loaded has only cold mains, and joins cold to hot only by heaters.
-- The time in a notice is the first expected end of a repair that leaves the apartment a route, and is `unknown` only if there's no such end.
+- The time in a notice that water is off is the first at which the repairs and bookings would leave it a route, and is `unknown` only if they never would.
 
 **What a change does**
-- It's saved just as it was asked for, and alters no other repair or building. A refused one alters nothing.
-- Unless the disk fails or memory is short, it isn't refused if its sender may make it, its valves and its repair are there, its time hasn't passed, and it's within the limits even if a valve that's named again counts twice. A checked plan is accepted if there's room and it keeps the valves that are held.
-- Its audience has one true notice for each supply that it changes, and no others.
+- It's saved just as it was asked for, and alters no other repair, booking or building. So booking and canceling turn no valve. A refused one alters nothing.
+- Unless the disk fails or memory is short, it isn't refused if its sender may make it, its valves and its repair or booking are there, a new name is free, its times are in order and haven't passed, and it's within the limits even if a valve that's named again counts twice. A checked plan is accepted if there's room and it keeps the valves that are held or booked.
+- Its audience has one true notice for each supply that it changes, then one if it changes that supply's warnings, and no others.
 - It's made for whoever signed in on that connection, and is only confirmed once the store reports it saved.
-- Only staff add a building or alter its network, and a plumber can't end or alter another's repair.
-- An overrun only withdraws times that have passed, and opens no valve.
+- Only staff add a building or alter its network, and a plumber can't end or alter another's repair. Nobody can alter or start another's booking, and only staff can cancel it.
+- An overrun only withdraws times that have passed and drops bookings whose `until` has. It opens and shuts no valve.
 - A preview saves nothing, and gives the audience or the refusal that the change would get from the same saved data at the same time. It doesn't foresee a failure to save.
 
 **What's saved**
-- Whatever code writes to the store, each building's saved supplies are right for its saved plan and repairs, and there are none for an apartment that isn't in the plan. This is proved of a new store and of every change to one. It isn't checked as the broker runs, or when it reads its data back.
+- Whatever code writes to the store, each building's saved supplies and warnings are right for its saved plan, repairs and bookings, and there are none for an apartment that isn't in the plan. This is proved of a new store and of every change to one. It isn't checked as the broker runs, or when it reads its data back.
 
 ### Where the proofs stop
 
 They rest on what Stet's libraries say of the store, and leave out a request that panics or runs out of memory or time. A notice is proved true of the saved data from which it was made, so one that waits behind a slow reader may be out of date until the next arrives.
 
 These are only tested:
-- Reading requests, and the wording of replies and notices, including the `ERR` for a change that wasn't saved.
+- Reading requests, the order of `BOOKINGS`, and the wording of replies and notices, including the `ERR` for a change that wasn't saved.
 - That a network has just the pipes that its plan lists, and the other reasons to refuse a plan.
-- Which token belongs to whom, the limit on guesses, and that `REPAIRS` needs a token.
-- Refusing a valve that isn't there or isn't held, a time that has passed, or more than a limit allows.
+- Which token belongs to whom, the limit on guesses, and that `REPAIRS` and `BOOKINGS` need a token.
+- Refusing a valve that isn't there or isn't held, a time that has passed, times that are out of order, or more than a limit allows.
 - `KEEP-SHUT` lines.
-- That a waiting connection is woken when its supply changes, and that overruns are noticed.
+- That a waiting connection is woken when its supply or warnings change, and that overruns and bookings that have run out are noticed.
 - That a confirmed change survives a crash or a bad disk.
-- That devices, strangers and plans leave a plumber a connection and enough memory.
+- That devices, strangers, plans and bookings leave a plumber a connection and enough memory.
 
-src/model.tests is a slow model with two buildings, three workers, two devices, and plans whose mains, valves and apartments come, go and move. src/state.tests compares the saved state with it, and src/main.tests compares the whole broker's replies and notices with it, through power failures. test/largest.py runs the largest building through the built program, test/crowd.py fills its connections, and test/memory.py fills its memory.
+src/model.tests is a slow model with two buildings, three workers, two devices, bookings, and plans whose mains, valves and apartments come, go and move. src/state.tests compares the saved state with it, and src/main.tests compares the whole broker's replies and notices with it, through power failures. test/largest.py runs the largest building through the built program, test/bookings.py does so with the most bookings, test/crowd.py fills its connections, and test/memory.py fills its memory.
 
 ## The code
 
 - **network** is a building's plumbing, and **plan** reads it.
-- **building** has the repairs, and who may do what to them.
-- **supply** traces water, **outlook** works out each tap's supply and return time, and **notices** turns a difference into news.
-- **state** is what's saved, **subscriptions** is what one device has heard, and **overruns** withdraws times that have passed.
+- **building** has the repairs, its part **bookings** has the bookings, and each says who may do what.
+- **supply** traces water, **timetable** says which valves should be shut when, **forecast** finds each tap's spells, **outlook** picks its return time and warnings, and **notices** turns a difference into news.
+- **state** is what's saved, **subscriptions** is what one device has heard, and **overruns** withdraws times that have passed and bookings that have run out.
 - **talk** handles a connection, **protocol** has its words, **roster** has the tokens, and **guests** keeps some connections for workers.

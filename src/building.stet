@@ -1,5 +1,5 @@
-// A building's network, and the repairs that are under way in it. A valve is shut for as long as
-// any repair holds it, as if each plumber had hung a lock on it.
+// A building's network, its bookings, and the repairs that are under way in it. A valve is shut for
+// as long as any repair holds it, as if each plumber had hung a lock on it.
 part bookings
 
 import server/store
