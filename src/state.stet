@@ -136,6 +136,15 @@ pub fn State.apply(edit self, worker: Worker, name: Name, change: Change, now: M
     }
   }
 
+  // All that staff can do to another's booking is cancel it.
+  claim if change is :arrange(job, action)
+      and action is not :cancel
+      and (old @buildings).row(name) is some(before)
+      and before.bookings.get(job) is some(booking)
+      and booking.plumber != worker.name {
+    fails
+  }
+
   match change {
     :load(plan) => {
       worker.check_may_load()
