@@ -72,14 +72,19 @@ pub fn State.would_grow(self, name: Name, plan: CheckedPlan) -> Bool {
   plan.network.part_count() > (@buildings.read(name, it => it.network.part_count()) else 0)
 }
 
-// What's saved of a tap's supply and warnings.
-pub fn State.status(self, name: Name, tap: Tap) -> Status {
-  claim result == @saved_outlook(name).status(tap)
+// How an apartment's cold and hot taps stand. Every request asks this of each of its connection's
+// subscriptions, so it looks each row up only once.
+pub fn State.statuses_at(self, name: Name, apartment: Name) -> (Status, Status) {
+  claim result.0 == @status(name, Tap { apartment, side: :cold })
+  claim result.1 == @status(name, Tap { apartment, side: :hot })
 
-  Status {
-    supply: @supplies.read(name, all => all.get(tap)) else none,
-    warnings: (@warnings.read(name, all => all.get(tap)) else none) else [],
-  }
+  (cold, hot) = (Tap { apartment, side: :cold }, Tap { apartment, side: :hot })
+  supplies = @supplies.read(name, all => (all.get(cold), all.get(hot))) else (none, none)
+  warnings = @warnings.read(name, all => (all.get(cold), all.get(hot))) else (none, none)
+  (
+    Status { supply: supplies.0, warnings: warnings.0 else [] },
+    Status { supply: supplies.1, warnings: warnings.1 else [] },
+  )
 }
 
 // Makes a change that a plumber or a member of staff has asked for.
@@ -327,6 +332,9 @@ spec fn State.saved_outlook(self, name: Name) -> Outlook {
     warnings: @warnings.row(name) else Warnings(),
   }
 }
+
+// What's saved of a tap's supply and warnings.
+pub spec fn State.status(self, name: Name, tap: Tap) -> Status { @saved_outlook(name).status(tap) }
 
 // Whether the tap has a route from a main, or none if it isn't in the building's plan.
 pub spec fn State.has_water(self, name: Name, tap: Tap) -> Bool? {

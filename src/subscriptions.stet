@@ -15,10 +15,8 @@ pub data Address { building: Name, apartment: Name }
 data Standing { cold: Status = Status {}, hot: Status = Status {} }
 
 fn Standing.of(state: State, address: Address) -> Standing {
-  Standing {
-    cold: state.status(address.building, Tap { apartment: address.apartment, side: :cold }),
-    hot: state.status(address.building, Tap { apartment: address.apartment, side: :hot }),
-  }
+  (cold, hot) = state.statuses_at(address.building, address.apartment)
+  Standing { cold, hot }
 }
 
 fn Standing.notices_since(self, before: Standing, apartment: Name) -> List<Notice> {
