@@ -54,7 +54,7 @@ A request is one line of words. Its reply is `OK n` followed by n lines, or one 
 | `PING` | anyone | Nothing |
 | `AUTH token` | anyone | Signs in |
 | `LOAD building`, a plan's lines, `END` | staff | Adds a building, or replaces its plan |
-| `CLOSE building repair valve… [until=time]` | plumbers, staff | Shuts valves for a repair, which begins if its name is new |
+| `CLOSE building repair valve… [until=time]` | plumbers, staff | Shuts valves for a repair, which begins if its name is new. With the name of the sender's own booking, it starts that |
 | `OPEN building repair valve…` | the repair's plumber, staff | Lets some of its valves go |
 | `EXPECT building repair time` | the same | Changes when it should end. The time may be `unknown` |
 | `FINISH building repair` | the same | Ends it, and lets all of its valves go |
@@ -66,6 +66,8 @@ A request is one line of words. Its reply is `OK n` followed by n lines, or one 
 | `BOOKINGS building` | plumbers, staff | Lists `BOOKING name plumber from until valve…`, by `from` and then by name |
 
 A change's reply has a line `TELL apartment side news` for each notice that it causes. A valve is shut while any repair holds it, so if one that was let go is still needed, the reply begins with `KEEP-SHUT valve repair plumber`. Preview an `OPEN` or a `FINISH` to learn that before you turn anything. A booking never causes a `KEEP-SHUT`, and can't share a name with a repair.
+
+A `CLOSE` that starts a booking, early or late, turns it into a repair in one change. The repair holds just the valves that the `CLOSE` names, booked or not, so name all that you've shut. It has the booking's `until` unless the `CLOSE` gives one.
 
 A device gets `NOTICE building apartment side news` between replies, and never inside one. The side is `cold` or `hot`.
 

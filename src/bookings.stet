@@ -41,8 +41,7 @@ pub fn Building.arrange(edit self, worker: Worker, name: Name, action: Arrangeme
     }
     :start => {
       booking = @booking(name)
-      booking.check_made_by(worker)
-      if booking.until <= now { fail Refusal.past_time }
+      booking.check_may_start(worker, none, now)
       if @repairs.size >= max_repairs { fail Refusal.too_many(:repairs) }
       repair = Repair { plumber: booking.plumber, valves: booking.valves, until: booking.until }
       @bookings.retain((other, _) => other != name)
@@ -69,6 +68,12 @@ fn Building.booking(self, name: Name) -> Booking {
 
 fn Booking.check_made_by(self, worker: Worker) {
   if @plumber != worker.name { fail Refusal.not_yours(@plumber) }
+}
+
+// `until` is the time that the worker gives in place of the booking's, if any.
+fn Booking.check_may_start(self, worker: Worker, until: Moment?, now: Moment) {
+  @check_made_by(worker)
+  if (until else @until) <= now { fail Refusal.past_time }
 }
 
 // ## What each change has to do

@@ -14,7 +14,8 @@ const max_valves_per_repair = 200
 // `until` is when the plumber expects to finish, if they know.
 pub data Repair { plumber: Name, valves: Set<Name> = Set(), until: Moment? = none }
 
-// What a plumber does in one repair. The first `close` begins it.
+// What a plumber does in one repair. The first `close` begins it, in place of any booking that has
+// its name.
 pub type Action =
   | close(valves: List<Name>, until: Moment?)  // With none, the repair keeps the time that it had.
   | open(valves: List<Name>)
@@ -112,13 +113,31 @@ pub fn Building.replace_network(edit self, network: Network) {
 }
 
 // Returns the holds that other repairs still have on the valves that this one let go.
-pub fn Building.act(edit self, worker: Worker, name: Name, action: Action) -> List<Hold> {
-  // Nothing that's done in one repair alters another, a booking or the network.
+pub fn Building.act(
+  edit self,
+  worker: Worker,
+  name: Name,
+  action: Action,
+  now: Moment,
+) -> List<Hold> {
+  // Nothing that's done in one repair alters another, another name's booking or the network.
   claim every other: Name {
     other == name or identical(@repairs.get(other), (old @repairs).get(other))
   }
 
-  claim identical(@network, old @network) and identical(@bookings, old @bookings)
+  claim every other: Name {
+    other == name or identical(@bookings.get(other), (old @bookings).get(other))
+  }
+
+  claim identical(@network, old @network)
+
+  // Only a `close` from its maker starts a booking, and one that's refused leaves it as it was.
+  claim if (old @bookings).get(name) is some(booking)
+      and (booking.plumber != worker.name or action is not :close(_, _)) {
+    fails
+  }
+
+  claim if fails or not (old @bookings).has(name) { identical(@bookings, old @bookings) }
 
   // No plumber can end or alter another's repair.
   claim if (old @repairs).get(name) is some(repair)
@@ -128,15 +147,16 @@ pub fn Building.act(edit self, worker: Worker, name: Name, action: Action) -> Li
   }
 
   claim if succeeds { @has_taken(old self, worker, name, action) }
-  claim if (old self).has_to_accept(worker, name, action) { succeeds }
+  claim if (old self).has_to_accept(worker, name, action, now) { succeeds }
 
-  var repair = @repair_for(worker, name, action)
+  var repair = @repair_for(worker, name, action, now)
   match action {
     :close(valves, until) => {
       @check_valves_exist(valves)
       repair.valves.extend(valves)
       repair.until = until else repair.until
       if repair.valves.size > max_valves_per_repair { fail Refusal.too_many(:valves) }
+      if @bookings.has(name) { @bookings.retain((other, _) => other != name) }
       @repairs[name] = repair
       []
     }
@@ -162,12 +182,14 @@ pub fn Building.act(edit self, worker: Worker, name: Name, action: Action) -> Li
 }
 
 // Returns the repair that the worker is to act on, which may be a new one.
-fn Building.repair_for(self, worker: Worker, name: Name, action: Action) -> Repair {
+fn Building.repair_for(self, worker: Worker, name: Name, action: Action, now: Moment) -> Repair {
   repair = @repairs.get(name) else {
-    if action is not :close(_, _) { fail Refusal.no_repair(name) }
-    if @bookings.has(name) { fail Refusal.duplicate(name) }
+    :close(_, until) = action else fail Refusal.no_repair(name)
+    if @bookings.get(name) is some(booking) { booking.check_may_start(worker, until, now) }
     if @repairs.size >= max_repairs { fail Refusal.too_many(:repairs) }
-    return Repair { plumber: worker.name }
+
+    // A booking gives it a time but no valves, since the plumber says which have really been shut.
+    return Repair { plumber: worker.name, until: @bookings.get(name)?.until }
   }
 
   // Staff can wind up a repair whose plumber has left. But they can't close a valve in it, or two
@@ -203,7 +225,8 @@ spec fn holds(repairs: Map<Name, Repair>, name: Name, valve: Name) -> Bool {
   repairs.get(name) is some(repair) and repair.valves.has(valve)
 }
 
-// This building is `before`, with the action taken in that one repair and nothing else changed.
+// This building is `before`, with the action taken in that one repair, which takes the place and
+// the time of any booking of that name. Nothing else has changed.
 pub spec fn Building.has_taken(
   self,
   before: Building,
@@ -212,12 +235,17 @@ pub spec fn Building.has_taken(
   action: Action,
 ) -> Bool {
   identical(@network, before.network)
-    and identical(@bookings, before.bookings)
+    and not @bookings.has(name)
+    and (before.bookings.has(name) or identical(@bookings, before.bookings))
+    and (every other: Name {
+      other == name or identical(@bookings.get(other), before.bookings.get(other))
+    })
     and (every other: Name {
       other == name or identical(@repairs.get(other), before.repairs.get(other))
     })
     and is_next(
-      before.repairs.get(name) else Repair { plumber: worker.name },
+      before.repairs.get(name)
+        else Repair { plumber: worker.name, until: before.bookings.get(name)?.until },
       action,
       @repairs.get(name),
     )
@@ -241,10 +269,20 @@ spec fn is_next(was: Repair, action: Action, next: Repair?) -> Bool {
 
 // The actions that may never be refused. The limits are README.md's. A `close` that's only within
 // them because it names a valve again is left out.
-pub spec fn Building.has_to_accept(self, worker: Worker, name: Name, action: Action) -> Bool {
-  if action is :close(valves, _) {
+pub spec fn Building.has_to_accept(
+  self,
+  worker: Worker,
+  name: Name,
+  action: Action,
+  now: Moment,
+) -> Bool {
+  if action is :close(valves, until) {
     return (every valve in valves { @network.has_valve(valve) }) and match @repairs.get(name) {
-      none => not @bookings.has(name) and @repairs.size < 100 and valves.size <= 200
+      none => @repairs.size < 100
+        and valves.size <= 200
+        and if @bookings.get(name) is some(booking) {
+          booking.plumber == worker.name and now < (until else booking.until)
+        }
       some(repair) => repair.plumber == worker.name and repair.valves.size + valves.size <= 200
     }
   }

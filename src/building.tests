@@ -7,22 +7,22 @@ const office = Worker { name: "office", role: :staff }
 // Elm Court, with Ann's repair "leak" holding two valves.
 fn elm_with_leak() -> Building {
   var elm = Building(network_of(elm_plan()))
-  _ = elm.act(ann, "leak", :close(["tie", "east-foot"], none))
+  _ = elm.act(ann, "leak", :close(["tie", "east-foot"], none), hour(0))
   elm
 }
 
 test "a valve stays shut until every repair has let it go" {
   var elm = elm_with_leak()
-  expect elm.act(bo, "rust", :close(["tie"], none)) == []
-  expect elm.act(ann, "leak", each(Action.finish, :open(["east-foot", "tie", "tie"])))
+  expect elm.act(bo, "rust", :close(["tie"], none), hour(0)) == []
+  expect elm.act(ann, "leak", each(Action.finish, :open(["east-foot", "tie", "tie"])), hour(0))
     == [Hold { valve: "tie", repair: "rust", plumber: "bo" }]
   expect elm.shut_valves().keys() == ["tie"]
-  expect elm.act(bo, "rust", :finish) == [] and elm.shut_valves().is_empty()
+  expect elm.act(bo, "rust", :finish, hour(0)) == [] and elm.shut_valves().is_empty()
 }
 
 test "closing a valve again changes nothing" {
   var elm = elm_with_leak()
-  _ = elm.act(ann, "leak", :close(["tie"], none))
+  _ = elm.act(ann, "leak", :close(["tie"], none), hour(0))
   expect elm.repairs == elm_with_leak().repairs
 }
 
@@ -32,17 +32,20 @@ test "a repair is its plumber's, though staff can wind it up" {
     bo,
     "leak",
     each(Action.finish, :open(["tie"]), :close(["stopcock"], none)),
+    hour(0),
   ) fails :not_yours("ann")
-  expect elm.act(office, "leak", :close(["stopcock"], none)) fails :not_yours("ann")
-  expect elm.act(office, "leak", :open(["tie"])) == []
-  expect elm.act(office, "leak", :finish) == [] and elm.repairs.is_empty()
+  expect elm.act(office, "leak", :close(["stopcock"], none), hour(0)) fails :not_yours("ann")
+  expect elm.act(office, "leak", :open(["tie"]), hour(0)) == []
+  expect elm.act(office, "leak", :finish, hour(0)) == [] and elm.repairs.is_empty()
 }
 
 test "an action on something that isn't there is refused whole" {
   var elm = elm_with_leak()
-  expect elm.act(ann, "leak", :close(["stopcock", "boiler"], none)) fails :no_valve("boiler")
-  expect elm.act(ann, "leak", :open(["tie", "stopcock"])) fails :not_held("stopcock")
-  expect elm.act(ann, "rust", each(Action.finish, :open(["tie"]))) fails :no_repair("rust")
+  expect elm.act(ann, "leak", :close(["stopcock", "boiler"], none), hour(0)) fails :no_valve(
+    "boiler"
+  )
+  expect elm.act(ann, "leak", :open(["tie", "stopcock"]), hour(0)) fails :not_held("stopcock")
+  expect elm.act(ann, "rust", each(Action.finish, :open(["tie"])), hour(0)) fails :no_repair("rust")
   expect elm.repairs == elm_with_leak().repairs
 }
 
@@ -61,10 +64,10 @@ test "a building has room for 100 repairs, and a repair for 200 valves" {
   valves = List.filled_by(201, i => names.parse("v{i}"))
   var elm =
     Building(network_of(elm_plan() + valves.map(valve => "VALVE {valve} west east").join("\n")))
-  for i in 0..100 { _ = elm.act(ann, "r{i}", :close(["v0"], none)) }
-  expect elm.act(ann, "r100", :close(["v0"], none)) fails :too_many(:repairs)
-  expect elm.act(ann, "r0", :close(copy valves[..200], none)) == []
-  expect elm.act(ann, "r0", :close(["v200"], none)) fails :too_many(:valves)
+  for i in 0..100 { _ = elm.act(ann, "r{i}", :close(["v0"], none), hour(0)) }
+  expect elm.act(ann, "r100", :close(["v0"], none), hour(0)) fails :too_many(:repairs)
+  expect elm.act(ann, "r0", :close(copy valves[..200], none), hour(0)) == []
+  expect elm.act(ann, "r0", :close(["v200"], none), hour(0)) fails :too_many(:valves)
 }
 
 fn hour(n: Int) -> Moment { Moment.epoch() + 1h * n }
@@ -99,9 +102,33 @@ test "a booking can be started early or late, but not once its end has come" {
 
 test "a booking can't be started as a 101st repair" {
   var elm = elm_with_leak()
-  for i in 1..100 { _ = elm.act(ann, "r{i}", :close(["tie"], none)) }
+  for i in 1..100 { _ = elm.act(ann, "r{i}", :close(["tie"], none), hour(0)) }
   elm.arrange(ann, "tap", :book(["tie"], hour(9), hour(12)), hour(0))
   expect elm.arrange(ann, "tap", :start, hour(9)) fails :too_many(:repairs)
-  _ = elm.act(ann, "leak", :finish)
+  _ = elm.act(ann, "leak", :finish, hour(0))
   elm.arrange(ann, "tap", :start, hour(9))
+}
+
+test "a close starts a booking early or late, and needs a new time once its end has come" {
+  var elm = Building(network_of(elm_plan()))
+  elm.arrange(ann, "tap", :book(["tie"], hour(9), hour(12)), hour(0))
+  expect elm.act(ann, "tap", :close(["tie"], none), hour(12)) fails :past_time
+  expect elm.bookings.has("tap") and elm.repairs.is_empty()
+
+  (until, now) =
+    each<(Moment?, Moment)>((none, hour(1)), (none, hour(12) - 1us), (hour(14), hour(12)))
+  expect elm.act(ann, "tap", :close(["tie"], until), now) == []
+  expect elm.bookings.is_empty()
+  expect elm.repairs["tap"]
+    == Repair { plumber: "ann", valves: Set.of(["tie"]), until: until else hour(12) }
+}
+
+test "a close can't start a booking with 201 valves" {
+  valves = List.filled_by(201, i => names.parse("v{i}"))
+  var elm =
+    Building(network_of(elm_plan() + valves.map(valve => "VALVE {valve} west east").join("\n")))
+  elm.arrange(ann, "tap", :book(copy valves[..200], hour(9), hour(12)), hour(0))
+  expect elm.act(ann, "tap", :close(valves, none), hour(9)) fails :too_many(:valves)
+  expect elm.bookings.has("tap") and elm.repairs.is_empty()
+  expect elm.act(ann, "tap", :close(copy valves[..200], none), hour(9)) == []
 }

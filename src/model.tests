@@ -195,7 +195,10 @@ fn House.supplies(self, hour: Int) -> Map<Text, Text> {
 
 // Returns the valves that were let go.
 fn House.act(edit self, who: Person, job: Int, ask: Ask, hour: Int) -> List<Int> {
-  if ask is :close(_, _, _) and @booked.has(job) { fail Refused { word: "duplicate" } }
+  if ask is :close(_, _, _) and @booked.swap_remove(job) is some(booking) {
+    (@owners[job], @ends[job]) = (booking.owner, booking.until)
+  }
+
   if ask is :close(_, _, _) and not @owners.has(job) { (@owners[job], @ends[job]) = (who, none) }
   owner = @owners.get(job) else fail Refused { word: "no-repair" }
   if who != owner and (who != :office or ask is :close(_, _, _)) {
@@ -425,7 +428,7 @@ fn likely_step(edit rng: random.Rng) -> Step {
   who = Person.all[if rng.below(5) == 0 { rng.below(3) } else { job % 3 }]
   valves = List.filled_by(1 + rng.below(2), _ => Valve(rng.below(7)))
   hours: Hours? = if rng.below(3) == 0 { none } else { 1 + rng.below(3) }
-  match rng.below(28) {
+  match rng.below(29) {
     0..=5 => :ask(who, site, :close(job, valves, hours))
     6 | 7 => :ask(who, site, :open(job, [valves[0]]))
     8 => :ask(who, site, :reschedule(job, hours))
@@ -436,7 +439,8 @@ fn likely_step(edit rng: random.Rng) -> Step {
     18 | 19 => :wait_an_hour
     20..=24 => :ask(who, site, :book(booking, valves, 1 + rng.below(4), 1 + rng.below(3)))
     25 => :ask(who, site, :start(booking))
-    26 => :ask(who, site, :cancel(booking))
+    26 => :ask(who, site, :close(booking, valves, hours))
+    27 => :ask(who, site, :cancel(booking))
     else => :interlude
   }
 }

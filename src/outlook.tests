@@ -12,28 +12,28 @@ fn cold_in(building: Building, apartment: Name) -> Supply {
 
 test "with repairs in a row, water returns with the last, and on a loop with the first" {
   var elm = Building(network_of(elm_plan()))
-  _ = elm.act(ann, "east", :close(["east-foot"], hour(15)))
-  _ = elm.act(ann, "tie", :close(["tie"], hour(11)))
-  _ = elm.act(bo, "top", :close(["top-floor"], hour(13)))
+  _ = elm.act(ann, "east", :close(["east-foot"], hour(15)), hour(0))
+  _ = elm.act(ann, "tie", :close(["tie"], hour(11)), hour(0))
+  _ = elm.act(bo, "top", :close(["top-floor"], hour(13)), hour(0))
   expect cold_in(elm, "1W") == :on
   expect cold_in(elm, "1E") == :off(hour(11)) and cold_in(elm, "2E") == :off(hour(13))
 
-  _ = elm.act(ann, "tie", :reschedule(none))
+  _ = elm.act(ann, "tie", :reschedule(none), hour(0))
   expect cold_in(elm, "1E") == :off(hour(15)) and cold_in(elm, "2E") == :off(hour(15))
 
-  _ = elm.act(ann, "east", :reschedule(hour(13)))
+  _ = elm.act(ann, "east", :reschedule(hour(13)), hour(0))
   expect cold_in(elm, "2E") == :off(hour(13))
 
-  _ = elm.act(bo, "top", :reschedule(none))
+  _ = elm.act(bo, "top", :reschedule(none), hour(0))
   expect cold_in(elm, "1E") == :off(hour(13)) and cold_in(elm, "2E") == :off(none)
 }
 
 test "closing another valve keeps the repair's time, unless it gives a new one" {
   var elm = Building(network_of(elm_plan()))
-  _ = elm.act(ann, "leak", :close(["tie"], hour(11)))
-  _ = elm.act(ann, "leak", :close(["east-foot"], none))
+  _ = elm.act(ann, "leak", :close(["tie"], hour(11)), hour(0))
+  _ = elm.act(ann, "leak", :close(["east-foot"], none), hour(0))
   expect cold_in(elm, "1E") == :off(hour(11))
-  _ = elm.act(ann, "leak", :close(["tie"], hour(12)))
+  _ = elm.act(ann, "leak", :close(["tie"], hour(12)), hour(0))
   expect cold_in(elm, "1E") == :off(hour(12))
 }
 
@@ -43,7 +43,7 @@ fn Building.book(edit self, name: Name, valve: Name, from: Int, until: Int) {
 
 test "booked work puts off a return only if it leaves no gap" {
   var elm = Building(network_of(elm_plan()))
-  _ = elm.act(ann, "tap", :close(["top-floor"], hour(10)))
+  _ = elm.act(ann, "tap", :close(["top-floor"], hour(10)), hour(0))
   elm.book("later", "stopcock", 12, 14)
   expect cold_in(elm, "2E") == :off(hour(10))
   elm.book("sooner", "top-floor", 10, 11)
@@ -68,13 +68,13 @@ test "the third warning runs to its end, however many bookings make it" {
 test "the present spell isn't one of the three warnings" {
   var elm = Building(network_of(elm_plan()))
   for from in [1, 3, 5, 7, 9] { elm.book("b{from}", "top-floor", from, from + 1) }
-  _ = elm.act(ann, "tap", :close(["top-floor"], hour(1)))
+  _ = elm.act(ann, "tap", :close(["top-floor"], hour(1)), hour(0))
   expect cold_in(elm, "2E") == :off(hour(2)) and warned_in(elm, "2E") == [(3, 4), (5, 6), (7, 8)]
 }
 
 test "only a supply whose present spell has no end is warned of the bookings alone" {
   var elm = Building(network_of(elm_plan()))
-  _ = elm.act(ann, "tap", :close(["top-floor", "east-foot"], none))
+  _ = elm.act(ann, "tap", :close(["top-floor", "east-foot"], none), hour(0))
   elm.book("rust", "tie", 3, 4)
   elm.book("mains", "stopcock", 5, 6)
   expect cold_in(elm, "2E") == :off(none) and warned_in(elm, "2E") == [(5, 6)]

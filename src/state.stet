@@ -150,6 +150,13 @@ pub fn State.apply(edit self, worker: Worker, name: Name, change: Change, now: M
     fails
   }
 
+  claim if change is :act(job, _)
+      and (old @buildings).row(name) is some(before)
+      and before.bookings.get(job) is some(booking)
+      and booking.plumber != worker.name {
+    fails
+  }
+
   match change {
     :load(plan) => {
       worker.check_may_load()
@@ -164,7 +171,7 @@ pub fn State.apply(edit self, worker: Worker, name: Name, change: Change, now: M
     :act(repair, action) => {
       if action.until() is some(end) and end <= now { fail Refusal.past_time }
       var building = @building(name)
-      holds = building.act(worker, repair, action)
+      holds = building.act(worker, repair, action, now)
       Outcome { audience: @save(name, building), holds }
     }
     :arrange(booking, action) => {
@@ -286,7 +293,7 @@ spec fn State.has_to_accept(self, worker: Worker, name: Name, change: Change, no
       some(building) => building.can_move_to(plan.network)
     }
     :act(repair, action) => @buildings.row(name) is some(building)
-      and building.has_to_accept(worker, repair, action)
+      and building.has_to_accept(worker, repair, action, now)
       and if action is :close(_, some(end)) | :reschedule(some(end)) { end > now }
     :arrange(booking, action) => @buildings.row(name) is some(building)
       and building.has_to_arrange(worker, booking, action, now)

@@ -71,5 +71,10 @@ try:
     # This is the slowest kind of change, as the bookings are also traced alone.
     assert office.timed("no end", "EXPECT big b0 unknown") == everyone("still-off unknown")
     assert office.timed("cancel", "CANCEL big b1") == everyone(planned(2, 3))
+
+    office.request("FINISH big b0")
+    shutoff = f"CLOSE big b2 {valve(0)} {valve(1)} {spare_valves(2, VALVES_EACH - 2)}"
+    for request in [f"PREVIEW {shutoff}", shutoff]:
+        assert office.timed(request[:7], request) == everyone(f"off {year(5)}", planned(3))
 finally:
     server.kill()
