@@ -2,6 +2,7 @@
 import server/saved_state
 import server/store
 import ./building { Action, Arrangement, Building, Hold }
+import ./footprint
 import ./names { Name }
 import ./network { Tap }
 import ./notices { Notice, Outlook, Status, Supplies, Warnings }
@@ -13,13 +14,17 @@ import ./supply { has_route, more_valves_never_help }
 
 const max_buildings = 10_000
 
-data BuildingIndexes { first_end: store.Index<Moment> }
+// `footprint` has one key, under which it keeps a total for all buildings.
+data BuildingIndexes { first_end: store.Index<Moment>, footprint: store.Index<Int> }
 
 BuildingIndexes is store.Indexes<Name, Building> {
   fn add_keys(edit self, _name: Name, building: Building) {
     ends = building.repairs.filter_map((_, repair) => repair.until)
       + building.bookings.map((_, booking) => booking.until)
     if ends.min() is some(first) { @first_end.add(first) }
+    if not building.bookings.is_empty() {
+      @footprint.add_amount(0, footprint.of_bookings(building))
+    }
   }
 }
 
@@ -70,6 +75,16 @@ pub fn State.building(self, name: Name) -> Building {
 // Whether the building is new, or this plan has more parts than its last.
 pub fn State.would_grow(self, name: Name, plan: CheckedPlan) -> Bool {
   plan.network.part_count() > (@buildings.read(name, it => it.network.part_count()) else 0)
+}
+
+// Whether this is a booking that needs more memory, and would take all of them past `room` bytes.
+pub fn State.would_overbook(self, name: Name, change: Change, room: Int) -> Bool {
+  :arrange(booking, :book(valves, _, _)) = change else return false
+  growth = @buildings.read(
+    name,
+    it => footprint.with_booking(it, booking, valves) - footprint.of_bookings(it),
+  ) else return false
+  growth > 0 and @buildings.sum_by(it => it.footprint, 0) + growth > room
 }
 
 // How an apartment's cold and hot taps stand. Every request asks this of each of its connection's

@@ -127,3 +127,37 @@ test "a plumber can't load a building, or preview that" {
     expect state.apply(ann, building, change, moment(0)) fails :denied
   }
 }
+
+test "bookings in all buildings share their room, and only a booking that needs more is refused" {
+  office = Worker { name: "office", role: :staff }
+  plan = plan_of("COLD a b\nMAIN a\nVALVE v a b\nVALVE w a b\nAPARTMENT 1 b")
+  small = Change.arrange("job", :book(["v", "v"], moment(1), moment(2)))
+  large = Change.arrange("job", :book(["v", "w"], moment(1), moment(2)))
+  var state = State {}
+  for name in ["elm", "oak"] { _ = state.apply(office, name, :load(plan), moment(0)) }
+  _ = state.apply(office, "elm", small, moment(0))
+
+  // The booking warns nobody, but counts as if it did.
+  size = footprint.of_bookings(state.building("elm"))
+  expect size == 512 + 300 + 512 + 200
+  expect not state.would_overbook("oak", small, 2 * size)
+  expect state.would_overbook("oak", small, 2 * size - 1)
+  expect state.would_overbook("elm", large, size + 199)
+  expect not state.would_overbook("elm", large, size + 200)
+
+  endings: List<Change> = [
+    :arrange("job", :start),
+    :arrange("job", :cancel),
+    :act("job", :close(["w"], none)),
+  ]
+  for change in endings + [small, :load(plan)] { expect not state.would_overbook("elm", change, 0) }
+  expect not state.would_overbook("ash", small, 0)
+
+  // However the booking ends, its room is free again.
+  match endings.get(each(0..=3)) {
+    some(change) => _ = state.apply(office, "elm", change, moment(0))
+    none => state.forget_past_ends("elm", moment(2))
+  }
+
+  expect not state.would_overbook("oak", small, size)
+}

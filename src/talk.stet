@@ -1,6 +1,7 @@
 // Handles one connection. A change gets its reply only once it's safely on disk.
 import error
 import net
+import runtime
 import tasks
 import server/config
 import server/listener
@@ -17,6 +18,10 @@ import ./subscriptions { Address, Subscriptions }
 
 const max_line_size = 4_096
 const memory_for_repairs = 32 << 20  // enough for a change to the largest building
+
+// Bookings get one part in this many of memory. That fits beside the plans' half and a crowd of
+// devices, whichever of them comes first.
+const bookings_share = 32
 
 pub const options: listener.Options = listener.Options {
   idle_timeout: 10m,
@@ -217,12 +222,17 @@ fn run(mode: Mode, worker: Worker, building: Name, change: Change) -> List<Text>
     last State.preview returned foreseen and result == protocol.outcome_lines(foreseen)
   }
 
+  memory_limit = runtime.read(:memory_limit)
   outcome = match mode {
-    :preview => database.state().preview(worker, building, change, Clock.now())
-    :publish => database.change(
-      rules.no_caller(),
-      (state, tx) => state.apply(worker, building, change, tx.now),
-    )
+    :preview => {
+      state = database.state()
+      check_bookings_share(state, building, change, memory_limit)
+      state.preview(worker, building, change, Clock.now())
+    }
+    :publish => database.change(rules.no_caller(), (state, tx) => {
+      check_bookings_share(state, building, change, memory_limit)
+      state.apply(worker, building, change, tx.now)
+    })
   }
 
   protocol.outcome_lines(outcome)
@@ -242,6 +252,14 @@ fn check_memory_for(building: Name, plan: CheckedPlan) {
 fn check_memory_for_booking() {
   if not config.has_memory_for_growth(memory_for_repairs) {
     fail error.new(507, "there's no memory for a booking")
+  }
+}
+
+// This is checked within the change, or bookings that came at once could all take the same room.
+fn check_bookings_share(state: State, building: Name, change: Change, memory_limit: Int?) {
+  if memory_limit is some(limit)
+      and state.would_overbook(building, change, limit / bookings_share) {
+    fail error.new(507, "bookings have taken their share of memory")
   }
 }
 

@@ -37,6 +37,13 @@ class Client:
         self.socket.sendall("".join(f"{line}\n" for line in lines).encode())
         return self.line()
 
+    def status(self):
+        """Reads a reply, and returns just its first line."""
+        status = self.line()
+        for _ in range(int(status[3:]) if status.startswith("OK ") else 0):
+            self.line()
+        return status
+
     def request(self, *lines):
         status = self.try_request(*lines)
         assert status.startswith("OK "), status

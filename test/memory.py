@@ -4,7 +4,7 @@ able to publish a change."""
 import contextlib
 import time
 
-from broker import Client, name, new_broker
+from broker import TOKEN, Client, name, new_broker
 
 MEGABYTES, APARTMENTS = 64, 1_000
 BUILDING = name("b", 0)
@@ -142,8 +142,38 @@ def bookings_leave_memory_for_a_plumber():
         assert len(office.request("CANCEL 1 b1")) == 2 * 5_000
 
 
+def book_at_once(buildings):
+    """Returns the buildings whose booking was accepted."""
+    workers = [Client() for _ in buildings]
+    for worker in workers:
+        worker.request(f"AUTH {TOKEN}")
+    for worker, building in zip(workers, buildings):
+        worker.socket.sendall(f"{booking(building, 1)}\n".encode())
+    replies = [worker.status() for worker in workers]
+    assert set(replies) == {f"OK {2 * APARTMENTS}", "ERR not-saved"}, replies
+    for worker in workers:
+        worker.close()
+    return [building for building, reply in zip(buildings, replies) if reply != "ERR not-saved"]
+
+
+def bookings_keep_to_their_share():
+    """Most of memory is free. A 32nd of it is enough for 13 of these buildings."""
+    with new_broker(megabytes=4 * MEGABYTES) as (_, office):
+        for number in range(31):
+            office.request(f"LOAD {number}", *plan(APARTMENTS), "END")
+        booked = book_at_once(range(30))
+        assert len(booked) == 13, booked
+        for mode in ["PREVIEW ", ""]:
+            assert office.try_request(mode + booking(30, 1)) == "ERR not-saved"
+        assert office.request("BOOKINGS 30") == []
+
+        office.request(f"CLOSE {booked[0]} b1 v")
+        assert len(office.request(booking(30, 1))) == 2 * APARTMENTS
+
+
 plans_leave_memory_for_a_plumber()
 bookings_leave_memory_for_a_plumber()
+bookings_keep_to_their_share()
 
 # Each has all the subscriptions that it may. It then leaves long replies, short ones, refusals or
 # notices unread, the last with the longest line half sent.
