@@ -17,7 +17,7 @@ import ./subscriptions
 import ./talk
 
 // News that was taken anywhere else would count as heard, and might never be sent.
-claim never uses subscriptions.Subscriptions.take_news except [talk.send_news]
+claim never uses subscriptions.Subscriptions.take_news except [talk.send_news_of]
 
 // Nothing writes to the store but a signed-in worker's request, and an overrun.
 claim never uses saved_state.Database.change except [talk.run, overruns.watch]

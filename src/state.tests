@@ -39,9 +39,14 @@ fn State.answer(edit self, who: Person, request: Str, now: Moment) -> List<Text>
 
 fn catch_up(edit device: Subscriptions, state: State) -> List<Text> {
   has_news = device.has_news(state)
-  news = device.take_news(state)
-  expect has_news == not news.is_empty()
-  news.map(((building, notice)) => protocol.notice_line(building.value, notice)).sorted()
+  var lines = List<Text>()
+  for number in 0..device.size() {
+    news = device.take_news(state, number)
+    lines += news.map(notice => protocol.notice_line(device.address(number).building, notice))
+  }
+
+  expect has_news == not lines.is_empty()
+  lines.sorted()
 }
 
 // The prompt device hears of each step, and the slow one only catches up at an interlude.

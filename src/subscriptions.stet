@@ -96,100 +96,74 @@ pub fn Subscriptions.has_news(self, state: State) -> Bool {
   @told.any((address, told) => told != Standing.of(state, address))
 }
 
-// Returns what the device has yet to hear, with the building that each notice is about. An
-// apartment's notices share that name, since a stalled device holds on to them all.
-pub fn Subscriptions.take_news(edit self, state: State) -> List<(Frozen<Name>, Notice)> {
-  // Each notice is true, and is about an apartment that the device listens to.
-  claim every (building, notice) in result { (old self).is_news(state, building.value, notice) }
+pub fn Subscriptions.size(self) -> Size { @told.size }
+
+// Subscriptions are numbered in the order that they were made.
+pub fn Subscriptions.address(self, number: Int) -> read Address {
+  require 0 <= number < @size()
+
+  @told.key_at(number)
+}
+
+// Returns what the device has yet to hear about one of its apartments. It's only one, since a
+// stalled device holds on to all that it has taken.
+pub fn Subscriptions.take_news(edit self, state: State, number: Int) -> List<Notice> {
+  require 0 <= number < @size()
+
+  // Each notice is true, and is about that apartment.
+  claim every notice in result { (old self).is_news(state, @address(number), notice) }
 
   // Each supply or list of warnings that differs from what the device last heard gets a notice, and
   // just one.
-  claim every building: Name {
-    every tap: Tap {
-      every topic: Topic {
-        if (old self).is_behind(state, building, tap, topic) {
-          has_notice(result, building, tap, topic)
-        }
-      }
+  claim every tap: Tap {
+    every topic: Topic {
+      if (old self).is_behind(state, @address(number), tap, topic) { mentions(result, tap, topic) }
     }
   }
 
-  claim are_in_order(result)
+  claim notices.are_in_order(result)
 
-  // The device has then caught up, and goes on listening.
-  claim every address: Address {
-    @listens_to(address) == (old self).listens_to(address)
-      and if @listens_to(address) { @is_up_to_date(state, address) }
+  // The device has then caught up with that apartment, and goes on listening to them all.
+  claim @is_up_to_date(state, @address(number)) and @has_same_addresses(old self)
+  claim every other: Address {
+    other == @address(number) or identical(@told.get(other), (old @told).get(other))
   }
 
   // It's never told that water is off where there's a route, or on where there's none. Nor is it
   // warned of a time at which there would be one.
   claim if state.is_valid() {
-    every (building, notice) in result { state.is_honest(building.value, notice) }
+    every notice in result { state.is_honest(@address(number).building, notice) }
   }
 
   // If it was last told of water that has now lost its route, it's told that the water is off.
   claim if state.is_valid() {
-    every building: Name {
-      every tap: Tap {
-        if (old self).heard(building, tap).supply is some(:on)
-            and state.has_water(building, tap) == false {
-          result.any(
-            ((about, notice)) => about.value == building
-              and notice.tap == tap
-              and notice.news is :off(_)
-          )
-        }
-      }
-    }
-  }
-
-  var news = List<(Frozen<Name>, Notice)>()
-  for address, edit told in @told {
-    invariant every (building, notice) in news {
-      (old self).is_news(state, building.value, notice)
-        and not _rest.has(address_of(building.value, notice.tap))
-    }
-
-    invariant every building: Name {
-      every tap: Tap {
-        every topic: Topic {
-          if (old self).is_behind(state, building, tap, topic)
-              and not _rest.has(address_of(building, tap)) {
-            has_notice(news, building, tap, topic)
-          }
-        }
-      }
-    }
-
-    standing = Standing.of(state, address)
-    shared_name = Frozen.of(address.building)
-    news.append(
-      standing.notices_since(told, address.apartment).map(notice => (shared_name, notice))
-    )
-    told = standing
-  }
-
-  prove every (building, notice) in news {
-    if state.is_valid() { state.is_honest(building.value, notice) }
-  } by {
-    news_is_honest(state, building.value, notice, (old self).heard(building.value, notice.tap))
-  }
-
-  prove every building: Name {
     every tap: Tap {
-      if state.is_valid()
-          and (old self).heard(building, tap).supply is some(:on)
-          and state.has_water(building, tap) == false {
-        state.status(building, tap).supply is some(:off(_))
-          and has_notice(news, building, tap, :supply)
+      if tap.apartment == @address(number).apartment
+          and (old self).heard(@address(number).building, tap).supply is some(:on)
+          and state.has_water(@address(number).building, tap) == false {
+        notices.says_off(result, tap)
       }
     }
-  } by {
-    supply_is_right(state, building, tap)
-    prove (old self).is_behind(state, building, tap, :supply)
   }
 
+  address = @told.key_at(number)
+  standing = Standing.of(state, address)
+  news = standing.notices_since(@told.value_at(number), address.apartment)
+  prove every notice in news {
+    if state.is_valid() { state.is_honest(address.building, notice) }
+  } by {
+    news_is_honest(state, address.building, notice, @heard(address.building, notice.tap))
+  }
+
+  prove every tap: Tap {
+    if state.is_valid() and state.has_water(address.building, tap) == false {
+      state.status(address.building, tap).supply is some(:off(_))
+    }
+  } by {
+    supply_is_right(state, address.building, tap)
+  }
+
+  @told.value_at(number) = standing
   news
 }
 
@@ -243,30 +217,26 @@ spec fn Subscriptions.is_up_to_date(self, state: State, address: Address) -> Boo
 spec fn Subscriptions.is_behind(
   self,
   state: State,
-  building: Name,
+  address: Address,
   tap: Tap,
   topic: Topic,
 ) -> Bool {
-  @listens_to(address_of(building, tap))
-    and has_changed(topic, @heard(building, tap), state.status(building, tap))
+  tap.apartment == address.apartment
+    and has_changed(topic, @heard(address.building, tap), state.status(address.building, tap))
 }
 
-spec fn Subscriptions.is_news(self, state: State, building: Name, notice: Notice) -> Bool {
-  @listens_to(address_of(building, notice.tap))
-    and is_true(notice.news, @heard(building, notice.tap), state.status(building, notice.tap))
+spec fn Subscriptions.is_news(self, state: State, address: Address, notice: Notice) -> Bool {
+  notice.tap.apartment == address.apartment
+    and is_true(
+      notice.news,
+      @heard(address.building, notice.tap),
+      state.status(address.building, notice.tap),
+    )
 }
 
-spec fn has_notice(news: [(Frozen<Name>, Notice)], building: Name, tap: Tap, topic: Topic) -> Bool {
-  any item in news {
-    item.0.value == building and item.1.tap == tap and item.1.news.topic() == topic
-  }
-}
-
-spec fn are_in_order(news: [(Frozen<Name>, Notice)]) -> Bool {
-  every later in 0..news.size {
-    every earlier in 0..later {
-      news[earlier].0.value != news[later].0.value
-        or notices.may_precede(news[earlier].1, news[later].1)
-    }
-  }
+// Both listen to the same apartments, under the same numbers.
+pub spec fn Subscriptions.has_same_addresses(self, other: Subscriptions) -> Bool {
+  @size() == other.size()
+    and (every number in 0..@size() { @address(number) == other.address(number) })
+    and every address: Address { @listens_to(address) == other.listens_to(address) }
 }

@@ -88,26 +88,49 @@ fn Session.next_request(edit self, edit connection: listener.Connection) -> List
 }
 
 fn send_news(edit connection: listener.Connection, edit subscriptions: Subscriptions) {
-  // The news is taken from what has been saved.
-  claim before Subscriptions.take_news(_, state) {
-    last saved_state.Database<State>.state returned saved and identical(saved, state)
+  // Each subscription has one turn, and nothing else is sent.
+  claim never uses listener.Connection.send except [send_news_of]
+  claim before send_news_of(_, _, number) { number == send_news_of.calls.size }
+  claim if succeeds {
+    send_news_of.calls.size == (old subscriptions).size() and send_news_of never failed
+  }
+
+  for number in 0..subscriptions.size() {
+    send_news_of(edit connection, edit subscriptions, number)
+  }
+}
+
+fn send_news_of(
+  edit connection: listener.Connection,
+  edit subscriptions: Subscriptions,
+  number: Int,
+) {
+  require 0 <= number < subscriptions.size()
+  claim subscriptions.has_same_addresses(old subscriptions)
+
+  // The news is that subscription's, and is taken from what has been saved.
+  claim before Subscriptions.take_news(_, state, taken) {
+    taken == number
+      and last saved_state.Database<State>.state returned saved
+      and identical(saved, state)
   }
 
   // Each of its notices is sent, in order, and nothing else is.
   claim Subscriptions.take_news.calls.size <= 1
   claim before listener.Connection.send(_, bytes) {
     last Subscriptions.take_news returned news
-      and news.get(listener.Connection.send.calls.size) is some((building, notice))
-      and bytes == "{protocol.notice_line(building.value, notice)}\n".bytes
+      and news.get(listener.Connection.send.calls.size) is some(notice)
+      and bytes
+        == "{protocol.notice_line((old subscriptions).address(number).building, notice)}\n".bytes
   }
 
   claim if succeeds {
     last Subscriptions.take_news returned news and listener.Connection.send.calls.size == news.size
   }
 
-  news = subscriptions.take_news(database.state())
-  for (building, notice) in news {
-    connection.send("{protocol.notice_line(building.value, notice)}\n")
+  news = subscriptions.take_news(database.state(), number)
+  for notice in news {
+    connection.send("{protocol.notice_line(subscriptions.address(number).building, notice)}\n")
     connection.flush()  // or they'd pile up in memory behind a request that's waiting
   }
 }

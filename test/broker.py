@@ -33,8 +33,11 @@ class Client:
     def line(self):
         return self.input.readline().rstrip("\n")
 
-    def try_request(self, *lines):
+    def send(self, *lines):
         self.socket.sendall("".join(f"{line}\n" for line in lines).encode())
+
+    def try_request(self, *lines):
+        self.send(*lines)
         return self.line()
 
     def status(self):

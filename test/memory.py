@@ -148,7 +148,7 @@ def book_at_once(buildings):
     for worker in workers:
         worker.request(f"AUTH {TOKEN}")
     for worker, building in zip(workers, buildings):
-        worker.socket.sendall(f"{booking(building, 1)}\n".encode())
+        worker.send(booking(building, 1))
     replies = [worker.status() for worker in workers]
     assert set(replies) == {f"OK {2 * APARTMENTS}", "ERR not-saved"}, replies
     for worker in workers:
@@ -171,9 +171,46 @@ def bookings_keep_to_their_share():
         assert len(office.request(booking(30, 1))) == 2 * APARTMENTS
 
 
+def bookings_plans_and_devices_leave_memory_for_a_plumber():
+    """Bookings take all that they may, then plans take just under half of memory, and then warned
+    devices stall. The tower has nearly all the valves that it may, so its changes need the most."""
+    with new_broker(megabytes=8 * MEGABYTES) as (server, office):
+        spare_valves = [f"VALVE {name('v', n)} b d" for n in range(19_998)]
+        office.request("LOAD tower", *plan(5_000), "COLD d", *spare_valves, "END")
+        office.request(f"LOAD {BUILDING}", *plan(APARTMENTS), "END")
+        for hour in [1, 3, 5, 7]:
+            for building in ["tower", BUILDING]:
+                office.request(booking(building, hour))
+
+        is_booked_out = False
+        for number in range(464):  # About 480 of these would take half of memory.
+            office.request(f"LOAD {number}", *plan(APARTMENTS), "END")
+            for hour in [] if is_booked_out else [1, 3, 5]:
+                office.send(booking(number, hour))
+                is_booked_out = office.status() == "ERR not-saved"
+        assert is_booked_out
+
+        before = peak_megabytes(server)
+        devices = fill_with_devices()
+        for device in devices:
+            device.socket.sendall(SUBSCRIPTIONS)
+            assert [device.status() for _ in range(64)] == ["OK 4"] * 64
+        for building, apartments in [(BUILDING, APARTMENTS), ("tower", 5_000)]:
+            for request in [f"CLOSE {building} x v until={at(1)}", f"FINISH {building} x"] * 3:
+                assert len(office.request(request)) == 4 * apartments
+
+        assert len(office.request("CLOSE tower b1 v")) == 4 * 5_000
+
+        # A large change may be stopped once three quarters of memory are in use.
+        growth = peak_megabytes(server) - before
+        print(f"{len(devices)} stalled devices beside plans and bookings: {growth:.0f} MB")
+        assert growth <= 8 * MEGABYTES * (3 / 4 - 1 / 2 - 1 / 32)
+
+
 plans_leave_memory_for_a_plumber()
 bookings_leave_memory_for_a_plumber()
 bookings_keep_to_their_share()
+bookings_plans_and_devices_leave_memory_for_a_plumber()
 
 # Each has all the subscriptions that it may. It then leaves long replies, short ones, refusals or
 # notices unread, the last with the longest line half sent.
