@@ -78,13 +78,15 @@ pub fn State.would_grow(self, name: Name, plan: CheckedPlan) -> Bool {
 }
 
 // Whether this is a booking that needs more memory, and would take all of them past `room` bytes.
+// One building may only have half of that, since a change to it holds its warnings several times.
 pub fn State.would_overbook(self, name: Name, change: Change, room: Int) -> Bool {
   :arrange(booking, :book(valves, _, _)) = change else return false
-  growth = @buildings.read(
+  (before, after) = @buildings.read(
     name,
-    it => footprint.with_booking(it, booking, valves) - footprint.of_bookings(it),
+    it => (footprint.of_bookings(it), footprint.with_booking(it, booking, valves)),
   ) else return false
-  growth > 0 and @buildings.sum_by(it => it.footprint, 0) + growth > room
+  others = @buildings.sum_by(it => it.footprint, 0) - before
+  after > before and (others + after > room or after > room / 2)
 }
 
 // How an apartment's cold and hot taps stand. Every request asks this of each of its connection's

@@ -139,16 +139,19 @@ test "bookings in all buildings share their room, and only a booking that needs 
   small = Change.arrange("job", :book(["v", "v"], moment(1), moment(2)))
   large = Change.arrange("job", :book(["v", "w"], moment(1), moment(2)))
   var state = State {}
-  for name in ["elm", "oak"] { _ = state.apply(office, name, :load(plan), moment(0)) }
+  for name in ["elm", "fir", "oak"] { _ = state.apply(office, name, :load(plan), moment(0)) }
   _ = state.apply(office, "elm", small, moment(0))
 
   // The booking warns nobody, but counts as if it did.
   size = footprint.of_bookings(state.building("elm"))
   expect size == 512 + 300 + 512 + 200
-  expect not state.would_overbook("oak", small, 2 * size)
-  expect state.would_overbook("oak", small, 2 * size - 1)
-  expect state.would_overbook("elm", large, size + 199)
-  expect not state.would_overbook("elm", large, size + 200)
+
+  // One building can have half of the room, and all of them together the whole.
+  expect state.would_overbook("elm", large, 2 * (size + 200) - 1)
+  expect not state.would_overbook("elm", large, 2 * (size + 200))
+  _ = state.apply(office, "fir", small, moment(0))
+  expect state.would_overbook("oak", small, 3 * size - 1)
+  expect not state.would_overbook("oak", small, 3 * size)
 
   endings: List<Change> = [
     :arrange("job", :start),
@@ -164,5 +167,5 @@ test "bookings in all buildings share their room, and only a booking that needs 
     none => state.forget_past_ends("elm", moment(2))
   }
 
-  expect not state.would_overbook("oak", small, size)
+  expect not state.would_overbook("oak", small, 2 * size)
 }
