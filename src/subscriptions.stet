@@ -234,6 +234,12 @@ spec fn Subscriptions.is_news(self, state: State, address: Address, notice: Noti
     )
 }
 
+// So a turn for each number leaves no apartment out.
+pub proof fn each_has_a_number(device: Subscriptions, address: Address) {
+  require device.listens_to(address)
+  claim any number in 0..device.size() { device.address(number) == address }
+}
+
 // Both listen to the same apartments, under the same numbers.
 pub spec fn Subscriptions.has_same_addresses(self, other: Subscriptions) -> Bool {
   @size() == other.size()
