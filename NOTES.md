@@ -2,6 +2,7 @@
 
 ## Open questions
 - **Should a `CLOSE` that starts a booking also shut the booked valves that it doesn't name?** It doesn't. A `CLOSE` lists what the plumber has turned, so shutting the rest could tell someone who has water that it's off, against rule 1. The booking still goes whole, with its warnings, and another `CLOSE` can add the rest. `START` shuts them all.
+- **Should a plan be refused if it takes a booked building past bookings' share of memory?** It isn't, since staff have to be able to correct a plan. That's one of two gaps in rule 8, which README.md gives under Limits. The other is a very large building in 256 MB or less, booked or not. Allowing fewer devices would close that one.
 
 ## Rules that must always hold
 1. If my apartment still has a supply route, I'm never told that my water is off. Bookings and the clock turn no valve.
@@ -29,7 +30,7 @@
 - A plan is refused whole if a line is wrong, if it has no apartment, or if a point would be dry with every valve open. Repairs and bookings carry over to a new plan, which has to keep their valves.
 - A building's plan can be replaced, but a building can't be removed.
 - Once saved data is within 32 MB of 70% of memory, a `BOOK` or a new or larger plan gets `ERR not-saved`, so that there's still room for repairs. No memory is kept for bookings.
-- A `BOOK` also gets `ERR not-saved` if bookings, with all the warnings that they could cause, would take more than a small share of memory, however much is free. Plans may yet need the rest of their half.
+- A `BOOK` that would pass bookings' share of memory is refused however much is free, since plans may yet need their half. That comes before its other refusals, and doesn't stop a booking being replaced by one that's no larger.
 - Anyone who can reach the port may subscribe to any apartment. They learn its supplies and warnings, and nothing else about repairs, bookings or plumbers.
 - The reply to a subscription replaces all that a device knew of the apartment, so a supply with no `planned` in it has no warnings.
 - A device is told how things stand now, and not the notices that it missed.

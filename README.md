@@ -114,7 +114,11 @@ A line that a client sends has up to 4,096 bytes, though a `REPAIR` line can rea
 
 The number of connections is about 2,700 for each GB of memory, or 70% of the limit on open files if that's fewer. One in 16 is kept for workers. Once the rest are taken, a new client gets `BYE full` unless its first request is `AUTH`.
 
-Every plan is kept in memory, and its warnings can take nearly as much again. Give the broker more memory once its log warns that half is used, since beyond that a crowd of stalled clients can make a plumber's change fail.
+Every plan is kept in memory. Give the broker more once its log warns that half is used, since beyond that a crowd of stalled clients can make a plumber's change fail. A change to a building with thousands of apartments briefly needs 10 to 20 MB of its own, so give a broker that has one at least 512 MB. With 256 MB or less, devices that flood it can stop such a change while plans are still under half, even if nothing is booked.
+
+Bookings and their warnings may take a 32nd of memory, and those of one building a 64th. A `BOOK` that would go past either gets `ERR not-saved`. A building with any booking counts 300 bytes for each of its supplies, warned or not, and each booking counts 512 and 200 for each valve. So with 1 GB, buildings with about 50,000 apartments in all can have bookings at once, and a building at every limit needs about 320 MB.
+
+The warnings that a later repair causes are already counted. But **a new plan that adds apartments to a booked building can take warnings past their share,** and isn't refused for that. If many do, a crowd can make a change fail before plans reach half. The same goes for bookings that were made with more memory, or by an older build. None are dropped, and no more fit until enough have ended.
 
 ## What's proved
 
@@ -131,7 +135,8 @@ A *route* runs from a main to an apartment's cold or hot water, and passes no sh
 
 **What a change does**
 - It's saved just as it was asked for, and alters no other repair, booking or building. So booking and canceling turn no valve. A refused one alters nothing.
-- Unless the disk fails or memory is short, it isn't refused if its sender may make it, its valves and its repair or booking are there, a new name is free, its times are in order and haven't passed, and it's within the limits even if a valve that's named again counts twice. A checked plan is accepted if there's room and it keeps the valves that are held or booked.
+- A `CLOSE` that starts a booking removes it in the same change. The repair holds just the valves that were named, and has the time that was given or else the booking's.
+- Unless the disk fails or memory is short, it isn't refused if its sender may make it, its valves and its repair or booking are there, a new name is free or is a booking that it may start, its times are in order and haven't passed, and it's within the limits even if a valve that's named again counts twice. A checked plan is accepted if there's room and it keeps the valves that are held or booked.
 - Its audience has one true notice for each supply that it changes, then one if it changes that supply's warnings, and no others.
 - It's made for whoever signed in on that connection, and is only confirmed once the store reports it saved.
 - Only staff add a building or alter its network, and a plumber can't end or alter another's repair. Nobody can alter or start another's booking, and only staff can cancel it.
@@ -153,7 +158,7 @@ These are only tested:
 - `KEEP-SHUT` lines.
 - That a waiting connection is woken when its supply or warnings change, and that overruns and bookings that have run out are noticed.
 - That a confirmed change survives a crash or a bad disk.
-- That devices, strangers, plans and bookings leave a plumber a connection and enough memory.
+- That bookings keep to their share of memory, and that devices, strangers, plans and bookings leave a plumber a connection and enough memory.
 
 src/model.tests is a slow model with two buildings, three workers, two devices, bookings, and plans whose mains, valves and apartments come, go and move. src/state.tests compares the saved state with it, and src/main.tests compares the whole broker's replies and notices with it, through power failures. test/largest.py runs the largest building through the built program, test/bookings.py does so with the most bookings, test/crowd.py fills its connections, and test/memory.py fills its memory.
 
@@ -162,5 +167,5 @@ src/model.tests is a slow model with two buildings, three workers, two devices, 
 - **network** is a building's plumbing, and **plan** reads it.
 - **building** has the repairs, its part **bookings** has the bookings, and each says who may do what.
 - **supply** traces water, **timetable** says which valves should be shut when, **forecast** finds each tap's spells, **outlook** picks its return time and warnings, and **notices** turns a difference into news.
-- **state** is what's saved, **subscriptions** is what one device has heard, and **overruns** withdraws times that have passed and bookings that have run out.
+- **state** is what's saved, **footprint** is the memory that its bookings may take, **subscriptions** is what one device has heard, and **overruns** withdraws times that have passed and bookings that have run out.
 - **talk** handles a connection, **protocol** has its words, **roster** has the tokens, and **guests** keeps some connections for workers.
