@@ -127,21 +127,22 @@ A *route* runs from a main to an apartment's cold or hot water, and passes no sh
 **What tenants hear**
 - No notice says that water is off where there's a route, or that it's on or back where there's none. So no return is announced while any repair's valves still cut the apartment off.
 - A supply's warnings are its earliest three, in order and each from its start to its end, or all of them if it has fewer. None covers a time at which the supply would have a route.
-- Before a connection waits for a request, it's sent one notice for each supply of its apartments that differs from what it last heard, then one if that supply's warnings differ, and nothing else. So a device that last heard of water that has lost its route is told that it's off.
-- No request ends a subscription.
-- The reply to a subscription says how each of that apartment's supplies stands, and gives any warnings. It depends on no other saved data, so it names no repair, booking or plumber, and nor does a refusal.
+- Between requests, a device is brought up to date. It gets one notice for each of its supplies that differs from what it last heard, then one if that supply's warnings differ, and nothing else. So if its water has lost its route since then, it's told that it's off.
+- No request ends a subscription, unless it closes the connection, as an unknown command does.
+- The reply to a subscription says how each of the apartment's supplies stands, and gives any warnings. Accepted or refused, a subscription gives away nothing else that's saved, so it names no repair, booking or plumber.
 - Hot water has no route unless one of the heaters that lead to it has cold supply. Every plan that's loaded has only cold mains, and joins cold to hot only by heaters.
 - The time in a notice that water is off is the first at which the repairs and bookings would leave it a route, and is `unknown` only if they never would.
 
 **What a change does**
 - It's saved just as it was asked for, and alters no other repair, booking or building. So booking and canceling turn no valve. A refused one alters nothing.
 - A `CLOSE` that starts a booking removes it in the same change. The repair holds just the valves that were named, and has the time that was given or else the booking's.
-- Unless the disk fails or memory is short, it isn't refused if its sender may make it, its valves and its repair or booking are there, a new name is free or is a booking that it may start, its times are in order and haven't passed, and it's within the limits even if a valve that's named again counts twice. A checked plan is accepted if there's room and it keeps the valves that are held or booked.
 - Its audience has one true notice for each supply that it changes, then one if it changes that supply's warnings, and no others.
 - It's made for whoever signed in on that connection, and is only confirmed once the store reports it saved.
-- Only staff add a building or alter its network, and a plumber can't end or alter another's repair. Nobody can alter or start another's booking, and only staff can cancel it.
+- Only staff add a building or alter its network, and a plumber can't end or alter another's repair. Nobody can alter or start another's booking. Only its maker or staff can cancel it.
 - An overrun only withdraws times that have passed and drops bookings whose `until` has. It opens and shuts no valve.
-- A preview saves nothing, and gives the audience or the refusal that the change would get from the same saved data at the same time. It doesn't foresee a failure to save.
+- A preview saves nothing, and gives the audience or the refusal that the change would get from the same saved data at the same time. The change itself may still fail to be saved.
+- The building's rules accept a fair change. That's one whose sender may make it, whose valves and repair or booking are there, and whose times are in order and haven't passed. A new name has to be free, or be that of a booking that it starts. It has to be within the limits on repairs, bookings and valves, counting a valve each time that it's named.
+- Those rules also accept a plan that has passed its checks, if it keeps the valves that are held or booked and there would be no more than 10,000 buildings.
 
 **What's saved**
 - Whatever code writes to the store, each building's saved supplies and warnings are right for its saved plan, repairs and bookings, and there are none for an apartment that isn't in the plan. This is proved of a new store and of every change to one. It isn't checked as the broker runs, or when it reads its data back.
@@ -150,9 +151,13 @@ A *route* runs from a main to an apartment's cold or hot water, and passes no sh
 
 They rest on what Stet's libraries say of the store, and leave out a request that panics or runs out of memory or time. A notice is proved true of the saved data from which it was made, so one that waits behind a slow reader may be out of date until the next arrives.
 
-These are only tested:
+**It isn't proved that a fair change gets through.** It also has to pass the checks on memory under Limits, which are only tested, and then be saved. Those checks can refuse a `BOOK` while most of memory is free. REVIEWS.md has cases in which a `CLOSE` fails for lack of memory while plans are under half.
+
+These are also only tested:
+- That a `SUBSCRIBE` is carried out for the apartment that it names, that each reply is sent as it was worked out, and that a connection keeps its subscriptions and its sign-in from one request to the next.
+- That changes and overruns go by the real time. The proofs take the time as given.
 - Reading requests, the order of `BOOKINGS`, and the wording of replies and notices, including the `ERR` for a change that wasn't saved.
-- That a network has just the pipes that its plan lists, and the other reasons to refuse a plan.
+- That a building has just the mains, pipes, valves, heaters and apartments that its plan lists, and the other reasons to refuse a plan.
 - Which token belongs to whom, the limit on guesses, and that `REPAIRS` and `BOOKINGS` need a token.
 - Refusing a valve that isn't there or isn't held, a time that has passed, times that are out of order, or more than a limit allows.
 - `KEEP-SHUT` lines.
