@@ -41,3 +41,29 @@ I tried the gaps that the project names. These could hurt a user.
 
 ### What's called proved
 In a scratch copy I made four slips together, and `stet prove` still passed: every change but a `BOOK` was refused for bookings' share of memory, a `SUBSCRIBE` went to the wrong apartment, a connection forgot its subscriptions after each reply, and the check for overruns ran a day ahead. The committed code has none of these. The next commit has README.md say that those parts are only tested.
+
+## 2027-01-07, a second look, of 01d1615
+
+One more bug, in which callers with no token keep a plumber from connecting. I found no wrong notice and no lost data. The code hasn't changed, so the three bugs above still stand, and I didn't repeat them.
+
+### What I tried
+All of it was on the built broker, in places where the review above didn't look.
+- Restarting with memory full of plans, and opening data that was saved by 440d68d and 16b36d6, the builds from before the last two tickets.
+- 47,760 changes from four connections, through several rewrites of the journal, with plans just under half of 512 MB. Also 300 clients that fell idle or stalled between changes to a large building.
+- Overruns in 10,000 buildings at once (the last tenant heard after 11 s), and whether bookings give their share back however they end.
+- A disk that refused writes as a booking was started, and then recovered.
+- Long runs of requests sent without waiting, 60 changes at once in the largest building, 10,000 devices that send and read without pause, half-closed connections, and notices during a half-sent line.
+- Plans with a byte order mark, Latin-1, odd spaces, another plan inside, 20,000 mains or a ring of 20,000 valves, and odd or repeated tokens.
+- Callers who come back again and again to a broker that's full.
+
+### Bugs
+**1. Callers who have been turned away can keep a plumber from connecting, so her shutoff isn't published.** It takes no token, and memory isn't short.
+- Input: `STET_MEMORY=512M`, with just Elm Court. Connect devices that send `SUBSCRIBE elm 2E`, until one gets `BYE full` (1,279 fit). Then start either of these crowds. About once a second, a plumber connects, sends `AUTH` with her token and `CLOSE elm leak top-floor` in one write, reads the first reply and hangs up.
+  - (a) 200 strangers each send `PING` every 50 ms without reading, and connect again when a send fails.
+  - (b) 200 more devices each connect, send `SUBSCRIBE elm 2E` 50 ms later, and on `BYE` hang up and connect again at once. README.md tells devices to connect again, and gives no pause. The plumber's write also comes 50 ms after she connects. That delay stands for the tunnel that README.md suggests.
+- Right: she's signed in every time, and 2E hears `cold off unknown`. README.md says that one connection in 16 is kept for workers, and that a new client gets `BYE full` "unless its first request is `AUTH`". Rule 8 says that she can publish however many devices and strangers stay connected. I count this as a bug, and not as the library's way of holding off callers, because the project makes those promises itself.
+- Seen: with (a), she got `BYE full` in 55, 56 and 56 of 60 tries, in three runs, and up to 39 times in a row. With (b), she got it in 26 and 21 of 40. Only one other worker was connected, and that one could still publish. She got in every time in (a) with 100 strangers, with one `PING` a second, or with strangers who hang up on `BYE`. So she did in (b) with 60 devices, with a second's pause before each came back, or with no delay of her own.
+
+### For the owner to decide
+- **A `FINISH` whose reply is lost takes its `KEEP-SHUT` lines with it.** With ann's repair x and bo's y both holding top-floor, ann sent `FINISH elm x` and hung up without reading. She sent it again, as README.md advises, and got only `ERR no-repair x`. Unless she previewed it or lists `REPAIRS`, nothing warns her not to open the valve on bo's work.
+- **One plumber's two jobs become one if she uses a name twice, and the reply doesn't say so.** ann sent `CLOSE elm leak top-floor`, and on another connection `CLOSE elm leak boiler-feed` and `FINISH elm leak`. That told 2E `cold back`. It follows README.md, but a crew that shares a token could announce a false return this way.
