@@ -1,6 +1,7 @@
 """Starts the built broker and talks to it. The test runner sets PROGRAM and PORT."""
 import contextlib
 import os
+import pathlib
 import resource
 import socket
 import subprocess
@@ -9,6 +10,7 @@ import time
 
 TOKEN = "token-for-testing-office"
 PORT = int(os.environ["PORT"])
+ELM = (pathlib.Path(__file__).parent / "../demo/elm.plan").read_text().splitlines()
 
 
 def name(kind, number):

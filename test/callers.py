@@ -1,0 +1,78 @@
+#!/usr/bin/env python3
+"""Takes every device's place in the built broker, and has more callers come back again and again.
+A plumber still has to get in every time."""
+import contextlib
+import threading
+import time
+
+from broker import ELM, Client, new_broker
+
+DELAY = 0.05  # as through a tunnel
+
+
+def fill_with_tenants():
+    devices = []
+    while (status := (device := Client()).try_request("SUBSCRIBE elm 2E")) == "OK 2":
+        assert [device.line(), device.line()] == ["NOTICE elm 2E cold on", "NOTICE elm 2E hot on"]
+        devices.append(device)
+    assert status == "BYE full", status
+    return devices
+
+
+@contextlib.contextmanager
+def crowd(size, call):
+    """Each caller connects again as soon as its call ends."""
+    over = threading.Event()
+
+    def keep_calling():
+        while not over.is_set():
+            with contextlib.suppress(ConnectionError), contextlib.closing(Client()) as caller:
+                call(caller, over)
+
+    callers = [threading.Thread(target=keep_calling) for _ in range(size)]
+    for caller in callers:
+        caller.start()
+    try:
+        yield
+    finally:
+        over.set()
+        for caller in callers:
+            caller.join()
+
+
+def goes_on_sending(message):
+    def call(caller, over):
+        while not over.is_set():
+            caller.socket.sendall(message)
+            time.sleep(DELAY)
+
+    return call
+
+
+def hangs_up_on_bye(caller, _over):
+    time.sleep(DELAY)
+    caller.try_request("SUBSCRIBE elm 2E")
+
+
+def a_plumber_gets_in(call, delay, megabytes=512, callers=200, pause=0.5):
+    with new_broker(megabytes=megabytes) as (_, office):
+        office.request("LOAD elm", *ELM, "END")
+        devices = fill_with_tenants()
+        replies = []
+        with crowd(callers, call):
+            for _ in range(20):
+                time.sleep(pause)
+                with contextlib.closing(Client()) as ann:
+                    time.sleep(delay)
+                    ann.send("AUTH token-for-testing-ann", "CLOSE elm leak top-floor")
+                    assert (status := ann.status()) == "OK 0", status
+                    replies.append(ann.status())
+
+        assert replies == ["OK 1"] + ["OK 0"] * 19, replies
+        for device in devices:
+            assert device.line() == "NOTICE elm 2E cold off unknown"
+            assert device.request("PING") == []
+
+
+a_plumber_gets_in(goes_on_sending(b"PING\n"), delay=0)
+a_plumber_gets_in(hangs_up_on_bye, DELAY)
