@@ -76,3 +76,17 @@ def a_plumber_gets_in(call, delay, megabytes=512, callers=200, pause=0.5):
 
 a_plumber_gets_in(goes_on_sending(b"PING\n"), delay=0)
 a_plumber_gets_in(hangs_up_on_bye, DELAY)
+
+# Whatever they send, and however the broker ends their calls, README.md allows for this many.
+for message in [
+    b"",
+    b"P",
+    b"SUBSCRIBE elm 2E\n" * 64,
+    b"HELLO\n",
+    b"REPAIRS elm\n",
+    b"AUTH guess\n",
+    b"x" * 5_000,
+    b"GET / HTTP/1.1\r\n",
+]:
+    print("callers send", message[:20], flush=True)
+    a_plumber_gets_in(goes_on_sending(message), DELAY, megabytes=256, callers=450, pause=DELAY)
