@@ -80,7 +80,7 @@ A device gets `NOTICE building apartment side news` between replies, and never i
 | `removed` | The building's plan no longer has this supply, so forget its warnings too |
 | `planned start/end…`, `planned none` | Its earliest three warnings, which replace the last such list. This comes after any other notice for the supply. On subscribing, or when a plan adds the supply, it's left out if there are none |
 
-src/refusal.stet lists the errors, as in `ERR no-valve tap`, and a refused request changes nothing. If the disk fails or memory is short, the reply is `ERR not-saved` or `ERR maybe-saved`. After the second, or no reply, send the change again until it's accepted or refused. Don't go by `REPAIRS` or `BOOKINGS` until then, since they leave out a change that's still being saved. The broker closes the connection after `ERR unknown-command`, `bad-token`, `too-many tries` and `denied`, and after `BYE` and a reason. A device should then connect and subscribe again.
+src/refusal.stet lists the errors, as in `ERR no-valve tap`, and a refused request changes nothing. If the disk fails or memory is short, the reply is `ERR not-saved` or `ERR maybe-saved`. After the second, or no reply, send the change again until it's accepted or refused. Don't go by `REPAIRS` or `BOOKINGS` until then, since they leave out a change that's still being saved. The broker closes the connection after `ERR unknown-command`, `bad-token`, `too-many tries` and `denied`, and after `BYE` and a reason. A device should then wait 30 to 60 seconds, chosen at random, before it connects and subscribes again. It should do the same if its connection drops.
 
 ### Warnings
 
@@ -112,7 +112,9 @@ demo/elm.plan is an example. A `#` at the start of a word begins a comment.
 
 A line that a client sends has up to 4,096 bytes, though a `REPAIR` line can reach about 13,200. A connection has up to 64 subscriptions. There may be 10,000 buildings, each with 20,000 points, 20,000 pipes, valves and heaters, 5,000 apartments, 100 repairs of 200 valves and 50 bookings of 200 valves. A `BOOK` has to fit in one line. In a building at all of those limits, a change takes about 0.7 s, or 0.4 s with no bookings, and other clients wait for it.
 
-The number of connections is about 2,700 for each GB of memory, or 70% of the limit on open files if that's fewer. One in 16 is kept for workers. Once the rest are taken, a new client gets `BYE full` unless its first request is `AUTH`.
+The number of connections is 4,096 for each GB of memory, or about 70% of the limit on open files if that's fewer. Devices have 2,048 places for each GB, or three quarters of the connections if that's fewer. Once those are taken, a new client gets `BYE full` unless its first request is `AUTH`.
+
+The other connections are shared by workers, callers who have yet to send a request, and callers who are being turned away, which takes up to 8 s if they go on sending. **A plumber gets in so long as those don't fill them.** In 512 MB, with at least 3,000 open files, that allows a crowd of about 1,000 at once. A larger one can get her `BYE full` too, though a worker who's already signed in can still publish. One public Internet address is turned away sooner, once it has half of the connections and three quarters are in use.
 
 Every plan is kept in memory. Give the broker more once its log warns that half is used, since beyond that a crowd of stalled clients can make a plumber's change fail. A change to a building with thousands of apartments briefly needs 10 to 20 MB of its own, so give a broker that has one at least 512 MB. With 256 MB or less, devices that flood it can stop such a change while plans are still under half, even if nothing is booked.
 
@@ -165,7 +167,7 @@ These are also only tested:
 - That a confirmed change survives a crash or a bad disk.
 - That bookings keep to their share of memory, and that devices, strangers, plans and bookings leave a plumber a connection and enough memory.
 
-src/model.tests is a slow model with two buildings, three workers, two devices, bookings, and plans whose mains, valves and apartments come, go and move. src/state.tests compares the saved state with it, and src/main.tests compares the whole broker's replies and notices with it, through power failures. test/largest.py runs the largest building through the built program, test/bookings.py does so with the most bookings, test/crowd.py fills its connections, and test/memory.py fills its memory.
+src/model.tests is a slow model with two buildings, three workers, two devices, bookings, and plans whose mains, valves and apartments come, go and move. src/state.tests compares the saved state with it, and src/main.tests compares the whole broker's replies and notices with it, through power failures. test/largest.py runs the largest building through the built program, test/bookings.py does so with the most bookings, test/crowd.py and test/callers.py fill its connections, and test/memory.py fills its memory.
 
 ## The code
 

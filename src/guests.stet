@@ -1,6 +1,8 @@
 // Counts the clients that stay without signing in, as devices do. Anyone can be one, for as long as
 // they like, so they can't have every connection, or no plumber could publish a change.
 
+const memory_per_place = 512 << 10  // of the whole limit, most of which is for saved data
+
 pub shared port Guests = Room { admit, release }
 
 // However a connection ends, its place is given back.
@@ -8,9 +10,11 @@ pub unique type Place {} cleanup Guests.release()
 
 pub type Room { free: Size }
 
-// One connection in 16 is kept for workers.
-pub fn Room.new(max_connections: Int) -> Room {
-  Room { free: max_connections - max_connections.ceil_div(16) }
+// The other connections are for workers, and for callers who can't yet be told from one or are
+// being turned away. Such a caller takes little memory, so there can be plenty of those.
+pub fn Room.new(max_connections: Int, memory_limit: Int?) -> Room {
+  most = max_connections - max_connections.ceil_div(4)
+  Room { free: memory_limit.map(limit => min(most, limit / memory_per_place)) else most }
 }
 
 fn Room.admit(edit self) -> Place? {

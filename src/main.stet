@@ -4,6 +4,7 @@
 // STAFF_TOKENS and PLUMBER_TOKENS each hold name:token pairs, with commas between them.
 import cli
 import net
+import runtime
 import system
 import tasks
 import server/listener
@@ -54,7 +55,7 @@ fn main() {
   options = cli.read<Options>("water-notices")
   workers = roster.from_env()
   data: Path = options.data?.path() else "data"
-  room = Room(talk.options.effective_max_connections())
+  room = Room(talk.options.effective_max_connections(), runtime.read(:memory_limit))
   with saved_state.Store = database.open_in(data), Guests = room {
     database.upkeep().run(() => serve(options.listen, workers))
   }

@@ -29,7 +29,7 @@ pub const options: listener.Options = listener.Options {
   shutdown_timeout: 4s,
   files_per_connection: 0,
   queues_new_callers: false,  // or a long change would wait behind every device that floods us
-  memory_per_connection: 192 << 10,  // for a stalled device, as in test/memory.py
+  memory_per_connection: 128 << 10,  // so that there are two for each of the guests' places
   limits: tasks.Limits { cpu: :per_slice(10s), memory: 128 << 20 },
 }
 

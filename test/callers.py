@@ -58,6 +58,7 @@ def a_plumber_gets_in(call, delay, megabytes=512, callers=200, pause=0.5):
     with new_broker(megabytes=megabytes) as (_, office):
         office.request("LOAD elm", *ELM, "END")
         devices = fill_with_tenants()
+        assert len(devices) == 2 * megabytes, len(devices)
         replies = []
         with crowd(callers, call):
             for _ in range(20):

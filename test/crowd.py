@@ -7,6 +7,7 @@ import time
 from broker import Client, new_broker
 
 MAX_FILES = 256  # That leaves the broker room for 160 connections.
+PLACES = 120
 PLAN = ["LOAD elm", "COLD a b", "MAIN a", "VALVE v a b", "APARTMENT 1 b", "END"]
 
 
@@ -24,7 +25,7 @@ def devices_leave_room_for_a_plumber():
             assert device.line() == "NOTICE elm 1 cold on"
             devices.append(device)
         assert status == "BYE full", status
-        assert len(devices) >= 150, len(devices)
+        assert len(devices) >= PLACES, len(devices)
 
         publish_shutoff()
         for device in devices:
@@ -47,7 +48,7 @@ def strangers_leave_room_for_a_plumber(message):
         for stranger in strangers:
             stranger.close()
         time.sleep(1)
-        devices = [Client() for _ in range(150)]
+        devices = [Client() for _ in range(PLACES)]
         for device in devices:
             assert device.request("SUBSCRIBE elm 1") == ["NOTICE elm 1 cold off unknown"]
 

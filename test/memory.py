@@ -31,7 +31,7 @@ def fill_with_devices():
     while (status := (device := Client(small_buffers=True)).try_request("PING")) == "OK 0":
         devices.append(device)
     assert status == "BYE full", status
-    assert len(devices) >= 150, len(devices)
+    assert len(devices) >= 128, len(devices)
     return devices
 
 
