@@ -18,6 +18,12 @@ def name(kind, number):
     return f"{kind}{number}".ljust(64, "_")
 
 
+def plan(apartments):
+    """Valve v feeds every apartment."""
+    pipes = ["COLD a b", "HOT c", "MAIN a", "VALVE v a b", "HEATER h b c"]
+    return pipes + [f"APARTMENT {name('a', n)} b c" for n in range(apartments)]
+
+
 class Client:
     def __init__(self, small_buffers=False):
         self.socket = socket.socket()
@@ -61,8 +67,9 @@ class Client:
         return reply
 
 
-def start(data="data", max_files=None, megabytes=None):
-    settings = {"STAFF_TOKENS": f"office:{TOKEN}", "PLUMBER_TOKENS": "ann:token-for-testing-ann"}
+def start(data="data", max_files=None, megabytes=None, plumbers=("ann", "bo")):
+    tokens = ",".join(f"{plumber}:token-for-testing-{plumber}" for plumber in plumbers)
+    settings = {"STAFF_TOKENS": f"office:{TOKEN}", "PLUMBER_TOKENS": tokens}
     if megabytes:
         settings["STET_MEMORY"] = f"{megabytes}M"
     command = [os.environ["PROGRAM"], "--listen", f"127.0.0.1:{PORT}", "--data", data]
@@ -79,7 +86,14 @@ def start(data="data", max_files=None, megabytes=None):
 @contextlib.contextmanager
 def new_broker(**limits):
     """Gives a running broker that has no buildings, and a connection that's signed in as staff."""
-    with tempfile.TemporaryDirectory(dir=".") as data, start(data, **limits) as server:
+    with tempfile.TemporaryDirectory(dir=".") as data, broker_in(data, **limits) as running:
+        yield running
+
+
+@contextlib.contextmanager
+def broker_in(data, **limits):
+    """The same, with whatever has been saved in that folder."""
+    with start(data, **limits) as server:
         try:
             yield server, sign_in(server)
         finally:
@@ -88,6 +102,10 @@ def new_broker(**limits):
 
 def sign_in(server):
     assert server.stdout.readline().startswith(b"listening")
-    office = Client()
-    office.request(f"AUTH {TOKEN}")
-    return office
+    return signed_in("office")
+
+
+def signed_in(worker):
+    client = Client()
+    client.request(f"AUTH token-for-testing-{worker}")
+    return client

@@ -4,17 +4,11 @@ able to publish a change."""
 import contextlib
 import time
 
-from broker import TOKEN, Client, name, new_broker
+from broker import TOKEN, Client, name, new_broker, plan
 
 MEGABYTES, APARTMENTS = 64, 1_000
 BUILDING = name("b", 0)
 SUBSCRIPTIONS = "".join(f"SUBSCRIBE {BUILDING} {name('a', n)}\n" for n in range(64)).encode()
-
-
-def plan(apartments):
-    """Valve v feeds every apartment."""
-    pipes = ["COLD a b", "HOT c", "MAIN a", "VALVE v a b", "HEATER h b c"]
-    return pipes + [f"APARTMENT {name('a', n)} b c" for n in range(apartments)]
 
 
 def at(hour):
