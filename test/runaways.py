@@ -1,9 +1,10 @@
 #!/usr/bin/env python3
 """Has workers open repairs in the built broker until they're refused. Others still have to be able
 to publish, and every repair has to be able to end."""
-from broker import ELM, broker_in, plan, signed_in
+from broker import ELM, broker_in, name, new_broker, plan, signed_in
 
 VALVES = [f"v{n}".ljust(18, "_") for n in range(200)]
+LONG_VALVES = [name("v", n) for n in range(200)]
 
 
 def load_buildings(office, count, valves):
@@ -16,7 +17,8 @@ def run_away(worker, requests):
     for request in requests:
         if (status := worker.try_request(request)) != "OK 0":
             break
-    assert status == "ERR not-saved", status
+    assert status == "ERR not-saved" and not request.startswith("BOOK"), (status, request[:20])
+    return request
 
 
 def one_runaway_stops_nobody_else():
@@ -32,4 +34,36 @@ def one_runaway_stops_nobody_else():
         assert len(signed_in("ann").request("FINISH 0 r2")) == 97 * 200
 
 
+def small_repair(job):
+    return [f"CLOSE {job} {VALVES[0]}"]
+
+
+def growing_repair(job):
+    return [f"CLOSE {job} {' '.join(LONG_VALVES[at:at + 50])}" for at in range(0, 200, 50)]
+
+
+def started_booking(job):
+    times = "from=3000-01-01T00:00:00Z until=3000-01-02T00:00:00Z"
+    return [f"BOOK {job} {' '.join(VALVES)} {times}", f"START {job}"]
+
+
+def many_runaways_stop_nobody_else(way):
+    runaways = [f"runaway{n}" for n in range(8)]
+    with new_broker(megabytes=64, plumbers=runaways + ["bo"]) as (_, office):
+        load_buildings(office, 100, VALVES + LONG_VALVES)
+        jobs = (f"{n % 100} {name('r', n)}" for n in range(10_000))
+        for runaway in map(signed_in, runaways):
+            refused = run_away(runaway, (request for job in jobs for request in way(job)))
+
+        assert signed_in("bo").request("CLOSE elm leak top-floor") == ["TELL 2E cold off unknown"]
+        assert runaway.try_request(f"PREVIEW {refused}") == "ERR not-saved"
+        for building in range(100):
+            for repair in office.request(f"REPAIRS {building}"):
+                office.request(f"FINISH {building} {repair.split()[1]}")
+        assert runaway.request(refused) == []
+
+
 one_runaway_stops_nobody_else()
+for way in [growing_repair, started_booking, small_repair]:
+    print(way.__name__, flush=True)
+    many_runaways_stop_nobody_else(way)
