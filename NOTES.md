@@ -12,10 +12,11 @@
 5. A preview lists just the people whom the change would reach, and touches nothing.
 6. Once the broker has confirmed a change, no crash makes it forget.
 7. Only staff load a network, and no plumber can end or alter another's repair.
-8. However much is booked, and however many devices and strangers stay connected, a plumber can still publish a change, so long as plans take under half of memory. She can sign in unless the crowd of callers is past README.md's limit.
+8. However much is booked, whatever repairs others have opened, and however many devices and strangers stay connected, a plumber can still publish a change, so long as plans take under half of memory. She can sign in unless the crowd of callers is past README.md's limit.
 9. The warnings that I last heard are my earliest three, and I'm never warned of a time when I'd have a route.
 10. No plumber can alter, start or cancel another's booking.
 11. Starting booked work is one change, so I hear nothing of any step on the way. If it's refused, the booking and its warnings stay as they were.
+12. However many repairs have been accepted, they can still be finished.
 
 ## Other rules
 - Every valve is open unless a repair holds it. For one that's normally shut, such as a bypass, staff keep a repair with no end time.
@@ -31,6 +32,7 @@
 - A building's plan can be replaced, but a building can't be removed.
 - Once saved data is within 32 MB of 70% of memory, a `BOOK` or a new or larger plan gets `ERR not-saved`, so that there's still room for repairs. No memory is kept for bookings.
 - A `BOOK` that would pass bookings' share of memory is refused however much is free, since plans may yet need their half. That comes before its other refusals, and doesn't stop a booking being replaced by one that's no larger.
+- The limit on repairs' memory also comes before a `CLOSE`'s or a `START`'s other refusals, and holds for staff too.
 - Anyone who can reach the port may subscribe to any apartment. They learn its supplies and warnings, and nothing else about repairs, bookings or plumbers.
 - The reply to a subscription replaces all that a device knew of the apartment, so a supply with no `planned` in it has no warnings.
 - A device is told how things stand now, and not the notices that it missed.

@@ -122,6 +122,10 @@ Bookings and their warnings may take a 32nd of memory, and those of one building
 
 The warnings that a later repair causes are already counted. But **a new plan that adds apartments to a booked building can take warnings past their share,** and isn't refused for that. If many do, a crowd can make a change fail before plans reach half. The same goes for bookings that were made with more memory, or by an older build. None are dropped, and no more fit until enough have ended.
 
+Each repair counts 512 bytes, and 200 for each valve. **A `CLOSE` or `START` gets `ERR not-saved` if it would take all repairs past a 64th of memory, and its sender's own past an equal part of that 64th.** There's a part for each name that has a token, so nobody can use up another's. In 512 MB, one worker alone can have about 200 repairs of 200 valves or 11,000 of one. Each of 20 workers is sure of 10 or 589, whatever the rest do. Nothing that ends a repair or adds no valve is refused by this rule.
+
+Repairs that were opened with more memory, or by an older build, are all kept. If they've filled memory so that a `FINISH` gets no reply, run the broker with a quarter more until they're finished.
+
 ## What's proved
 
 A *route* runs from a main to an apartment's cold or hot water, and passes no shut valve.
@@ -165,9 +169,9 @@ These are also only tested:
 - `KEEP-SHUT` lines.
 - That a waiting connection is woken when its supply or warnings change, and that overruns and bookings that have run out are noticed.
 - That a confirmed change survives a crash or a bad disk.
-- That bookings keep to their share of memory, and that devices, strangers, plans and bookings leave a plumber a connection and enough memory.
+- That bookings and repairs keep to their shares of memory, and that devices, strangers, plans, bookings and others' repairs leave a plumber a connection and enough memory.
 
-src/model.tests is a slow model with two buildings, three workers, two devices, bookings, and plans whose mains, valves and apartments come, go and move. src/state.tests compares the saved state with it, and src/main.tests compares the whole broker's replies and notices with it, through power failures. test/largest.py runs the largest building through the built program, test/bookings.py does so with the most bookings, test/crowd.py and test/callers.py fill its connections, and test/memory.py fills its memory.
+src/model.tests is a slow model with two buildings, three workers, two devices, bookings, and plans whose mains, valves and apartments come, go and move. src/state.tests compares the saved state with it, and src/main.tests compares the whole broker's replies and notices with it, through power failures. test/largest.py runs the largest building through the built program, test/bookings.py does so with the most bookings, test/crowd.py and test/callers.py fill its connections, and test/memory.py and test/runaways.py fill its memory.
 
 ## The code
 

@@ -13,7 +13,7 @@ pub fn Worker.check_may_load(self) {
   if @role is not :staff { fail Refusal.denied }
 }
 
-pub type Roster { staff: config.Tokens, plumbers: config.Tokens }
+pub type Roster { staff: config.Tokens, plumbers: config.Tokens, pub readonly size: Size }
 
 pub fn from_env() -> Roster {
   staff = config.tokens_from_env("STAFF_TOKENS")
@@ -22,11 +22,12 @@ pub fn from_env() -> Roster {
     fail config.exit_error(2, "a token is in both STAFF_TOKENS and PLUMBER_TOKENS")
   }
 
-  if (staff.names() + plumbers.names()).any(name => Name.of(name) is none) {
+  everyone = Set.of(staff.names() + plumbers.names())
+  if everyone.any(name => Name.of(name) is none) {
     fail config.exit_error(2, "a token's name has to be 1 to 64 letters, digits, '-', '_' or '.'")
   }
 
-  Roster { staff, plumbers }
+  Roster { staff, plumbers, size: everyone.size }
 }
 
 // Both lists are searched in one try, or a staff token would count as a wrong guess at a plumber's.

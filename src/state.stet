@@ -14,8 +14,13 @@ import ./supply { has_route, more_valves_never_help }
 
 const max_buildings = 10_000
 
-// `footprint` has one key, under which it keeps a total for all buildings.
-data BuildingIndexes { first_end: store.Index<Moment>, footprint: store.Index<Int> }
+// The footprints of bookings and of repairs each have one key, with a total for all buildings.
+data BuildingIndexes {
+  first_end: store.Index<Moment>,
+  footprint: store.Index<Int>,
+  repairs_footprint: store.Index<Int>,
+  plumber_footprint: store.Index<Name>,  // each worker's part of `repairs_footprint`
+}
 
 BuildingIndexes is store.Indexes<Name, Building> {
   fn add_keys(edit self, _name: Name, building: Building) {
@@ -24,6 +29,11 @@ BuildingIndexes is store.Indexes<Name, Building> {
     if ends.min() is some(first) { @first_end.add(first) }
     if not building.bookings.is_empty() {
       @footprint.add_amount(0, footprint.of_bookings(building))
+    }
+
+    for _, repair in building.repairs {
+      @repairs_footprint.add_amount(0, footprint.of_repair(repair))
+      @plumber_footprint.add_amount(repair.plumber, footprint.of_repair(repair))
     }
   }
 }
@@ -87,6 +97,34 @@ pub fn State.would_overbook(self, name: Name, change: Change, room: Int) -> Bool
   ) else return false
   others = @buildings.sum_by(it => it.footprint, 0) - before
   after > before and (others + after > room or after > room / 2)
+}
+
+// Whether this change would take all repairs past `room` bytes, and the worker's own past an equal
+// part of that. So nobody can use up another's part, and together they never pass twice the room.
+pub fn State.would_crowd_repairs(
+  self,
+  worker: Worker,
+  name: Name,
+  change: Change,
+  room: Int,
+  worker_count: Int,
+) -> Bool {
+  growth = @buildings.read(name, it => change.growth_of_repairs(it)) else return false
+  all = @buildings.sum_by(it => it.repairs_footprint, 0) + growth
+  own = @buildings.sum_by(it => it.plumber_footprint, worker.name) + growth
+  growth > 0 and all > room and own > room / worker_count
+}
+
+fn Change.growth_of_repairs(self, building: Building) -> Size {
+  match self {
+    :act(repair, :close(valves, _)) => footprint.of_closing(building, repair, Set.of(valves))
+    :arrange(name, :start) => {
+      booking = building.bookings.get(name) else return 0
+      footprint.of_closing(building, name, booking.valves)
+    }
+    :act(_, :open(_) | :reschedule(_) | :finish) => 0
+    :arrange(_, :book(_, _, _) | :cancel) | :load(_) => 0
+  }
 }
 
 // How an apartment's cold and hot taps stand. Every request asks this of each of its connection's

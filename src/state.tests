@@ -169,3 +169,31 @@ test "bookings in all buildings share their room, and only a booking that needs 
 
   expect not state.would_overbook("oak", small, 2 * size)
 }
+
+// What README.md says that the repairs of these people count for.
+fn State.repair_bytes(self, people: [Person]) -> Int {
+  @buildings.get("elm")?.repairs
+      .values()
+      .filter(it => people.any(who => who.name == it.plumber))
+      .sum(it => 512 + 200 * it.valves.size)
+    else 0
+}
+
+test "a change is refused for repairs' room just when it adds to both totals past their limits" (
+  seed: u64,
+) {
+  room = 2_400
+  var state = State {}
+  for step in opening_steps() + likely_steps(seed, 110) {
+    :ask(who, :elm, ask) = step else continue
+    request = Model().request(:elm, ask)
+    before = copy state
+    _ = state.answer(who, request, moment(0)) catch _ { continue }
+    :change(_, building, change) = protocol.parse(request) else continue
+
+    worker = Worker { name: names.parse(who.name), role: :plumber }
+    (all, own) = (state.repair_bytes(Person.all), state.repair_bytes([who]))
+    expect before.would_crowd_repairs(worker, building, change, room, 3)
+      == (all > before.repair_bytes(Person.all) and all > room and own > room / 3)
+  }
+}

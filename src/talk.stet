@@ -22,6 +22,7 @@ const memory_for_repairs = 32 << 20  // enough for a change to the largest build
 // Bookings get one part in this many of memory. That fits beside the plans' half and a crowd of
 // devices, whichever of them comes first.
 const bookings_share = 32
+const repairs_share = 64  // the same, though they may take up to twice that
 
 pub const options: listener.Options = listener.Options {
   idle_timeout: 10m,
@@ -143,11 +144,11 @@ fn Session.respond(
   line: Str,
 ) -> List<Text> {
   // A request is carried out for whoever has signed in, and only a token changes who that is.
-  claim before run(_, worker, _, _) { old @worker == some(worker) }
+  claim before run(_, worker, _, _, _) { old @worker == some(worker) }
   claim @worker == old @worker or (last Roster.sign_in returned worker and @worker == some(worker))
 
   // What's run is what was asked for, so a preview is never published. Its result is the reply.
-  claim before run(mode, _, building, change) {
+  claim before run(mode, _, building, change, _) {
     last protocol.parse(line) returned request and match request {
       :change(asked_mode, name, asked) =>
         mode == asked_mode and building == name and identical(change, asked)
@@ -202,12 +203,12 @@ fn Session.respond(
       plan = read_plan(edit connection)
       name = names.parse(building)
       check_memory_for(name, plan)
-      run(mode, worker, name, :load(plan))
+      run(mode, worker, name, :load(plan), workers.size)
     }
     :change(mode, building, change) => {
       worker = @signed_in()
       if change is :arrange(_, :book(_, _, _)) { check_memory_for_booking() }
-      run(mode, worker, building, change)
+      run(mode, worker, building, change, workers.size)
     }
     :list_repairs(building) => {
       _ = @signed_in()
@@ -221,7 +222,13 @@ fn Session.respond(
   }
 }
 
-fn run(mode: Mode, worker: Worker, building: Name, change: Change) -> List<Text> {
+fn run(
+  mode: Mode,
+  worker: Worker,
+  building: Name,
+  change: Change,
+  worker_count: Int,
+) -> List<Text> {
   // A preview saves nothing, and devices only hear of what's saved.
   claim if mode is :preview { saved_state.Database.change never called }
 
@@ -249,11 +256,11 @@ fn run(mode: Mode, worker: Worker, building: Name, change: Change) -> List<Text>
   outcome = match mode {
     :preview => {
       state = database.state()
-      check_bookings_share(state, building, change, memory_limit)
+      check_shares(state, worker, building, change, memory_limit, worker_count)
       state.preview(worker, building, change, Clock.now())
     }
     :publish => database.change(rules.no_caller(), (state, tx) => {
-      check_bookings_share(state, building, change, memory_limit)
+      check_shares(state, worker, building, change, memory_limit, worker_count)
       state.apply(worker, building, change, tx.now)
     })
   }
@@ -278,11 +285,22 @@ fn check_memory_for_booking() {
   }
 }
 
-// This is checked within the change, or bookings that came at once could all take the same room.
-fn check_bookings_share(state: State, building: Name, change: Change, memory_limit: Int?) {
-  if memory_limit is some(limit)
-      and state.would_overbook(building, change, limit / bookings_share) {
+// This is checked within the change, or requests that came at once could all take the same room.
+fn check_shares(
+  state: State,
+  worker: Worker,
+  building: Name,
+  change: Change,
+  memory_limit: Int?,
+  worker_count: Int,
+) {
+  limit = memory_limit else return
+  if state.would_overbook(building, change, limit / bookings_share) {
     fail error.new(507, "bookings have taken their share of memory")
+  }
+
+  if state.would_crowd_repairs(worker, building, change, limit / repairs_share, worker_count) {
+    fail error.new(507, "a worker's repairs have taken their share of memory")
   }
 }
 

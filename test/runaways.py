@@ -63,7 +63,25 @@ def many_runaways_stop_nobody_else(way):
         assert runaway.request(refused) == []
 
 
+def repairs_from_a_larger_broker_stop_nobody_else():
+    """With 512 MB one worker can fill a building, which is far past her share of 64 MB."""
+    with broker_in("larger", megabytes=512) as (_, office):
+        load_buildings(office, 1, LONG_VALVES)
+        ann = signed_in("ann")
+        for number in range(100):
+            for request in growing_repair(f"0 r{number}"):
+                assert ann.request(request) == []
+
+    with broker_in("larger", megabytes=64):
+        ann = signed_in("ann")
+        assert ann.try_request("CLOSE elm leak top-floor") == "ERR not-saved"
+        assert signed_in("bo").request("CLOSE elm leak top-floor") == ["TELL 2E cold off unknown"]
+        assert ann.request(request) == []  # A CLOSE that's sent again adds nothing.
+        assert len(ann.request("FINISH 0 r0")) == 99 * 200
+
+
 one_runaway_stops_nobody_else()
+repairs_from_a_larger_broker_stop_nobody_else()
 for way in [growing_repair, started_booking, small_repair]:
     print(way.__name__, flush=True)
     many_runaways_stop_nobody_else(way)
