@@ -294,6 +294,16 @@ pub spec fn Building.has_to_accept(
     }
 }
 
+// Any repair or booking that's new since `before`, and has a valve's name, has that valve too.
+pub spec fn Building.swallows_no_valve(self, before: Building) -> Bool {
+  every name: Name {
+    if @network.has_valve(name) and not before.repairs.has(name) and not before.bookings.has(name) {
+      (if @repairs.get(name) is some(repair) { repair.valves.has(name) })
+        and if @bookings.get(name) is some(booking) { booking.valves.has(name) }
+    }
+  }
+}
+
 // The network has every valve that a repair holds, or that's booked.
 pub spec fn Building.can_move_to(self, network: Network) -> Bool {
   (every _, repair in @repairs {

@@ -212,6 +212,11 @@ pub fn State.apply(edit self, worker: Worker, name: Name, change: Change, now: M
     fails
   }
 
+  // No change gives new work a valve's name and leaves that valve out of it.
+  claim if (old @buildings).row(name) is some(before) and @buildings.row(name) is some(after) {
+    after.swallows_no_valve(before)
+  }
+
   match change {
     :load(plan) => {
       worker.check_may_load()
