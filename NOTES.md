@@ -17,6 +17,7 @@
 10. No plumber can alter, start or cancel another's booking.
 11. Starting booked work is one change, so I hear nothing of any step on the way. If it's refused, the booking and its warnings stay as they were.
 12. However many repairs have been accepted, they can still be finished.
+13. A valve that I name is never silently taken for the name of new work instead.
 
 ## Other rules
 - Every valve is open unless a repair holds it. For one that's normally shut, such as a bypass, staff keep a repair with no end time.
@@ -26,6 +27,7 @@
 - Water is announced as back only when a change gives it a route, and never because a time has come. Within about ten seconds of an overrun, the repair's time becomes unknown, and tenants whose time that changes are told.
 - A booking whose `from` has passed stays as it is, so a warning may start in the past. If it hasn't been started by its `until`, it's dropped within about ten seconds, as if canceled, even if the broker was down at that time.
 - A time counts as passed from that very moment. A `BOOK` whose times are both past and out of order gets `ERR bad-time`.
+- A new name that's a valve's gets `ERR duplicate` ahead of `ERR no-valve`, but after the refusals for a wrong time or for too many repairs or bookings.
 - Starting a booking in a building that has 100 repairs gets `ERR too-many repairs`, and the booking stays.
 - Hot water counts as off as soon as its last heater loses cold supply, whatever a tank still holds.
 - A plan is refused whole if a line is wrong, if it has no apartment, or if a point would be dry with every valve open. Repairs and bookings carry over to a new plan, which has to keep their valves.

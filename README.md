@@ -67,6 +67,8 @@ A request is one line of words. Its reply is `OK n` followed by n lines, or one 
 
 A change's reply has a line `TELL apartment side news` for each notice that it causes. A valve is shut while any repair holds it, so if one that was let go is still needed, the reply begins with `KEEP-SHUT valve repair plumber`. Preview an `OPEN` or a `FINISH` to learn that before you turn anything. A booking never causes a `KEEP-SHUT`, and can't share a name with a repair.
 
+A `CLOSE` or `BOOK` whose name is new, and is that of one of the building's valves, gets `ERR duplicate name` unless it also lists that valve. So `CLOSE elm tie east-foot`, whose name was forgotten, is refused. A repair or booking that already has a valve's name works like any other, and only has that valve if it's listed.
+
 A `CLOSE` that starts a booking, early or late, turns it into a repair in one change. The repair holds just the valves that the `CLOSE` names, booked or not, so name all that you've shut. It has the booking's `until` unless the `CLOSE` gives one.
 
 A device gets `NOTICE building apartment side news` between replies, and never inside one. The side is `cold` or `hot`.
@@ -142,12 +144,13 @@ A *route* runs from a main to an apartment's cold or hot water, and passes no sh
 **What a change does**
 - It's saved just as it was asked for, and alters no other repair, booking or building. So booking and canceling turn no valve. A refused one alters nothing.
 - A `CLOSE` that starts a booking removes it in the same change. The repair holds just the valves that were named, and has the time that was given or else the booking's.
+- It never gives a new repair or booking the name of one of the building's valves while leaving that valve out of it. A booking that's started isn't new.
 - Its audience has one true notice for each supply that it changes, then one if it changes that supply's warnings, and no others.
 - It's made for whoever signed in on that connection, and is only confirmed once the store reports it saved.
 - Only staff add a building or alter its network, and a plumber can't end or alter another's repair. Nobody can alter or start another's booking. Only its maker or staff can cancel it.
 - An overrun only withdraws times that have passed and drops bookings whose `until` has. It opens and shuts no valve.
 - A preview saves nothing, and gives the audience or the refusal that the change would get from the same saved data at the same time. The change itself may still fail to be saved.
-- The building's rules accept a fair change. That's one whose sender may make it, whose valves and repair or booking are there, and whose times are in order and haven't passed. A new name has to be free, or be that of a booking that it starts. It has to be within the limits on repairs, bookings and valves, counting a valve each time that it's named.
+- The building's rules accept a fair change. That's one whose sender may make it, whose valves and repair or booking are there, and whose times are in order and haven't passed. A new name has to be that of a booking that it starts, or else be free and not be that of a valve that it leaves out. The change has to be within the limits on repairs, bookings and valves, counting a valve each time that it's named.
 - Those rules also accept a plan that has passed its checks, if it keeps the valves that are held or booked and there would be no more than 10,000 buildings.
 
 **What's saved**

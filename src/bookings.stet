@@ -21,6 +21,7 @@ pub fn Building.arrange(edit self, worker: Worker, name: Name, action: Arrangeme
   }
 
   claim if succeeds { @has_arranged(old self, worker, name, action) }
+  claim if succeeds { @swallows_no_valve(old self) }
   claim if fails { identical(self, old self) }
   claim if (old self).has_to_arrange(worker, name, action, now) { succeeds }
 
@@ -34,7 +35,7 @@ pub fn Building.arrange(edit self, worker: Worker, name: Name, action: Arrangeme
         none => if @bookings.size >= max_bookings { fail Refusal.too_many(:bookings) }
       }
 
-      @check_valves_exist(valves)
+      @check_valves(name, valves)
       booking = Booking { plumber: worker.name, valves: Set.of(valves), from, until }
       if booking.valves.size > max_valves_per_repair { fail Refusal.too_many(:valves) }
       @bookings[name] = booking
@@ -123,6 +124,7 @@ pub spec fn Building.has_to_arrange(
     :book(valves, from, until) => now < from < until
       and not @repairs.has(name)
       and (is_theirs or (not @bookings.has(name) and @bookings.size < 50))
+      and (is_theirs or valves.has(name) or not @network.has_valve(name))
       and valves.size <= 200
       and every valve in valves { @network.has_valve(valve) }
     :start => is_theirs and now < @bookings[name].until and @repairs.size < 100

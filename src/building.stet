@@ -147,12 +147,13 @@ pub fn Building.act(
   }
 
   claim if succeeds { @has_taken(old self, worker, name, action) }
+  claim if succeeds { @swallows_no_valve(old self) }
   claim if (old self).has_to_accept(worker, name, action, now) { succeeds }
 
   var repair = @repair_for(worker, name, action, now)
   match action {
     :close(valves, until) => {
-      @check_valves_exist(valves)
+      @check_valves(name, valves)
       repair.valves.extend(valves)
       repair.until = until else repair.until
       if repair.valves.size > max_valves_per_repair { fail Refusal.too_many(:valves) }
@@ -199,8 +200,14 @@ fn Building.repair_for(self, worker: Worker, name: Name, action: Action, now: Mo
   repair
 }
 
-fn Building.check_valves_exist(self, valves: [Name]) {
+// Checks the valves that are listed for the repair or the booking of this name.
+fn Building.check_valves(self, name: Name, valves: [Name]) {
   known = @network.valves()
+
+  // If the sender forgot the name, this is her first valve.
+  is_new = not @repairs.has(name) and not @bookings.has(name)
+  if is_new and known.has(name) and not valves.has(name) { fail Refusal.duplicate(name) }
+
   for valve in valves {
     if not known.has(valve) { fail Refusal.no_valve(valve) }
   }
@@ -282,6 +289,8 @@ pub spec fn Building.has_to_accept(
         and valves.size <= 200
         and if @bookings.get(name) is some(booking) {
           booking.plumber == worker.name and now < (until else booking.until)
+        } else {
+          valves.has(name) or not @network.has_valve(name)
         }
       some(repair) => repair.plumber == worker.name and repair.valves.size + valves.size <= 200
     }

@@ -8,7 +8,7 @@ pub type ColdSpot = Int where 0 <= it < 4
 pub type HotSpot = Int where 4 <= it < 6
 pub type Valve = Int where 0 <= it < 7
 pub type Apartment = Int where 0 <= it < 5
-pub type Job = Int where 0 <= it < 6
+pub type Job = Int where 0 <= it < 7
 pub type Hours = Int where 0 <= it <= 3  // from now, so 0 is too late
 pub type Lead = Int where 0 <= it <= 9   // the same, for the start of a booking
 pub type Pipes = List<(Spot, Spot)> where it.size <= 3
@@ -48,6 +48,11 @@ pub type Step =
 pub fn moment(hour: Int) -> Moment { Moment.from_seconds(1_803_891_600) + 1h * hour }
 
 fn time_word(hour: Int?) -> Text { "{moment(hour else return "unknown")}".replace(".000", "") }
+
+// The last job has the same name as valve 4.
+fn job_name(job: Int) -> Text {
+  if job == 6 { "4" } else { "j{job}" }
+}
 
 // ## One building
 
@@ -193,8 +198,16 @@ fn House.supplies(self, hour: Int) -> Map<Text, Text> {
   found
 }
 
+fn House.check_name(self, job: Int, listed: [Int]) {
+  if @owners.has(job) or @booked.has(job) { return }
+  if @valves.any((valve, _) => "{valve}" == job_name(job) and not listed.has(valve)) {
+    fail Refused { word: "duplicate" }
+  }
+}
+
 // Returns the valves that were let go.
 fn House.act(edit self, who: Person, job: Int, ask: Ask, hour: Int) -> List<Int> {
+  if ask is :close(_, listed, _) { @check_name(job, listed.map(n => Int(n))) }
   if ask is :close(_, _, _) and @booked.swap_remove(job) is some(booking) {
     (@owners[job], @ends[job]) = (booking.owner, booking.until)
   }
@@ -235,6 +248,7 @@ fn House.book(edit self, job: Int, booking: Booked, hour: Int) {
     fail Refused { word: "not-yours" }
   }
 
+  @check_name(job, booking.valves)
   if booking.valves.any(valve => not @valves.has(valve)) { fail Refused { word: "no-valve" } }
   @booked[job] = booking
 }
@@ -290,15 +304,18 @@ fn Model.house(self, site: Site) -> House { @houses.get(site) else House {} }
 // The lines that ask for this.
 pub fn Model.request(self, site: Site, ask: Ask) -> Text {
   match ask {
-    :close(job, valves, hours) => "CLOSE {site.name} {job} {valves.map(n => "{n}").join(" ")} "
-      + (hours.map(n => "until={time_word(@hour + n)}") else "")
-    :open(job, valves) => "OPEN {site.name} {job} {valves.map(n => "{n}").join(" ")}"
-    :reschedule(job, hours) => "EXPECT {site.name} {job} {time_word(hours.map(n => @hour + n))}"
-    :finish(job) => "FINISH {site.name} {job}"
-    :book(job, valves, lead, length) => "BOOK {site.name} {job} {valves.map(n => "{n}").join(" ")} "
-      + "from={time_word(@hour + lead)} until={time_word(@hour + lead + length)}"
-    :start(job) => "START {site.name} {job}"
-    :cancel(job) => "CANCEL {site.name} {job}"
+    :close(job, valves, hours) =>
+      "CLOSE {site.name} {job_name(job)} {valves.map(n => "{n}").join(" ")} "
+        + (hours.map(n => "until={time_word(@hour + n)}") else "")
+    :open(job, valves) => "OPEN {site.name} {job_name(job)} {valves.map(n => "{n}").join(" ")}"
+    :reschedule(job, hours) =>
+      "EXPECT {site.name} {job_name(job)} {time_word(hours.map(n => @hour + n))}"
+    :finish(job) => "FINISH {site.name} {job_name(job)}"
+    :book(job, valves, lead, length) =>
+      "BOOK {site.name} {job_name(job)} {valves.map(n => "{n}").join(" ")} "
+        + "from={time_word(@hour + lead)} until={time_word(@hour + lead + length)}"
+    :start(job) => "START {site.name} {job_name(job)}"
+    :cancel(job) => "CANCEL {site.name} {job_name(job)}"
     :load(edits) => "LOAD {site.name}\n{@house(site).edited(edits).plan()}END"
   }
 }
@@ -310,7 +327,7 @@ pub fn Model.answer(edit self, who: Person, site: Site, ask: Ask) -> List<Text> 
   var lines = news_lines("TELL", before, house.supplies(@hour))
   for (job, valve) in house.held {
     if let_go.has(valve) {
-      lines.push("KEEP-SHUT {valve} {job} {house.owners[job].name}")
+      lines.push("KEEP-SHUT {valve} {job_name(job)} {house.owners[job].name}")
     }
   }
 
@@ -423,7 +440,7 @@ pub fn likely_steps(seed: u64, count: Int) -> List<Step> {
 
 fn likely_step(edit rng: random.Rng) -> Step {
   site: Site = if rng.below(3) == 0 { :oak } else { :elm }
-  job = rng.below(if rng.below(3) == 0 { 6 } else { 3 })
+  job = rng.below(if rng.below(3) == 0 { 7 } else { 3 })
   booking = if rng.below(3) == 0 { job } else { 3 + job % 3 }
   who = Person.all[if rng.below(5) == 0 { rng.below(3) } else { job % 3 }]
   valves = List.filled_by(1 + rng.below(2), _ => Valve(rng.below(7)))
