@@ -109,3 +109,29 @@ def signed_in(worker):
     client = Client()
     client.request(f"AUTH token-for-testing-{worker}")
     return client
+
+
+def at(hour):
+    """A time that's as long as is allowed."""
+    return f"3000-01-01T{hour:02}:00:00.000001Z"
+
+
+def booking(building, hour):
+    return f"BOOK {building} b{hour} v from={at(hour)} until={at(hour + 1)}"
+
+
+def fill_with_devices():
+    devices = []
+    while (status := (device := Client(small_buffers=True)).try_request("PING")) == "OK 0":
+        devices.append(device)
+    assert status == "BYE full", status
+    assert len(devices) >= 128, len(devices)
+    return devices
+
+
+def send_without_reading(devices, message):
+    for device in devices:
+        device.socket.setblocking(False)
+        with contextlib.suppress(BlockingIOError, ConnectionError):
+            device.socket.send(message)
+    time.sleep(3)

@@ -1,40 +1,13 @@
 #!/usr/bin/env python3
 """Runs the built broker with little memory, which others try to use up. A plumber still has to be
 able to publish a change."""
-import contextlib
-import time
-
-from broker import TOKEN, Client, name, new_broker, plan
+from broker import (
+    TOKEN, Client, at, booking, fill_with_devices, name, new_broker, plan, send_without_reading
+)
 
 MEGABYTES, APARTMENTS = 64, 1_000
 BUILDING = name("b", 0)
 SUBSCRIPTIONS = "".join(f"SUBSCRIBE {BUILDING} {name('a', n)}\n" for n in range(64)).encode()
-
-
-def at(hour):
-    """A time that's as long as is allowed."""
-    return f"3000-01-01T{hour:02}:00:00.000001Z"
-
-
-def booking(building, hour):
-    return f"BOOK {building} b{hour} v from={at(hour)} until={at(hour + 1)}"
-
-
-def fill_with_devices():
-    devices = []
-    while (status := (device := Client(small_buffers=True)).try_request("PING")) == "OK 0":
-        devices.append(device)
-    assert status == "BYE full", status
-    assert len(devices) >= 128, len(devices)
-    return devices
-
-
-def send_without_reading(devices, message):
-    for device in devices:
-        device.socket.setblocking(False)
-        with contextlib.suppress(BlockingIOError, ConnectionError):
-            device.socket.send(message)
-    time.sleep(3)
 
 
 def peak_megabytes(server):

@@ -1,0 +1,80 @@
+#!/usr/bin/env python3
+"""Has workers publish at the same time in the largest building, in 512 MB, while plans, bookings
+and devices take all the memory that they may. Each has to be answered."""
+import time
+
+from broker import (
+    booking, fill_with_devices, name, new_broker, plan, send_without_reading, signed_in
+)
+
+SUBSCRIPTIONS = "".join(f"SUBSCRIBE s {name('a', n)}\n" for n in range(64)).encode()
+
+
+def tower():
+    """Valve n alone feeds apartment n, and valve v feeds them all."""
+    points = [name("p", n) for n in range(19_997)]
+    lines = plan(0) + [f"COLD {point}" for point in points]
+    lines += [f"VALVE {name('v', n)} b {point}" for n, point in enumerate(points)]
+    return lines + [f"APARTMENT {name('a', n)} {points[n]} c" for n in range(5_000)]
+
+
+def fill_with_plans_and_bookings(office):
+    office.request("LOAD s", *plan(64), "END")
+    office.request("LOAD t", *tower(), "END")
+    for number in range(462):
+        office.request(f"LOAD {number}", *plan(1_000), "END")
+    for hour in [1, 3, 5, 7]:
+        for building in "st":
+            office.request(booking(building, hour))
+    for number in range(462):
+        for hour in [1, 3, 5]:
+            office.send(booking(number, hour))
+            if office.status() == "ERR not-saved":
+                return
+    raise AssertionError("bookings never filled their share")
+
+
+def flood(office):
+    devices = fill_with_devices()
+    for device in devices:
+        device.socket.sendall(SUBSCRIPTIONS)
+        assert [device.status() for _ in range(64)] == ["OK 4"] * 64
+    for request in ["CLOSE s leak v", "FINISH s leak"] * 3:
+        office.request(request)
+    send_without_reading(devices, SUBSCRIPTIONS * 20)
+    return devices
+
+
+def wait_until_idle(server):
+    """Devices take the most memory once the broker has answered all that it can."""
+
+    def processor_time():
+        with open(f"/proc/{server.pid}/stat") as stat:
+            return sum(map(int, stat.read().split()[13:15]))
+
+    while True:
+        before = processor_time()
+        time.sleep(1)
+        if processor_time() - before < 5:
+            return
+
+
+def close_at_once(count):
+    plumbers = [signed_in("ann") for _ in range(count)]
+    for n, ann in enumerate(plumbers):
+        ann.send(f"CLOSE t r{n} {name('v', n)}")
+    for n, ann in enumerate(plumbers):
+        assert [ann.line(), ann.line()] == ["OK 1", f"TELL {name('a', n)} cold off unknown"]
+
+    repairs = [f"REPAIR r{n} ann unknown {name('v', n)}" for n in range(count)]
+    assert sorted(ann.request("REPAIRS t")) == sorted(repairs)
+    for n, ann in enumerate(plumbers):
+        assert ann.request(f"FINISH t r{n}") == [f"TELL {name('a', n)} cold back"]
+
+
+with new_broker(megabytes=512) as (server, office):
+    fill_with_plans_and_bookings(office)
+    devices = flood(office)
+    close_at_once(8)
+    wait_until_idle(server)
+    close_at_once(8)
