@@ -1,10 +1,10 @@
 #!/usr/bin/env python3
-"""Has workers publish at the same time in the largest building, in 512 MB, while plans, bookings
-and devices take all the memory that they may. Each has to be answered."""
+"""Has workers publish at the same time in the largest building, in 512 MB, while plans, bookings,
+repairs, devices and callers take all the memory that they may. Each has to be answered."""
 import time
 
 from broker import (
-    booking, fill_with_devices, name, new_broker, plan, send_without_reading, signed_in
+    Client, at, booking, fill_with_devices, name, new_broker, plan, send_without_reading, signed_in
 )
 
 SUBSCRIPTIONS = "".join(f"SUBSCRIBE s {name('a', n)}\n" for n in range(64)).encode()
@@ -34,13 +34,13 @@ def fill_with_plans_and_bookings(office):
     raise AssertionError("bookings never filled their share")
 
 
-def flood(office):
-    devices = fill_with_devices()
+def flood():
+    ann, devices = signed_in("ann"), fill_with_devices()
     for device in devices:
         device.socket.sendall(SUBSCRIPTIONS)
         assert [device.status() for _ in range(64)] == ["OK 4"] * 64
     for request in ["CLOSE s leak v", "FINISH s leak"] * 3:
-        office.request(request)
+        ann.request(request)
     send_without_reading(devices, SUBSCRIPTIONS * 20)
     return devices
 
@@ -72,9 +72,51 @@ def close_at_once(count):
         assert ann.request(f"FINISH t r{n}") == [f"TELL {name('a', n)} cold back"]
 
 
+def fill_with_repairs(office):
+    valves = [name("v", n) for n in range(50)]
+    for number in range(20):
+        office.request(f"LOAD yard{number}", *plan(1), *[f"VALVE {v} a b" for v in valves], "END")
+    requests = (f"CLOSE yard{n // 100} r{n} {' '.join(valves)}" for n in range(2_000))
+    for worker in [office, signed_in("bo")]:
+        while (status := worker.try_request(next(requests))) == "OK 0":
+            pass
+        assert status == "ERR not-saved", status
+
+
+def change_at_once_in_every_way():
+    """Each request is about the valve that feeds every apartment."""
+    workers = [signed_in("ann") for _ in range(8)]
+    for request in [
+        f"BOOK t JOB v from={at(2)} until={at(3)}",
+        "CANCEL t JOB",
+        f"BOOK t JOB v from={at(2)} until={at(3)}",
+        "START t JOB",
+        f"EXPECT t JOB {at(1)}",
+        "OPEN t JOB v",
+        "PREVIEW CLOSE t JOB v",
+        "CLOSE t JOB v",
+        "FINISH t JOB",
+    ]:
+        office = signed_in("office")
+        office.send("LOAD t", *tower())
+        for n, worker in enumerate(workers):
+            worker.send(request.replace("JOB", f"job{n}"))
+        office.send("END")
+        for worker in workers:
+            assert (status := worker.status()).startswith("OK "), (request, status)
+        assert office.status() == "OK 0"
+
+
 with new_broker(megabytes=512) as (server, office):
     fill_with_plans_and_bookings(office)
-    devices = flood(office)
+    fill_with_repairs(office)
+    devices = flood()
     close_at_once(8)
     wait_until_idle(server)
     close_at_once(8)
+
+    callers = [Client() for _ in range(950)]
+    for caller in callers:
+        caller.socket.sendall(b"P" * 4_096)
+    close_at_once(40)
+    change_at_once_in_every_way()
