@@ -112,7 +112,7 @@ demo/elm.plan is an example. A `#` at the start of a word begins a comment.
 
 ### Limits
 
-A line that a client sends has up to 4,096 bytes, though a `REPAIR` line can reach about 13,200. A connection has up to 64 subscriptions. There may be 10,000 buildings, each with 20,000 points, 20,000 pipes, valves and heaters, 5,000 apartments, 100 repairs of 200 valves and 50 bookings of 200 valves. A `BOOK` has to fit in one line. In a building at all of those limits, a change takes about 0.7 s, or 0.4 s with no bookings, and other clients wait for it.
+A line that a client sends has up to 4,096 bytes, though a `REPAIR` line can reach about 13,200. A connection has up to 64 subscriptions. There may be 10,000 buildings, each with 20,000 points, 20,000 pipes, valves and heaters, 5,000 apartments, 100 repairs of 200 valves and 50 bookings of 200 valves. A `BOOK` has to fit in one line. In a building at all of those limits, a change takes about 0.7 s, or 0.4 s with no bookings, and other clients wait for it. Changes that are sent at the same time are made and saved one after another.
 
 The number of connections is 4,096 for each GB of memory, or about 70% of the limit on open files if that's fewer. Devices have 2,048 places for each GB, or three quarters of the connections if that's fewer. Once those are taken, a new client gets `BYE full` unless its first request is `AUTH`.
 
@@ -174,12 +174,12 @@ These are also only tested:
 - That a confirmed change survives a crash or a bad disk.
 - That bookings and repairs keep to their shares of memory, and that devices, strangers, plans, bookings and others' repairs leave a plumber a connection and enough memory.
 
-src/model.tests is a slow model with two buildings, three workers, two devices, bookings, and plans whose mains, valves and apartments come, go and move. src/state.tests compares the saved state with it, and src/main.tests compares the whole broker's replies and notices with it, through power failures. test/largest.py runs the largest building through the built program, test/bookings.py does so with the most bookings, test/crowd.py and test/callers.py fill its connections, and test/memory.py and test/runaways.py fill its memory.
+src/model.tests is a slow model with two buildings, three workers, two devices, bookings, and plans whose mains, valves and apartments come, go and move. src/state.tests compares the saved state with it, and src/main.tests compares the whole broker's replies and notices with it, through power failures. test/largest.py runs the largest building through the built program, test/bookings.py does so with the most bookings, test/crowd.py and test/callers.py fill its connections, and test/memory.py, test/runaways.py and test/together.py fill its memory.
 
 ## The code
 
 - **network** is a building's plumbing, and **plan** reads it.
 - **building** has the repairs, its part **bookings** has the bookings, and each says who may do what.
 - **supply** traces water, **timetable** says which valves should be shut when, **forecast** finds each tap's spells, **outlook** picks its return time and warnings, and **notices** turns a difference into news.
-- **state** is what's saved, **footprint** is the memory that its bookings may take, **subscriptions** is what one device has heard, and **overruns** withdraws times that have passed and bookings that have run out.
-- **talk** handles a connection, **protocol** has its words, **roster** has the tokens, and **guests** keeps some connections for workers.
+- **state** is what's saved, **footprint** is the memory that its repairs and bookings may take, **subscriptions** is what one device has heard, and **overruns** withdraws times that have passed and bookings that have run out.
+- **talk** handles a connection, **protocol** has its words, **roster** has the tokens, **guests** keeps some connections for workers, and **turns** lets one change run at a time.

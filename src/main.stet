@@ -5,6 +5,7 @@
 import cli
 import net
 import runtime
+import semaphore
 import system
 import tasks
 import server/listener
@@ -16,6 +17,7 @@ import ./roster { Roster }
 import ./state { database }
 import ./subscriptions
 import ./talk
+import ./turns { Turns }
 
 // News that was taken anywhere else would count as heard, and might never be sent.
 claim never uses subscriptions.Subscriptions.take_news except [talk.send_news_of]
@@ -56,7 +58,7 @@ fn main() {
   workers = roster.from_env()
   data: Path = options.data?.path() else "data"
   room = Room(talk.options.effective_max_connections(), runtime.read(:memory_limit))
-  with saved_state.Store = database.open_in(data), Guests = room {
+  with saved_state.Store = database.open_in(data), Guests = room, Turns = semaphore.Semaphore(1) {
     database.upkeep().run(() => serve(options.listen, workers))
   }
 }

@@ -326,6 +326,24 @@ test "a change that's sent again isn't answered until the first has been saved" 
   })
 }
 
+test "a change that's still waiting its turn at a shutdown is never confirmed and then lost" {
+  with_elm(() => {
+    set_disk_fault(:slow(each(3s, 20s)))
+    for who in ["ann", "bo"] { expect send(who, "CLOSE elm {who}-job tie") == [] }
+    expect send("office", "PREVIEW CLOSE elm leak tie") == ["OK 0"]
+    send_sigterm()
+    wait(1m)
+    reply = receive("bo")
+
+    set_disk_fault(:ok)
+    start([])
+    sign_in("later", "bo")
+    is_kept = send("later", "REPAIRS elm").has("REPAIR bo-job bo unknown tie")
+    expect is_kept or not reply.has("OK 0")
+    expect not (is_kept and reply.has("ERR not-saved"))
+  })
+}
+
 test "whatever fails, a plumber who is told that a repair is over can rely on it" {
   with_elm(() => {
     _ = send("ann", "CLOSE elm leak top-floor")

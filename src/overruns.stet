@@ -3,6 +3,7 @@
 import tasks
 import server/rules
 import ./state { database }
+import ./turns
 
 const check_interval = 10s
 
@@ -11,9 +12,11 @@ pub fn watch() {
     overdue = database.state().overdue(Clock.now())
     for building in overdue {
       // If this fails, the building is still overdue next time.
-      database.change(
-        rules.no_caller(),
-        (state, tx) => state.forget_past_ends(building, tx.now),
+      turns.run(
+        () => database.change(
+          rules.no_caller(),
+          (state, tx) => state.forget_past_ends(building, tx.now),
+        )
       ) catch e {
         Log.line("can't save an overrun in {building}: {e}")
       }

@@ -15,6 +15,7 @@ import ./refusal { Refusal }
 import ./roster { Roster, Worker }
 import ./state { Change, Outcome, State, database }
 import ./subscriptions { Address, Subscriptions }
+import ./turns
 
 const max_line_size = 4_096
 const memory_for_repairs = 32 << 20  // enough for a change to the largest building
@@ -259,10 +260,10 @@ fn run(
       check_shares(state, worker, building, change, memory_limit, worker_count)
       state.preview(worker, building, change, Clock.now())
     }
-    :publish => database.change(rules.no_caller(), (state, tx) => {
+    :publish => turns.run(() => database.change(rules.no_caller(), (state, tx) => {
       check_shares(state, worker, building, change, memory_limit, worker_count)
       state.apply(worker, building, change, tx.now)
-    })
+    }))
   }
 
   protocol.outcome_lines(outcome)
