@@ -120,6 +120,8 @@ The other connections are shared by workers, callers who have yet to send a requ
 
 Every plan is kept in memory. Give the broker more once its log warns that half is used, since beyond that a crowd of stalled clients can make a plumber's change fail. A change to a building with thousands of apartments briefly needs 10 to 20 MB of its own, so give a broker that has one at least 512 MB. With 256 MB or less, devices that flood it can stop such a change while plans are still under half, even if nothing is booked.
 
+A plan also takes memory from its first line until it's saved, and a reply until it's been read: about 15 MB and 4 MB for the largest. With all else at its limit, 512 MB has room for one such plan or about five such replies. More at once can get a worker's connection reset, so load large plans one at a time.
+
 Bookings and their warnings may take a 32nd of memory, and those of one building a 64th. A `BOOK` that would go past either gets `ERR not-saved`. A building with any booking counts 300 bytes for each of its supplies, warned or not, and each booking counts 512 and 200 for each valve. So with 1 GB, buildings with about 50,000 apartments in all can have bookings at once, and a building at every limit needs about 320 MB.
 
 The warnings that a later repair causes are already counted. But **a new plan that adds apartments to a booked building can take warnings past their share,** and isn't refused for that. If many do, a crowd can make a change fail before plans reach half. The same goes for bookings that were made with more memory, or by an older build. None are dropped, and no more fit until enough have ended.
@@ -182,4 +184,4 @@ src/model.tests is a slow model with two buildings, three workers, two devices, 
 - **building** has the repairs, its part **bookings** has the bookings, and each says who may do what.
 - **supply** traces water, **timetable** says which valves should be shut when, **forecast** finds each tap's spells, **outlook** picks its return time and warnings, and **notices** turns a difference into news.
 - **state** is what's saved, **footprint** is the memory that its repairs and bookings may take, **subscriptions** is what one device has heard, and **overruns** withdraws times that have passed and bookings that have run out.
-- **talk** handles a connection, **protocol** has its words, **roster** has the tokens, **guests** keeps some connections for workers, and **turns** lets one change run at a time.
+- **talk** handles a connection, **protocol** has its words, **roster** has the tokens, **guests** keeps some connections for workers, **intake** limits what a device can send ahead, and **turns** lets one change run at a time.

@@ -3,15 +3,17 @@
 // Tells tenants when a repair cuts off their water, and when it's back. README.md has the protocol.
 // STAFF_TOKENS and PLUMBER_TOKENS each hold name:token pairs, with commas between them.
 import cli
-import net
+import net { Net }
 import runtime
 import semaphore
+import serving
+import sockets { Sockets }
 import system
-import tasks
 import server/listener
 import server/saved_state
 import ./building
 import ./guests { Guests, Room }
+import ./intake
 import ./overruns
 import ./roster { Roster }
 import ./state { database }
@@ -38,16 +40,18 @@ data Options is cli.Cli {
 }
 
 fn serve(address: net.Address, workers: Roster) {
-  has_listened = listener.serve(
-    address.host,
-    address.port,
+  _serving = serving.begin()
+  socket = intake.listen(address)
+  bound = Sockets.local_address(socket)?.endpoint() else panic("a TCP listener has a port")
+  Console.line("listening on {address.line_with_port(bound.port)}")
+  listener.serve_on(
+    socket,
     talk.options,
-    port => Console.line("listening on {address.line_with_port(port)}"),
+    () => Net.accept(socket),
     connection => talk.handle_connection(edit connection, workers),
     talk.send_goodbye,
     background: overruns.watch,
   )
-  if not has_listened { tasks.quit(1) }
 }
 
 // The exit code is 2 for a bad setting, 3 if the data is in use, 4 if it's damaged, and 1 for any

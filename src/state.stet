@@ -288,7 +288,7 @@ pub fn State.forget_past_ends(edit self, name: Name, now: Moment) {
 }
 
 // Saves a building along with its outlook, and returns the notices that this causes.
-fn State.save(edit self, name: Name, building: Building) -> List<Notice> {
+fn State.save(edit self, name: Name, take building: Building) -> List<Notice> {
   claim identical(@buildings.row(name), some(building)) and @is_traced(name)
   claim @differs_only_at(old self, name)
   claim @tells_changes(old self, name, result)

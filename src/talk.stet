@@ -8,6 +8,7 @@ import server/listener
 import server/rules
 import server/saved_state
 import ./guests { Guests, Place }
+import ./intake
 import ./names { Name }
 import ./plan { CheckedPlan, Plan }
 import ./protocol { Mode }
@@ -196,6 +197,7 @@ fn Session.respond(
     }
     :sign_in(token) => {
       @worker = workers.sign_in(connection.socket, token)
+      intake.widen_for_worker(connection.socket)
       []
     }
     :load(mode, building) => {

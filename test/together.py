@@ -72,6 +72,15 @@ def close_at_once(count):
         assert ann.request(f"FINISH t r{n}") == [f"TELL {name('a', n)} cold back"]
 
 
+def leave_the_longest_replies_unread():
+    plumbers = [signed_in("ann") for _ in range(8)]
+    for ann in plumbers:
+        ann.send(f"PREVIEW CLOSE t leak v until={at(1)}")
+    assert [ann.line() for ann in plumbers] == ["OK 20000"] * 8
+    for ann in plumbers:
+        assert all(ann.line().startswith("TELL ") for _ in range(20_000))
+
+
 def fill_with_repairs(office):
     valves = [name("v", n) for n in range(50)]
     for number in range(20):
@@ -93,7 +102,6 @@ def change_at_once_in_every_way():
         "START t JOB",
         f"EXPECT t JOB {at(1)}",
         "OPEN t JOB v",
-        "PREVIEW CLOSE t JOB v",
         "CLOSE t JOB v",
         "FINISH t JOB",
     ]:
@@ -114,9 +122,11 @@ with new_broker(megabytes=512) as (server, office):
     close_at_once(8)
     wait_until_idle(server)
     close_at_once(8)
+    leave_the_longest_replies_unread()
 
     callers = [Client() for _ in range(950)]
     for caller in callers:
         caller.socket.sendall(b"P" * 4_096)
     close_at_once(40)
     change_at_once_in_every_way()
+    assert Client().try_request("PING") == "BYE full", "a device has lost its place"
