@@ -2,7 +2,7 @@
 """Runs the built broker with little memory, which others try to use up. A plumber still has to be
 able to publish a change."""
 from broker import (
-    TOKEN, Client, at, booking, fill_with_devices, name, new_broker, plan, send_without_reading
+    ELM, TOKEN, Client, at, booking, fill_with_devices, name, new_broker, plan, send_without_reading
 )
 
 MEGABYTES, APARTMENTS = 64, 1_000
@@ -91,6 +91,24 @@ def plans_leave_memory_for_a_plumber():
         assert len(office.request("LOAD tower", *plan(1), "END")) == 2 * 4_999
 
 
+def longer_names_leave_memory_for_a_plumber():
+    with new_broker(megabytes=4 * MEGABYTES) as (_, office):
+        office.request("LOAD elm", *ELM, "END")
+        office.request("LOAD tower", *plan(5_000), "END")
+        short_names = plan(0) + [f"APARTMENT a{n} b c" for n in range(APARTMENTS)]
+        for count in range(2_000):
+            office.send(f"LOAD {count}", *short_names, "END")
+            if (status := office.status()) != f"OK {2 * APARTMENTS}":
+                break
+        assert status == "ERR not-saved", status
+
+        for number in range(count):
+            status = office.try_request(f"LOAD {number}", *plan(APARTMENTS), "END")
+            assert status == "ERR not-saved", status
+        assert office.request("CLOSE elm leak top-floor") == ["TELL 2E cold off unknown"]
+        assert office.request("LOAD elm", *ELM, "END") == []
+
+
 def bookings_leave_memory_for_a_plumber():
     """The plans fit, but not with warnings for all of their apartments."""
     with new_broker(megabytes=4 * MEGABYTES) as (_, office):
@@ -175,6 +193,7 @@ def bookings_plans_and_devices_leave_memory_for_a_plumber():
 
 
 plans_leave_memory_for_a_plumber()
+longer_names_leave_memory_for_a_plumber()
 bookings_leave_memory_for_a_plumber()
 bookings_keep_to_their_share()
 bookings_plans_and_devices_leave_memory_for_a_plumber()
