@@ -197,3 +197,61 @@ test "a change is refused for repairs' room just when it adds to both totals pas
       == (all > before.repair_bytes(Person.all) and all > room and own > room / 3)
   }
 }
+
+// The parts of a plan that vary. Any of these makes a plan that can be loaded.
+type NameSize = Int where 1 <= it <= 64
+type Links = List<NameSize?> where it.size <= 3              // One with no name is a pipe.
+type Homes = List<(NameSize, Bool)> where 1 <= it.size <= 3  // Each may have hot water.
+
+data Sketch { links: Links, homes: Homes, has_second_main: Bool, has_spur: Bool }
+
+fn Sketch.plan(self) -> CheckedPlan {
+  var text = "COLD a b\nHOT c\nMAIN a\nPIPE a b\nHEATER h b c\n"
+  if @has_second_main { text.add("MAIN b\n") }
+  text.add(if @has_spur { "COLD d\nPIPE a d\n" } else { "PIPE a b\n" })
+  for n, link in @links {
+    text.add(link.map(size => "VALVE {"{n}".repeat(size)} a b\n") else "PIPE a b\n")
+  }
+
+  for n, (size, has_hot) in @homes {
+    text.add("APARTMENT {"{n}".repeat(size)} b {if has_hot { "c" } else { "" }}\n")
+  }
+
+  plan_of(text)
+}
+
+// How many it has of each thing, counting just the names that have at least this many bytes.
+fn Sketch.counts(self, bytes: Int) -> List<Int> {
+  [
+    if @has_second_main { 2 } else { 1 },
+    if @has_spur { 4 } else { 3 },
+    @links.size,
+    @links.count(link => link is some(size) and size >= bytes),
+    @homes.count(((size, _)) => size >= bytes),
+    @homes.count(((size, has_hot)) => has_hot and size >= bytes),
+  ]
+}
+
+test "a plan grows just when it has more of something, or longer names" (
+  last: Sketch,
+  other: Sketch,
+) {
+  var state = State {}
+  _ = state.apply(Worker { name: "office", role: :staff }, "elm", :load(last.plan()), moment(0))
+  for next in [
+    last,
+    other,
+    Sketch { ..last, links: other.links },
+    Sketch { ..last, homes: other.homes },
+  ] {
+    var has_more = false
+    for bytes in 1..=64 {
+      for thing, count in next.counts(bytes) {
+        if count > last.counts(bytes)[thing] { has_more = true }
+      }
+    }
+
+    expect state.would_grow("elm", next.plan()) == has_more
+    expect state.would_grow("oak", next.plan())
+  }
+}

@@ -2,7 +2,8 @@
 """Runs the built broker with little memory, which others try to use up. A plumber still has to be
 able to publish a change."""
 from broker import (
-    ELM, TOKEN, Client, at, booking, fill_with_devices, name, new_broker, plan, send_without_reading
+    ELM, TOKEN, Client, at, booking, fill_with_devices, name, new_broker, plan,
+    send_without_reading, signed_in,
 )
 
 MEGABYTES, APARTMENTS = 64, 1_000
@@ -109,6 +110,25 @@ def longer_names_leave_memory_for_a_plumber():
         assert office.request("LOAD elm", *ELM, "END") == []
 
 
+def plans_that_come_at_once_leave_as_much_memory():
+    """Together they may not go further than they do one after another."""
+
+    def count_accepted(at_once):
+        with new_broker(megabytes=2 * MEGABYTES):
+            offices, replies = [signed_in("office") for _ in range(at_once)], []
+            while "ERR not-saved" not in replies:
+                for n, office in enumerate(offices):
+                    office.send(f"LOAD {len(replies) + n}", *plan(APARTMENTS))
+                for office in offices:
+                    office.send("END")
+                replies += [office.status() for office in offices]
+            return replies.count(f"OK {2 * APARTMENTS}")
+
+    alone, together = count_accepted(1), count_accepted(50)
+    print(f"{alone} plans fit one by one, and {together} at once")
+    assert together <= alone + 2  # The memory in use varies by up to a megabyte.
+
+
 def bookings_leave_memory_for_a_plumber():
     """The plans fit, but not with warnings for all of their apartments."""
     with new_broker(megabytes=4 * MEGABYTES) as (_, office):
@@ -194,6 +214,7 @@ def bookings_plans_and_devices_leave_memory_for_a_plumber():
 
 plans_leave_memory_for_a_plumber()
 longer_names_leave_memory_for_a_plumber()
+plans_that_come_at_once_leave_as_much_memory()
 bookings_leave_memory_for_a_plumber()
 bookings_keep_to_their_share()
 bookings_plans_and_devices_leave_memory_for_a_plumber()
