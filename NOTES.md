@@ -1,8 +1,8 @@
 # Notes
 
 ## Open questions
-- **Should a `CLOSE` that starts a booking also shut the booked valves that it doesn't name?** It doesn't. A `CLOSE` lists what the plumber has turned, so shutting the rest could tell someone who has water that it's off, against rule 1. The booking still goes whole, with its warnings, and another `CLOSE` can add the rest. `START` shuts them all.
-- **Should a plan be refused if it takes a booked building past bookings' share of memory?** It isn't, since staff have to be able to correct a plan. That's one of two gaps in rule 8, which README.md gives under Limits. The other is a very large building in 256 MB or less, booked or not. Allowing fewer devices would close that one.
+- **Do longer names for points or heaters make a plan larger?** They don't. Those names aren't saved, so they take no memory and there's nothing to compare them with.
+- **Should a `CLOSE` be refused when it leaves out the valve that its own booking is named after?** It isn't, since the ticket has such a booking work as before. So with a booking named tie, `CLOSE elm tie east-foot` shuts only east-foot.
 
 ## Rules that must always hold
 1. If my apartment still has a supply route, I'm never told that my water is off. Bookings and the clock turn no valve.
@@ -23,7 +23,7 @@
 - Every valve is open unless a repair holds it. For one that's normally shut, such as a bypass, staff keep a repair with no end time.
 - Only a repair's own plumber can close more valves in it, even where staff could end it. A repair that holds no valves lasts until it's finished.
 - A `CLOSE` without `until=` keeps the repair's time, or takes that of the booking that it starts. A time that has passed is refused.
-- A `CLOSE` with a booking's name starts it, early or late, and may name valves that weren't booked. From anyone but the booking's maker, even staff, it gets `ERR not-yours`, as `START` does.
+- A `CLOSE` with a booking's name starts it, early or late, and may name valves that weren't booked. The booking goes whole, with its warnings, even if some of its valves weren't named. From anyone but the booking's maker, even staff, it gets `ERR not-yours`, as `START` does.
 - Water is announced as back only when a change gives it a route, and never because a time has come. Within about ten seconds of an overrun, the repair's time becomes unknown, and tenants whose time that changes are told.
 - A booking whose `from` has passed stays as it is, so a warning may start in the past. If it hasn't been started by its `until`, it's dropped within about ten seconds, as if canceled, even if the broker was down at that time.
 - A time counts as passed from that very moment. A `BOOK` whose times are both past and out of order gets `ERR bad-time`.
@@ -32,7 +32,7 @@
 - Hot water counts as off as soon as its last heater loses cold supply, whatever a tank still holds.
 - A plan is refused whole if a line is wrong, if it has no apartment, or if a point would be dry with every valve open. Repairs and bookings carry over to a new plan, which has to keep their valves.
 - A building's plan can be replaced, but a building can't be removed.
-- Once saved data is within 32 MB of 70% of memory, a `BOOK` or a new or larger plan gets `ERR not-saved`, so that there's still room for repairs. No memory is kept for bookings.
+- Once saved data is within 32 MB of 70% of memory, any `BOOK` gets `ERR not-saved`, as a larger plan does, so that there's still room for repairs. No memory is kept for bookings.
 - A `BOOK` that would pass bookings' share of memory is refused however much is free, since plans may yet need their half. That comes before its other refusals, and doesn't stop a booking being replaced by one that's no larger.
 - The limit on repairs' memory also comes before a `CLOSE`'s or a `START`'s other refusals, and holds for staff too.
 - Anyone who can reach the port may subscribe to any apartment. They learn its supplies and warnings, and nothing else about repairs, bookings or plumbers.

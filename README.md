@@ -120,6 +120,8 @@ The other connections are shared by workers, callers who have yet to send a requ
 
 Every plan is kept in memory. Give the broker more once its log warns that half is used, since beyond that a crowd of stalled clients can make a plumber's change fail. A change to a building with thousands of apartments briefly needs 10 to 20 MB of its own, so give a broker that has one at least 512 MB. With 256 MB or less, devices that flood it can stop such a change while plans are still under half, even if nothing is booked.
 
+Once saved data is within 32 MB of 70% of memory, a new plan gets `ERR not-saved`, and so does one that's larger in any way than the building's last. That's more points, mains, valves, apartments or hot supplies, or more pipes, valves and heaters together. It's also a longer name for a valve, an apartment or a hot supply, comparing the longest with the last plan's longest, and so on down. Any other plan can still be loaded.
+
 A plan also takes memory from its first line until it's saved, and a reply until it's been read: about 15 MB and 4 MB for the largest. With all else at its limit, 512 MB has room for one such plan or about five such replies. More at once can get a worker's connection reset, so load large plans one at a time.
 
 Bookings and their warnings may take a 32nd of memory, and those of one building a 64th. A `BOOK` that would go past either gets `ERR not-saved`. A building with any booking counts 300 bytes for each of its supplies, warned or not, and each booking counts 512 and 200 for each valve. So with 1 GB, buildings with about 50,000 apartments in all can have bookings at once, and a building at every limit needs about 320 MB.

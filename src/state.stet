@@ -82,9 +82,9 @@ pub fn State.building(self, name: Name) -> Building {
   @buildings.get(name) else fail Refusal.no_building(name)
 }
 
-// Whether the building is new, or this plan has more parts than its last.
+// Whether the building is new, or this plan is larger in any way than its last.
 pub fn State.would_grow(self, name: Name, plan: CheckedPlan) -> Bool {
-  plan.network.part_count() > (@buildings.read(name, it => it.network.part_count()) else 0)
+  @buildings.read(name, it => plan.network.is_larger_than(it.network)) else true
 }
 
 // Whether this is a booking that needs more memory, and would take all of them past `room` bytes.

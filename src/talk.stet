@@ -205,12 +205,10 @@ fn Session.respond(
       worker.check_may_load()  // State.apply checks too, but this saves reading the plan.
       plan = read_plan(edit connection)
       name = names.parse(building)
-      check_memory_for(name, plan)
       run(mode, worker, name, :load(plan), workers.size)
     }
     :change(mode, building, change) => {
       worker = @signed_in()
-      if change is :arrange(_, :book(_, _, _)) { check_memory_for_booking() }
       run(mode, worker, building, change, workers.size)
     }
     :list_repairs(building) => {
@@ -258,14 +256,18 @@ fn run(
   memory_limit = runtime.read(:memory_limit)
   outcome = match mode {
     :preview => {
+      check_memory_for(building, change)
       state = database.state()
       check_shares(state, worker, building, change, memory_limit, worker_count)
       state.preview(worker, building, change, Clock.now())
     }
-    :publish => turns.run(() => database.change(rules.no_caller(), (state, tx) => {
-      check_shares(state, worker, building, change, memory_limit, worker_count)
-      state.apply(worker, building, change, tx.now)
-    }))
+    :publish => turns.run(() => {
+      check_memory_for(building, change)
+      database.change(rules.no_caller(), (state, tx) => {
+        check_shares(state, worker, building, change, memory_limit, worker_count)
+        state.apply(worker, building, change, tx.now)
+      })
+    })
   }
 
   protocol.outcome_lines(outcome)
@@ -273,17 +275,16 @@ fn run(
 
 fn Session.signed_in(self) -> Worker { @worker else fail Refusal.denied }
 
-// Once memory is full the store refuses repairs too, so plans have to stop short of that.
-fn check_memory_for(building: Name, plan: CheckedPlan) {
-  is_short = not config.has_memory_for_growth(memory_for_repairs)
-  if is_short and database.state().would_grow(building, plan) {
+// Once memory is full the store refuses repairs too, so plans have to stop short of that. So do
+// bookings, since their warnings can take more than half as much as the plan does. This is checked
+// in the change's turn, so that it counts all that were sent before it.
+fn check_memory_for(building: Name, change: Change) {
+  if config.has_memory_for_growth(memory_for_repairs) { return }
+  if change is :load(plan) and database.state().would_grow(building, plan) {
     fail error.new(507, "there's no memory for a new or larger plan")
   }
-}
 
-// So do bookings, since their warnings can take more than half as much as the plan does.
-fn check_memory_for_booking() {
-  if not config.has_memory_for_growth(memory_for_repairs) {
+  if change is :arrange(_, :book(_, _, _)) {
     fail error.new(507, "there's no memory for a booking")
   }
 }
