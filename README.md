@@ -11,6 +11,8 @@ A broker that works out from a building's pipes and valves which tenants should 
 
 In real use, make each token from 16 random bytes, written as one word. The broker has no TLS, so keep it on a trusted network or behind a tunnel.
 
+**Saved data that has been cut short opens without its last changes, and only the log says so.** Read the log after you copy or restore the data folder.
+
 Then, in bash, load the sample building and listen as apartment 2E:
 
     exec 3<> /dev/tcp/127.0.0.1/7400
@@ -67,6 +69,8 @@ A request is one line of words. Its reply is `OK n` followed by n lines, or one 
 
 A change's reply has a line `TELL apartment side news` for each notice that it causes. A valve is shut while any repair holds it, so if one that was let go is still needed, the reply begins with `KEEP-SHUT valve repair plumber`. Preview an `OPEN` or a `FINISH` to learn that before you turn anything. A booking never causes a `KEEP-SHUT`, and can't share a name with a repair.
 
+**If the reply to an `OPEN` or a `FINISH` is lost, list `REPAIRS` before you turn anything.** Sending it again gives no `KEEP-SHUT` lines.
+
 A `CLOSE` or `BOOK` whose name is new, and is that of one of the building's valves, gets `ERR duplicate name` unless it also lists that valve. So `CLOSE elm tie east-foot`, whose name was forgotten, is refused. A repair or booking that already has a valve's name works like any other, and only has that valve if it's listed.
 
 A `CLOSE` that starts a booking, early or late, turns it into a repair in one change. The repair holds just the valves that the `CLOSE` names, booked or not, so name all that you've shut. It has the booking's `until` unless the `CLOSE` gives one.
@@ -114,7 +118,7 @@ demo/elm.plan is an example. A `#` at the start of a word begins a comment.
 
 A line that a client sends has up to 4,096 bytes, though a `REPAIR` line can reach about 13,200. A connection has up to 64 subscriptions. There may be 10,000 buildings, each with 20,000 points, 20,000 pipes, valves and heaters, 5,000 apartments, 100 repairs of 200 valves and 50 bookings of 200 valves. A `BOOK` has to fit in one line. In a building at all of those limits, a change takes about 0.7 s, or 0.4 s with no bookings, and other clients wait for it. Changes that are sent at the same time are made and saved one after another.
 
-The number of connections is 4,096 for each GB of memory, or about 70% of the limit on open files if that's fewer. Devices have 2,048 places for each GB, or three quarters of the connections if that's fewer. Once those are taken, a new client gets `BYE full` unless its first request is `AUTH`.
+The number of connections is 4,096 for each GB of memory, or about 70% of the limit on open files if that's fewer. Devices have 2,048 places for each GB, or three quarters of the connections if that's fewer. Once those are taken, a new client gets `BYE full` unless its first request is `AUTH`. A place needs no token, so **strangers can take every device's place,** and tenants who are kept out hear nothing.
 
 The other connections are shared by workers, callers who have yet to send a request, and callers who are being turned away, which takes up to 8 s if they go on sending. **A plumber gets in so long as those don't fill them.** In 512 MB, with at least 3,000 open files, that allows a crowd of about 1,000 at once. A larger one can get her `BYE full` too, though a worker who's already signed in can still publish. One public Internet address is turned away sooner, once it has half of the connections and three quarters are in use.
 
@@ -164,7 +168,7 @@ A *route* runs from a main to an apartment's cold or hot water, and passes no sh
 
 They rest on what Stet's libraries say of the store, and leave out a request that panics or runs out of memory or time. A notice is proved true of the saved data from which it was made, so one that waits behind a slow reader may be out of date until the next arrives.
 
-**It isn't proved that a fair change gets through.** It also has to pass the checks on memory under Limits, which are only tested, and then be saved. Those checks can refuse a `BOOK` while most of memory is free. REVIEWS.md has cases in which a `CLOSE` fails for lack of memory while plans are under half.
+**It isn't proved that a fair change gets through.** It also has to pass the checks on memory under Limits, which are only tested, and then be saved. Those checks can refuse a `BOOK`, a `CLOSE` or a `START` while most of memory is free. Limits also gives the cases in which a change can run out of memory while plans are under half.
 
 These are also only tested:
 - That a `SUBSCRIBE` is carried out for the apartment that it names, that each reply is sent as it was worked out, and that a connection keeps its subscriptions and its sign-in from one request to the next.
@@ -175,6 +179,7 @@ These are also only tested:
 - Refusing a valve that isn't there or isn't held, a time that has passed, times that are out of order, or more than a limit allows.
 - `KEEP-SHUT` lines.
 - That a waiting connection is woken when its supply or warnings change, and that overruns and bookings that have run out are noticed.
+- That changes take turns, and that each gets one.
 - That a confirmed change survives a crash or a bad disk.
 - That bookings and repairs keep to their shares of memory, and that devices, strangers, plans, bookings and others' repairs leave a plumber a connection and enough memory.
 
