@@ -124,7 +124,7 @@ The other connections are shared by workers, callers who have yet to send a requ
 
 Every plan is kept in memory. Give the broker more once its log warns that half is used, since beyond that a crowd of stalled clients can make a plumber's change fail. A change to a building with thousands of apartments briefly needs 10 to 20 MB of its own, so give a broker that has one at least 512 MB. With 256 MB or less, devices that flood it can stop such a change while plans are still under half, even if nothing is booked.
 
-Once saved data is within 32 MB of 70% of memory, a new plan gets `ERR not-saved`, and so does one that's larger in any way than the building's last. That's more points, mains, valves, apartments or hot supplies, or more pipes, valves and heaters together. It's also a longer name for a valve, an apartment or a hot supply, comparing the longest with the last plan's longest, and so on down. Any other plan can still be loaded.
+Once saved data is within 32 MB of 70% of memory, a new plan gets `ERR not-saved`, and so does one that's larger in any way than the building's last. That's more points, mains, valves, apartments or hot supplies, or more pipes, valves and heaters together. It's also a longer name for a valve, an apartment or a hot supply, comparing the longest with the last plan's longest, and so on down. Any other plan can still be loaded. The refusals last until a megabyte more than that is free.
 
 A plan also takes memory from its first line until it's saved, and a reply until it's been read: about 15 MB and 4 MB for the largest. With all else at its limit, 512 MB has room for one such plan or about five such replies. More at once can get a worker's connection reset, so load large plans one at a time.
 
@@ -190,5 +190,5 @@ src/model.tests is a slow model with two buildings, three workers, two devices, 
 - **network** is a building's plumbing, and **plan** reads it.
 - **building** has the repairs, its part **bookings** has the bookings, and each says who may do what.
 - **supply** traces water, **timetable** says which valves should be shut when, **forecast** finds each tap's spells, **outlook** picks its return time and warnings, and **notices** turns a difference into news.
-- **state** is what's saved, **footprint** is the memory that its repairs and bookings may take, **subscriptions** is what one device has heard, and **overruns** withdraws times that have passed and bookings that have run out.
+- **state** is what's saved, **footprint** is the memory that its repairs and bookings may take, **headroom** says when plans have to stop, **subscriptions** is what one device has heard, and **overruns** withdraws times that have passed and bookings that have run out.
 - **talk** handles a connection, **protocol** has its words, **roster** has the tokens, **guests** keeps some connections for workers, **intake** limits what a device can send ahead, and **turns** lets one change run at a time.

@@ -13,6 +13,7 @@ import server/listener
 import server/saved_state
 import ./building
 import ./guests { Guests, Room }
+import ./headroom { Gauge, Headroom }
 import ./intake
 import ./overruns
 import ./roster { Roster }
@@ -62,7 +63,10 @@ fn main() {
   workers = roster.from_env()
   data: Path = options.data?.path() else "data"
   room = Room(talk.options.effective_max_connections(), runtime.read(:memory_limit))
-  with saved_state.Store = database.open_in(data), Guests = room, Turns = semaphore.Semaphore(1) {
+  with saved_state.Store = database.open_in(data),
+      Guests = room,
+      Headroom = Gauge {},
+      Turns = semaphore.Semaphore(1) {
     database.upkeep().run(() => serve(options.listen, workers))
   }
 }

@@ -3,11 +3,11 @@ import error
 import net
 import runtime
 import tasks
-import server/config
 import server/listener
 import server/rules
 import server/saved_state
 import ./guests { Guests, Place }
+import ./headroom
 import ./intake
 import ./names { Name }
 import ./plan { CheckedPlan, Plan }
@@ -19,7 +19,6 @@ import ./subscriptions { Address, Subscriptions }
 import ./turns
 
 const max_line_size = 4_096
-const memory_for_repairs = 32 << 20  // enough for a change to the largest building
 
 // Bookings get one part in this many of memory. That fits beside the plans' half and a crowd of
 // devices, whichever of them comes first.
@@ -279,7 +278,7 @@ fn Session.signed_in(self) -> Worker { @worker else fail Refusal.denied }
 // bookings, since their warnings can take more than half as much as the plan does. This is checked
 // in the change's turn, so that it counts all that were sent before it.
 fn check_memory_for(building: Name, change: Change) {
-  if config.has_memory_for_growth(memory_for_repairs) { return }
+  if not headroom.is_short() { return }
   if change is :load(plan) and database.state().would_grow(building, plan) {
     fail error.new(507, "there's no memory for a new or larger plan")
   }
