@@ -12,7 +12,7 @@
 5. A preview lists just the people whom the change would reach, and touches nothing.
 6. Once the broker has confirmed a change, no crash makes it forget.
 7. Only staff load a network, and no plumber can end or alter another's repair.
-8. However much is booked, whatever repairs others have opened, and however many devices and strangers stay connected, a plumber can still publish a change, so long as plans take under half of memory. She can sign in unless the crowd of callers is past README.md's limit.
+8. However much is booked, whatever repairs others have opened, and however many devices and strangers stay connected, a plumber can still sign in and publish a change, within the limits that README.md gives. The main one is that plans take under half of memory.
 9. The warnings that I last heard are my earliest three, and I'm never warned of a time when I'd have a route.
 10. No plumber can alter, start or cancel another's booking.
 11. Starting booked work is one change, so I hear nothing of any step on the way. If it's refused, the booking and its warnings stay as they were.
