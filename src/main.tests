@@ -73,6 +73,24 @@ test "whatever is wrong with a load, it gets one reply, and none of its lines is
   })
 }
 
+test "an END with a comment doesn't end a plan" {
+  with_elm(() => {
+    plan = "COLD a\nMAIN a\nAPARTMENT 1 a\nEND # done\nCLOSE elm leak top-floor"
+    expect load("office", "oak", plan) == ["ERR syntax line 4"]
+    expect send("office", "REPAIRS elm\nREPAIRS oak") == ["OK 0", "ERR no-building oak"]
+  })
+}
+
+test "lines may end in CR LF" {
+  with_elm(() => {
+    expect exchange("office", "LOAD oak\n{elm_plan()}END\n".replace("\n", "\r\n")).first() == "OK 7"
+    expect exchange("office", "CLOSE oak leak top-floor\r\n")
+      == ["OK 1", "TELL 2E cold off unknown"]
+    reply = write_bytes("office", "\r\n", 1s)
+    expect reply.bytes() == "ERR unknown-command\n" and reply.is_closed()
+  })
+}
+
 test "a line that isn't a command closes the connection" {
   with_server(() => {
     reply = write_bytes("stranger", "HELLO\nLOAD elm\nEND\n", 1s)
@@ -103,6 +121,32 @@ test "a wrong token closes the connection" {
   with_server(() => {
     reply = write_bytes("stranger", "AUTH guess\nAUTH token-for-testing-ann\n", 1s)
     expect reply.bytes() == "ERR bad-token\n" and reply.is_closed()
+  })
+}
+
+test "a connection acts for whoever signed in on it last" {
+  with_elm(() => {
+    sign_in("van", "ann")
+    expect send("van", "CLOSE elm leak top-floor") == ["OK 1", "TELL 2E cold off unknown"]
+    sign_in("van", "bo")
+    expect send("van", "FINISH elm leak") == ["ERR not-yours ann"]
+    sign_in("van", "office")
+    expect send("van", "FINISH elm leak") == ["OK 1", "TELL 2E cold back"]
+    sign_in("van", "ann")
+    expect send("van", "LOAD elm") == ["ERR denied"]
+  })
+}
+
+test "a name that has both kinds of token is one person" {
+  with_elm(() => {
+    kill()
+    start(["STAFF_TOKENS=ann:token-for-testing-ann-as-staff"])
+    sign_in("van", "ann")
+    sign_in("desk", "ann-as-staff")
+    expect book("van", "tap top-floor", 9, 12) == ["OK 1", "TELL 2E cold planned {t(9)}/{t(12)}"]
+    expect send("desk", "START elm tap")
+      == ["OK 2", "TELL 2E cold off {t(12)}", "TELL 2E cold planned none"]
+    expect send("desk", "REPAIRS elm") == ["OK 1", "REPAIR tap ann {t(12)} top-floor"]
   })
 }
 
@@ -273,6 +317,21 @@ test "a subscription outlasts any other request on its connection" {
     }
 
     expect send("lodge", "CLOSE elm leak stopcock").last() == "NOTICE elm lodge cold off unknown"
+  })
+}
+
+test "a device that subscribes twice hears each notice once, and a repair outlasts its valves" {
+  with_elm(() => {
+    for _ in 0..2 {
+      expect send("2E", "SUBSCRIBE elm 2E")
+        == ["OK 2", "NOTICE elm 2E cold on", "NOTICE elm 2E hot on"]
+    }
+
+    _ = send("ann", "CLOSE elm leak top-floor")
+    expect receive("2E") == ["NOTICE elm 2E cold off unknown"]
+    _ = send("ann", "OPEN elm leak top-floor")
+    expect receive("2E") == ["NOTICE elm 2E cold back"]
+    expect send("ann", "REPAIRS elm") == ["OK 1", "REPAIR leak ann unknown"]
   })
 }
 
@@ -469,6 +528,24 @@ test "a request for something that isn't there is told what's missing" {
 
     expect load("office", "elm", "") == ["ERR no-apartments"]
     expect load("office", "elm", elm_plan().replace("VALVE tie", "PIPE")) == ["ERR valve-held tie"]
+  })
+}
+
+test "a request that's wrong in several ways gets the refusal that comes first" {
+  with_elm(() => {
+    (past_nine, past_noon) = ("2020-05-01T09:00:00Z", "2020-05-01T12:00:00Z")
+    expect send("ann", "CLOSE elm tie nope") == ["ERR duplicate tie"]
+    expect send("ann", "CLOSE elm tie east-foot until={past_nine}") == ["ERR past-time"]
+    expect send("ann", "BOOK elm tie east-foot from={past_noon} until={past_nine}")
+      == ["ERR bad-time"]
+
+    expect send("ann", "CLOSE oak leak tie until={past_nine}") == ["ERR past-time"]
+    expect send("ann", "EXPECT oak leak {past_nine}") == ["ERR past-time"]
+    expect send("ann", "BOOK oak leak tie from={past_nine} until={past_noon}")
+      == ["ERR no-building oak"]
+
+    for n in 0..100 { expect send("ann", "CLOSE elm r{n} tie") == ["OK 0"] }
+    expect send("ann", "CLOSE elm tie east-foot") == ["ERR too-many repairs"]
   })
 }
 
@@ -958,6 +1035,15 @@ test "a valve isn't taken for a name that was forgotten" {
       "2E cold off unknown",
     ])
     expect_told("ann", "CLOSE elm tie hot-link", ["1E hot off unknown", "2E hot off unknown"])
+  })
+}
+
+test "a CLOSE that starts a booking may leave out the valve that it's named after" {
+  with_elm(() => {
+    expect book("ann", "tie tie", 9, 12) == ["OK 0"]
+    expect send("ann", "CLOSE elm tie east-foot") == ["OK 0"]
+    expect send("ann", "BOOKINGS elm") == ["OK 0"]
+    expect send("ann", "REPAIRS elm") == ["OK 1", "REPAIR tie ann {t(12)} east-foot"]
   })
 }
 

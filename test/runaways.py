@@ -34,6 +34,24 @@ def one_runaway_stops_nobody_else():
         assert len(signed_in("ann").request("FINISH 0 r2")) == 97 * 200
 
 
+def repairs_keep_to_their_share_across_a_crash():
+    """A 64th of 256 MB is enough for 103 repairs of 200 valves."""
+    valves = [f"v{n}" for n in range(200)]
+    with broker_in("crashed", megabytes=256) as (_, office):
+        ann = signed_in("ann")
+        for building, count in [("oak", 100), ("fir", 3)]:
+            office.request(f"LOAD {building}", *ELM, *[f"VALVE {v} west east" for v in valves], "END")
+            for number in range(count):
+                assert ann.request(f"CLOSE {building} r{number} {' '.join(valves)}") == []
+
+    with broker_in("crashed", megabytes=256) as (_, office):
+        one_more = f"CLOSE fir r3 {' '.join(valves)}"
+        assert signed_in("ann").try_request(one_more) == "ERR not-saved"
+        assert signed_in("bo").request(one_more) == []
+        assert len(office.request("REPAIRS oak")) == 100
+        assert len(office.request("REPAIRS fir")) == 4
+
+
 def small_repair(job):
     return [f"CLOSE {job} {VALVES[0]}"]
 
@@ -81,6 +99,7 @@ def repairs_from_a_larger_broker_stop_nobody_else():
 
 
 one_runaway_stops_nobody_else()
+repairs_keep_to_their_share_across_a_crash()
 repairs_from_a_larger_broker_stop_nobody_else()
 for way in [growing_repair, started_booking, small_repair]:
     print(way.__name__, flush=True)
