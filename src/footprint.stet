@@ -1,4 +1,4 @@
-// The most memory that repairs and bookings can take, in bytes.
+// The most memory that repairs and bookings can take, in bytes. memory.stet has the limits on it.
 import ./building { Building, Repair }
 import ./names { Name }
 

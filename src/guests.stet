@@ -1,7 +1,6 @@
 // Counts the clients that stay without signing in, as devices do. Anyone can be one, for as long as
 // they like, so they can't have every connection, or no plumber could publish a change.
-
-const memory_per_place = 512 << 10  // of the whole limit, most of which is for saved data
+import ./memory
 
 pub shared port Guests = Room { admit, release }
 
@@ -14,7 +13,7 @@ pub type Room { free: Size }
 // being turned away. Such a caller takes little memory, so there can be plenty of those.
 pub fn Room.new(max_connections: Int, memory_limit: Int?) -> Room {
   most = max_connections - max_connections.ceil_div(4)
-  Room { free: memory_limit.map(limit => min(most, limit / memory_per_place)) else most }
+  Room { free: memory_limit.map(limit => min(most, limit / memory.bytes_per_place)) else most }
 }
 
 fn Room.admit(edit self) -> Place? {

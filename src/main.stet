@@ -13,8 +13,8 @@ import server/listener
 import server/saved_state
 import ./building
 import ./guests { Guests, Room }
-import ./headroom { Gauge, Headroom }
 import ./intake
+import ./memory { Gauge, GaugeState }
 import ./overruns
 import ./roster { Roster }
 import ./state { database }
@@ -65,7 +65,7 @@ fn main() {
   room = Room(talk.options.effective_max_connections(), runtime.read(:memory_limit))
   with saved_state.Store = database.open_in(data),
       Guests = room,
-      Headroom = Gauge {},
+      Gauge = GaugeState(workers.size),
       Turns = semaphore.Semaphore(1) {
     database.upkeep().run(() => serve(options.listen, workers))
   }

@@ -20,32 +20,11 @@ pub data Network {
   taps: Map<Tap, Point> = Map(),
 }
 
-// Whether it has more of anything, or longer names. Less of something else doesn't make up for
-// that.
-pub fn Network.is_larger_than(self, other: Network) -> Bool {
-  @mains.size > other.mains.size
-    or @links.size > other.links.size
-    or @point_count() > other.point_count()
-    or are_longer(@valves().keys(), other.valves().keys())
-    or Side.all.any(side => are_longer(@apartments_with(side), other.apartments_with(side)))
-}
-
-// Whether there are more names, or the nth longest is longer than the others' nth longest.
-fn are_longer(these: [Name], others: [Name]) -> Bool {
-  if these.size > others.size { return true }
-  limits = others.map(name => name.size).sorted().reversed()
-  for rank, size in these.map(name => name.size).sorted().reversed() {
-    if size > limits[rank] { return true }
-  }
-
-  false
-}
-
-fn Network.point_count(self) -> Int {
+pub fn Network.point_count(self) -> Int {
   Set.of(@mains + @links.map(link => link.from) + @links.map(link => link.to)).size
 }
 
-fn Network.apartments_with(self, side: Side) -> List<Name> {
+pub fn Network.apartments_with(self, side: Side) -> List<Name> {
   @taps.filter_map((tap, _) => if tap.side == side { tap.apartment } else { none })
 }
 

@@ -14,13 +14,15 @@ import ./supply { has_route, more_valves_never_help }
 
 const max_buildings = 10_000
 
-// The footprints of bookings and of repairs each have one key, with a total for all buildings.
 data BuildingIndexes {
   first_end: store.Index<Moment>,
-  footprint: store.Index<Int>,
-  repairs_footprint: store.Index<Int>,
-  plumber_footprint: store.Index<Name>,  // each worker's part of `repairs_footprint`
+  bookings_bytes: store.Index<Int>,
+  repairs_bytes: store.Index<Int>,
+  repairs_bytes_by_plumber: store.Index<Name>,
 }
+
+// The only key of `bookings_bytes` and of `repairs_bytes`, so that each keeps one total.
+const all_buildings = 0
 
 BuildingIndexes is store.Indexes<Name, Building> {
   fn add_keys(edit self, _name: Name, building: Building) {
@@ -28,12 +30,12 @@ BuildingIndexes is store.Indexes<Name, Building> {
       + building.bookings.map((_, booking) => booking.until)
     if ends.min() is some(first) { @first_end.add(first) }
     if not building.bookings.is_empty() {
-      @footprint.add_amount(0, footprint.of_bookings(building))
+      @bookings_bytes.add_amount(all_buildings, footprint.of_bookings(building))
     }
 
     for _, repair in building.repairs {
-      @repairs_footprint.add_amount(0, footprint.of_repair(repair))
-      @plumber_footprint.add_amount(repair.plumber, footprint.of_repair(repair))
+      @repairs_bytes.add_amount(all_buildings, footprint.of_repair(repair))
+      @repairs_bytes_by_plumber.add_amount(repair.plumber, footprint.of_repair(repair))
     }
   }
 }
@@ -82,49 +84,21 @@ pub fn State.building(self, name: Name) -> Building {
   @buildings.get(name) else fail Refusal.no_building(name)
 }
 
-// Whether the building is new, or this plan is larger in any way than its last.
-pub fn State.would_grow(self, name: Name, plan: CheckedPlan) -> Bool {
-  @buildings.read(name, it => plan.network.is_larger_than(it.network)) else true
+// Unlike `building`, this makes no copy. It returns none if the building isn't there.
+pub fn State.read_building<R: Owned>(self, name: Name, look: fn(Building) -> R) -> R? {
+  @buildings.read(name, it => look(it))
 }
 
-// Whether this is a booking that needs more memory, and would take all of them past `room` bytes.
-// One building may only have half of that, since a change to it holds its warnings several times.
-pub fn State.would_overbook(self, name: Name, change: Change, room: Int) -> Bool {
-  :arrange(booking, :book(valves, _, _)) = change else return false
-  (before, after) = @buildings.read(
-    name,
-    it => (footprint.of_bookings(it), footprint.with_booking(it, booking, valves)),
-  ) else return false
-  others = @buildings.sum_by(it => it.footprint, 0) - before
-  after > before and (others + after > room or after > room / 2)
+pub fn State.bookings_bytes(self) -> Size {
+  @buildings.sum_by(it => it.bookings_bytes, all_buildings)
 }
 
-// Whether this change would take all repairs past `room` bytes, and the worker's own past an equal
-// part of that. So nobody can use up another's part, and together they never pass twice the room.
-pub fn State.would_crowd_repairs(
-  self,
-  worker: Worker,
-  name: Name,
-  change: Change,
-  room: Int,
-  worker_count: Int,
-) -> Bool {
-  growth = @buildings.read(name, it => change.growth_of_repairs(it)) else return false
-  all = @buildings.sum_by(it => it.repairs_footprint, 0) + growth
-  own = @buildings.sum_by(it => it.plumber_footprint, worker.name) + growth
-  growth > 0 and all > room and own > room / worker_count
+pub fn State.repairs_bytes(self) -> Size {
+  @buildings.sum_by(it => it.repairs_bytes, all_buildings)
 }
 
-fn Change.growth_of_repairs(self, building: Building) -> Size {
-  match self {
-    :act(repair, :close(valves, _)) => footprint.of_closing(building, repair, Set.of(valves))
-    :arrange(name, :start) => {
-      booking = building.bookings.get(name) else return 0
-      footprint.of_closing(building, name, booking.valves)
-    }
-    :act(_, :open(_) | :reschedule(_) | :finish) => 0
-    :arrange(_, :book(_, _, _) | :cancel) | :load(_) => 0
-  }
+pub fn State.repairs_bytes_of(self, plumber: Name) -> Size {
+  @buildings.sum_by(it => it.repairs_bytes_by_plumber, plumber)
 }
 
 // How an apartment's cold and hot taps stand. Every request asks this of each of its connection's

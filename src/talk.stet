@@ -1,14 +1,13 @@
 // Handles one connection. A change gets its reply only once it's safely on disk.
 import error
 import net
-import runtime
 import tasks
 import server/listener
 import server/rules
 import server/saved_state
 import ./guests { Guests, Place }
-import ./headroom
 import ./intake
+import ./memory
 import ./names { Name }
 import ./plan { CheckedPlan, Plan }
 import ./protocol { Mode }
@@ -20,18 +19,13 @@ import ./turns
 
 const max_line_size = 4_096
 
-// Bookings get one part in this many of memory. That fits beside the plans' half and a crowd of
-// devices, whichever of them comes first.
-const bookings_share = 32
-const repairs_share = 64  // the same, though they may take up to twice that
-
 pub const options: listener.Options = listener.Options {
   idle_timeout: 10m,
   read_timeout: 1m,
   shutdown_timeout: 4s,
   files_per_connection: 0,
   queues_new_callers: false,  // or a long change would wait behind every device that floods us
-  memory_per_connection: 128 << 10,  // so that there are two for each of the guests' places
+  memory_per_connection: memory.bytes_per_connection,
   limits: tasks.Limits { cpu: :per_slice(10s), memory: 128 << 20 },
 }
 
@@ -145,11 +139,11 @@ fn Session.respond(
   line: Str,
 ) -> List<Text> {
   // A request is carried out for whoever has signed in, and only a token changes who that is.
-  claim before run(_, worker, _, _, _) { old @worker == some(worker) }
+  claim before run(_, worker, _, _) { old @worker == some(worker) }
   claim @worker == old @worker or (last Roster.sign_in returned worker and @worker == some(worker))
 
   // What's run is what was asked for, so a preview is never published. Its result is the reply.
-  claim before run(mode, _, building, change, _) {
+  claim before run(mode, _, building, change) {
     last protocol.parse(line) returned request and match request {
       :change(asked_mode, name, asked) =>
         mode == asked_mode and building == name and identical(change, asked)
@@ -204,11 +198,11 @@ fn Session.respond(
       worker.check_may_load()  // State.apply checks too, but this saves reading the plan.
       plan = read_plan(edit connection)
       name = names.parse(building)
-      run(mode, worker, name, :load(plan), workers.size)
+      run(mode, worker, name, :load(plan))
     }
     :change(mode, building, change) => {
       worker = @signed_in()
-      run(mode, worker, building, change, workers.size)
+      run(mode, worker, building, change)
     }
     :list_repairs(building) => {
       _ = @signed_in()
@@ -222,13 +216,7 @@ fn Session.respond(
   }
 }
 
-fn run(
-  mode: Mode,
-  worker: Worker,
-  building: Name,
-  change: Change,
-  worker_count: Int,
-) -> List<Text> {
+fn run(mode: Mode, worker: Worker, building: Name, change: Change) -> List<Text> {
   // A preview saves nothing, and devices only hear of what's saved.
   claim if mode is :preview { saved_state.Database.change never called }
 
@@ -252,18 +240,17 @@ fn run(
     last State.preview returned foreseen and result == protocol.outcome_lines(foreseen)
   }
 
-  memory_limit = runtime.read(:memory_limit)
   outcome = match mode {
     :preview => {
-      check_memory_for(building, change)
       state = database.state()
-      check_shares(state, worker, building, change, memory_limit, worker_count)
+      memory.read_budget().check(state, worker, building, change)
       state.preview(worker, building, change, Clock.now())
     }
     :publish => turns.run(() => {
-      check_memory_for(building, change)
+      // Memory is read and checked in this change's turn, so that all earlier ones are counted.
+      budget = memory.read_budget()
       database.change(rules.no_caller(), (state, tx) => {
-        check_shares(state, worker, building, change, memory_limit, worker_count)
+        budget.check(state, worker, building, change)
         state.apply(worker, building, change, tx.now)
       })
     })
@@ -273,39 +260,6 @@ fn run(
 }
 
 fn Session.signed_in(self) -> Worker { @worker else fail Refusal.denied }
-
-// Once memory is full the store refuses repairs too, so plans have to stop short of that. So do
-// bookings, since their warnings can take more than half as much as the plan does. This is checked
-// in the change's turn, so that it counts all that were sent before it.
-fn check_memory_for(building: Name, change: Change) {
-  if not headroom.is_short() { return }
-  if change is :load(plan) and database.state().would_grow(building, plan) {
-    fail error.new(507, "there's no memory for a new or larger plan")
-  }
-
-  if change is :arrange(_, :book(_, _, _)) {
-    fail error.new(507, "there's no memory for a booking")
-  }
-}
-
-// This is checked within the change, or requests that came at once could all take the same room.
-fn check_shares(
-  state: State,
-  worker: Worker,
-  building: Name,
-  change: Change,
-  memory_limit: Int?,
-  worker_count: Int,
-) {
-  limit = memory_limit else return
-  if state.would_overbook(building, change, limit / bookings_share) {
-    fail error.new(507, "bookings have taken their share of memory")
-  }
-
-  if state.would_crowd_repairs(worker, building, change, limit / repairs_share, worker_count) {
-    fail error.new(507, "a worker's repairs have taken their share of memory")
-  }
-}
 
 // Reads as far as END even if a line is wrong, so that the rest isn't taken for commands.
 fn read_plan(edit connection: listener.Connection) -> CheckedPlan {
