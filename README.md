@@ -191,4 +191,4 @@ src/model.tests is a slow model with two buildings, three workers, two devices, 
 - **building** has the repairs, its part **bookings** has the bookings, and each says who may do what.
 - **supply** traces water, **timetable** says which valves should be shut when, **forecast** finds each tap's spells, **outlook** picks its return time and warnings, and **notices** turns a difference into news.
 - **state** is what's saved, **memory** has every rule on memory, **footprint** is what repairs and bookings count for, **subscriptions** is what one device has heard, and **overruns** withdraws times that have passed and bookings that have run out.
-- **talk** handles a connection, **protocol** has its words, **roster** has the tokens, **guests** keeps some connections for workers, **intake** limits what a device can send ahead, and **turns** lets one change run at a time.
+- **talk** handles a connection, **protocol** has its words, **roster** has the tokens, **guests** keeps some connections for workers, **intake** limits what a device can send ahead, **changes** previews or publishes a change, and **turns** lets one change run at a time.

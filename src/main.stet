@@ -12,6 +12,7 @@ import system
 import server/listener
 import server/saved_state
 import ./building
+import ./changes
 import ./guests { Guests, Room }
 import ./intake
 import ./memory { Gauge, GaugeState }
@@ -26,8 +27,8 @@ import ./turns { Turns }
 claim never uses subscriptions.Subscriptions.take_news except [talk.send_news_of]
 
 // Nothing writes to the store but a signed-in worker's request, and an overrun.
-claim never uses saved_state.Database.change except [talk.run, overruns.watch]
-claim never uses talk.run except [talk.Session.respond]
+claim never uses saved_state.Database.change except [changes.run, overruns.watch]
+claim never uses changes.run except [talk.Session.respond]
 
 // No change gets round State.apply's claims about who may do what.
 claim never uses building.Building.new except [state.State.apply]

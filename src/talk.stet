@@ -1,21 +1,20 @@
-// Handles one connection. A change gets its reply only once it's safely on disk.
+// Handles one connection: its requests, who has signed in on it, and the notices that it's sent.
 import error
 import net
 import tasks
 import server/listener
-import server/rules
 import server/saved_state
+import ./changes
 import ./guests { Guests, Place }
 import ./intake
 import ./memory
-import ./names { Name }
+import ./names
 import ./plan { CheckedPlan, Plan }
-import ./protocol { Mode }
+import ./protocol
 import ./refusal { Refusal }
 import ./roster { Roster, Worker }
-import ./state { Change, Outcome, State, database }
+import ./state { State, database }
 import ./subscriptions { Address, Subscriptions }
-import ./turns
 
 const max_line_size = 4_096
 
@@ -139,11 +138,11 @@ fn Session.respond(
   line: Str,
 ) -> List<Text> {
   // A request is carried out for whoever has signed in, and only a token changes who that is.
-  claim before run(_, worker, _, _) { old @worker == some(worker) }
+  claim before changes.run(_, worker, _, _) { old @worker == some(worker) }
   claim @worker == old @worker or (last Roster.sign_in returned worker and @worker == some(worker))
 
   // What's run is what was asked for, so a preview is never published. Its result is the reply.
-  claim before run(mode, _, building, change) {
+  claim before changes.run(mode, _, building, change) {
     last protocol.parse(line) returned request and match request {
       :change(asked_mode, name, asked) =>
         mode == asked_mode and building == name and identical(change, asked)
@@ -158,7 +157,7 @@ fn Session.respond(
 
   claim if succeeds {
     after protocol.parse(_) returned :change(_, _, _) | :load(_, _) {
-      last run returned lines and result == lines
+      last changes.run returned lines and result == lines
     }
   }
 
@@ -198,11 +197,11 @@ fn Session.respond(
       worker.check_may_load()  // State.apply checks too, but this saves reading the plan.
       plan = read_plan(edit connection)
       name = names.parse(building)
-      run(mode, worker, name, :load(plan))
+      changes.run(mode, worker, name, :load(plan))
     }
     :change(mode, building, change) => {
       worker = @signed_in()
-      run(mode, worker, building, change)
+      changes.run(mode, worker, building, change)
     }
     :list_repairs(building) => {
       _ = @signed_in()
@@ -214,49 +213,6 @@ fn Session.respond(
       diary.map(((name, booking)) => protocol.booking_line(name, booking))
     }
   }
-}
-
-fn run(mode: Mode, worker: Worker, building: Name, change: Change) -> List<Text> {
-  // A preview saves nothing, and devices only hear of what's saved.
-  claim if mode is :preview { saved_state.Database.change never called }
-
-  // Both modes pass the request on as it was made, and a preview starts from what has been saved.
-  claim if succeeds { State.apply returned _ }
-  claim before State.preview(state, _, _, _, _) {
-    last saved_state.Database<State>.state returned saved and identical(saved, state)
-  }
-
-  claim before State.apply(_, by, name, asked, _) {
-    by == worker and name == building and identical(asked, change)
-  }
-
-  // A change is only confirmed once the store has saved it, and the reply is what came of it.
-  claim if succeeds and mode is :publish {
-    last saved_state.Database<State>.change<Outcome>(_, _, _) returned saved
-      and result == protocol.outcome_lines(saved)
-  }
-
-  claim if succeeds and mode is :preview {
-    last State.preview returned foreseen and result == protocol.outcome_lines(foreseen)
-  }
-
-  outcome = match mode {
-    :preview => {
-      state = database.state()
-      memory.read_budget().check(state, worker, building, change)
-      state.preview(worker, building, change, Clock.now())
-    }
-    :publish => turns.run(() => {
-      // Memory is read and checked in this change's turn, so that all earlier ones are counted.
-      budget = memory.read_budget()
-      database.change(rules.no_caller(), (state, tx) => {
-        budget.check(state, worker, building, change)
-        state.apply(worker, building, change, tx.now)
-      })
-    })
-  }
-
-  protocol.outcome_lines(outcome)
 }
 
 fn Session.signed_in(self) -> Worker { @worker else fail Refusal.denied }
