@@ -1,7 +1,6 @@
 """Starts the built broker and talks to it. The test runner sets PROGRAM and PORT."""
 import contextlib
 import os
-import pathlib
 import resource
 import socket
 import subprocess
@@ -10,18 +9,6 @@ import time
 
 TOKEN = "token-for-testing-office"
 PORT = int(os.environ["PORT"])
-ELM = (pathlib.Path(__file__).parent / "../demo/elm.plan").read_text().splitlines()
-
-
-def name(kind, number):
-    """A name that's as long as is allowed."""
-    return f"{kind}{number}".ljust(64, "_")
-
-
-def plan(apartments):
-    """Valve v feeds every apartment."""
-    pipes = ["COLD a b", "HOT c", "MAIN a", "VALVE v a b", "HEATER h b c"]
-    return pipes + [f"APARTMENT {name('a', n)} b c" for n in range(apartments)]
 
 
 class Client:
@@ -92,32 +79,19 @@ def new_broker(**limits):
 
 @contextlib.contextmanager
 def broker_in(data, **limits):
-    """The same, with whatever has been saved in that folder."""
+    """The same, with whatever has been saved in that folder. It's killed at the end, as in a crash."""
     with start(data, **limits) as server:
         try:
-            yield server, sign_in(server)
+            assert server.stdout.readline().startswith(b"listening")
+            yield server, signed_in("office")
         finally:
             server.kill()
-
-
-def sign_in(server):
-    assert server.stdout.readline().startswith(b"listening")
-    return signed_in("office")
 
 
 def signed_in(worker):
     client = Client()
     client.request(f"AUTH token-for-testing-{worker}")
     return client
-
-
-def at(hour):
-    """A time that's as long as is allowed."""
-    return f"3000-01-01T{hour:02}:00:00.000001Z"
-
-
-def booking(building, hour):
-    return f"BOOK {building} b{hour} v from={at(hour)} until={at(hour + 1)}"
 
 
 def fill_with_devices():

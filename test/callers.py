@@ -5,7 +5,8 @@ import contextlib
 import threading
 import time
 
-from broker import ELM, Client, new_broker
+from broker import Client, new_broker
+from samples import ELM
 
 DELAY = 0.05  # as through a tunnel
 

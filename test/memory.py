@@ -1,10 +1,8 @@
 #!/usr/bin/env python3
 """Runs the built broker with little memory, which others try to use up. A plumber still has to be
 able to publish a change."""
-from broker import (
-    ELM, TOKEN, Client, at, booking, fill_with_devices, name, new_broker, plan,
-    send_without_reading, signed_in,
-)
+from broker import TOKEN, Client, fill_with_devices, new_broker, send_without_reading, signed_in
+from samples import ELM, at, booking, name, plan
 
 MEGABYTES, APARTMENTS = 64, 1_000
 BUILDING = name("b", 0)

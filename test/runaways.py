@@ -1,10 +1,11 @@
 #!/usr/bin/env python3
 """Has workers open repairs in the built broker until they're refused. Others still have to be able
 to publish, and every repair has to be able to end."""
-from broker import ELM, broker_in, name, new_broker, plan, signed_in
+from broker import broker_in, new_broker, signed_in
+from samples import ELM, long_valve, name, plan, short_valve
 
-VALVES = [f"v{n}".ljust(18, "_") for n in range(200)]
-LONG_VALVES = [name("v", n) for n in range(200)]
+VALVES = [short_valve(n) for n in range(200)]
+LONG_VALVES = [long_valve(n) for n in range(200)]
 
 
 def load_buildings(office, count, valves):

@@ -3,24 +3,16 @@
 repairs, devices and callers take all the memory that they may. Each has to be answered."""
 import time
 
-from broker import (
-    Client, at, booking, fill_with_devices, name, new_broker, plan, send_without_reading, signed_in
-)
+from broker import Client, fill_with_devices, new_broker, send_without_reading, signed_in
+from samples import at, booking, largest_plan, name, plan
 
+TOWER = largest_plan(["v"])
 SUBSCRIPTIONS = "".join(f"SUBSCRIBE s {name('a', n)}\n" for n in range(64)).encode()
-
-
-def tower():
-    """Valve n alone feeds apartment n, and valve v feeds them all."""
-    points = [name("p", n) for n in range(19_997)]
-    lines = plan(0) + [f"COLD {point}" for point in points]
-    lines += [f"VALVE {name('v', n)} b {point}" for n, point in enumerate(points)]
-    return lines + [f"APARTMENT {name('a', n)} {points[n]} c" for n in range(5_000)]
 
 
 def fill_with_plans_and_bookings(office):
     office.request("LOAD s", *plan(64), "END")
-    office.request("LOAD t", *tower(), "END")
+    office.request("LOAD t", *TOWER, "END")
     for number in range(462):
         office.request(f"LOAD {number}", *plan(1_000), "END")
     for hour in [1, 3, 5, 7]:
@@ -106,7 +98,7 @@ def change_at_once_in_every_way():
         "FINISH t JOB",
     ]:
         office = signed_in("office")
-        office.send("LOAD t", *tower())
+        office.send("LOAD t", *TOWER)
         for n, worker in enumerate(workers):
             worker.send(request.replace("JOB", f"job{n}"))
         office.send("END")
