@@ -7,7 +7,6 @@ import subprocess
 import tempfile
 import time
 
-TOKEN = "token-for-testing-office"
 PORT = int(os.environ["PORT"])
 
 
@@ -31,21 +30,27 @@ class Client:
     def send(self, *lines):
         self.socket.sendall("".join(f"{line}\n" for line in lines).encode())
 
-    def try_request(self, *lines):
-        self.send(*lines)
-        return self.line()
+    def lines_after(self, status):
+        """Reads the rest of a reply, which has to be OK."""
+        assert status.startswith("OK "), status
+        return [self.line() for _ in range(int(status[3:]))]
 
     def status(self):
         """Reads a reply, and returns just its first line."""
         status = self.line()
-        for _ in range(int(status[3:]) if status.startswith("OK ") else 0):
-            self.line()
+        if status.startswith("OK "):
+            self.lines_after(status)
         return status
 
+    def try_request(self, *lines):
+        """Returns the reply's first line, whether or not it's OK."""
+        self.send(*lines)
+        return self.status()
+
     def request(self, *lines):
-        status = self.try_request(*lines)
-        assert status.startswith("OK "), status
-        return [self.line() for _ in range(int(status[3:]))]
+        """Returns the lines that follow OK."""
+        self.send(*lines)
+        return self.lines_after(self.line())
 
     def timed(self, label, *lines):
         began = time.monotonic()
@@ -56,7 +61,7 @@ class Client:
 
 def start(data="data", max_files=None, megabytes=None, plumbers=("ann", "bo")):
     tokens = ",".join(f"{plumber}:token-for-testing-{plumber}" for plumber in plumbers)
-    settings = {"STAFF_TOKENS": f"office:{TOKEN}", "PLUMBER_TOKENS": tokens}
+    settings = {"STAFF_TOKENS": "office:token-for-testing-office", "PLUMBER_TOKENS": tokens}
     if megabytes:
         settings["STET_MEMORY"] = f"{megabytes}M"
     command = [os.environ["PROGRAM"], "--listen", f"127.0.0.1:{PORT}", "--data", data]
@@ -94,18 +99,6 @@ def signed_in(worker):
     return client
 
 
-def fill_with_devices():
-    devices = []
-    while (status := (device := Client(small_buffers=True)).try_request("PING")) == "OK 0":
-        devices.append(device)
-    assert status == "BYE full", status
-    assert len(devices) >= 128, len(devices)
-    return devices
-
-
-def send_without_reading(devices, message):
-    for device in devices:
-        device.socket.setblocking(False)
-        with contextlib.suppress(BlockingIOError, ConnectionError):
-            device.socket.send(message)
-    time.sleep(3)
+def peak_megabytes(server):
+    with open(f"/proc/{server.pid}/status") as status:
+        return next(int(line.split()[1]) for line in status if line.startswith("VmHWM")) / 1024

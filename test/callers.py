@@ -6,18 +6,10 @@ import threading
 import time
 
 from broker import Client, new_broker
+from crowds import take_every_place
 from samples import ELM
 
 DELAY = 0.05  # as through a tunnel
-
-
-def fill_with_tenants():
-    devices = []
-    while (status := (device := Client()).try_request("SUBSCRIBE elm 2E")) == "OK 2":
-        assert [device.line(), device.line()] == ["NOTICE elm 2E cold on", "NOTICE elm 2E hot on"]
-        devices.append(device)
-    assert status == "BYE full", status
-    return devices
 
 
 @contextlib.contextmanager
@@ -58,7 +50,9 @@ def hangs_up_on_bye(caller, _over):
 def a_plumber_gets_in(call, delay, megabytes=512, callers=200, pause=0.5):
     with new_broker(megabytes=megabytes) as (_, office):
         office.request("LOAD elm", *ELM, "END")
-        devices = fill_with_tenants()
+        devices = take_every_place(
+            "SUBSCRIBE elm 2E", ["NOTICE elm 2E cold on", "NOTICE elm 2E hot on"]
+        )
         assert len(devices) == 2 * megabytes, len(devices)
         replies = []
         with crowd(callers, call):

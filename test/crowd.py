@@ -5,6 +5,7 @@ import contextlib
 import time
 
 from broker import Client, new_broker
+from crowds import take_every_place
 
 MAX_FILES = 256  # That leaves the broker room for 160 connections.
 PLACES = 120
@@ -20,11 +21,7 @@ def publish_shutoff():
 def devices_leave_room_for_a_plumber():
     with new_broker(max_files=MAX_FILES) as (_, office):
         office.request(*PLAN)
-        devices = []
-        while (status := (device := Client()).try_request("SUBSCRIBE elm 1")) == "OK 1":
-            assert device.line() == "NOTICE elm 1 cold on"
-            devices.append(device)
-        assert status == "BYE full", status
+        devices = take_every_place("SUBSCRIBE elm 1", ["NOTICE elm 1 cold on"])
         assert len(devices) >= PLACES, len(devices)
 
         publish_shutoff()

@@ -1,54 +1,35 @@
 #!/usr/bin/env python3
 """Runs the built broker with little memory, which others try to use up. A plumber still has to be
 able to publish a change."""
-from broker import TOKEN, Client, fill_with_devices, new_broker, send_without_reading, signed_in
-from samples import ELM, at, booking, name, plan
+from broker import new_broker, peak_megabytes, signed_in
+from crowds import fill_with_slow_readers, send_without_reading, subscribe_to_warnings, subscriptions
+from samples import ELM, at, booking, long_valve, name, plan
 
-MEGABYTES, APARTMENTS = 64, 1_000
+APARTMENTS = 1_000
 BUILDING = name("b", 0)
-SUBSCRIPTIONS = "".join(f"SUBSCRIBE {BUILDING} {name('a', n)}\n" for n in range(64)).encode()
 
 
-def peak_megabytes(server):
-    with open(f"/proc/{server.pid}/status") as status:
-        return next(int(line.split()[1]) for line in status if line.startswith("VmHWM")) / 1024
-
-
-def stalled_devices_leave_memory_for_a_plumber(message):
-    """The listener gives connections half of memory, so together they have to fit in that."""
-    with new_broker(megabytes=MEGABYTES) as (server, office):
+def stalled_devices_leave_memory_for_a_plumber(message, are_warned):
+    """The listener gives connections half of memory, so together they have to fit in that. If
+    they're warned, each supply has three warnings, which change whenever it does."""
+    megabytes = 64
+    with new_broker(megabytes=megabytes) as (server, office):
         office.request(f"LOAD {BUILDING}", *plan(APARTMENTS), "END")
-        before = peak_megabytes(server)
-        devices = fill_with_devices()
-        send_without_reading(devices, message)
-        for _ in range(5):
-            assert len(office.request(f"CLOSE {BUILDING} leak v")) == 2 * APARTMENTS
-            assert len(office.request(f"FINISH {BUILDING} leak")) == 2 * APARTMENTS
-
-        growth = peak_megabytes(server) - before
-        print(f"{len(devices)} stalled devices: {growth:.0f} MB")
-        assert growth <= MEGABYTES / 2
-
-
-def warned_devices_leave_memory_for_a_plumber(message):
-    """The same, once each supply has three warnings, which change whenever it does."""
-    with new_broker(megabytes=MEGABYTES) as (server, office):
-        office.request(f"LOAD {BUILDING}", *plan(APARTMENTS), "END")
-        for hour in [1, 3, 5, 7]:
+        for hour in [1, 3, 5, 7] if are_warned else []:
             office.request(booking(BUILDING, hour))
         before = peak_megabytes(server)
-        devices = fill_with_devices()
-        for device in devices:
-            for request in SUBSCRIPTIONS.decode().splitlines():
-                assert len(device.request(request)) == 4
+        devices = fill_with_slow_readers()
+        if are_warned:
+            subscribe_to_warnings(devices, BUILDING)
         send_without_reading(devices, message)
-        for _ in range(5):
-            assert len(office.request(f"CLOSE {BUILDING} leak v until={at(1)}")) == 4 * APARTMENTS
-            assert len(office.request(f"FINISH {BUILDING} leak")) == 4 * APARTMENTS
+
+        until, notices_each = (f"until={at(1)}", 4) if are_warned else ("", 2)
+        for request in [f"CLOSE {BUILDING} leak v {until}", f"FINISH {BUILDING} leak"] * 5:
+            assert len(office.request(request)) == notices_each * APARTMENTS
 
         growth = peak_megabytes(server) - before
-        print(f"{len(devices)} stalled devices with warnings: {growth:.0f} MB")
-        assert growth <= MEGABYTES / 2
+        print(f"{len(devices)} stalled devices, {are_warned=}: {growth:.0f} MB")
+        assert growth <= megabytes / 2
 
 
 def fill_with_plans(office):
@@ -61,14 +42,11 @@ def fill_with_plans(office):
             status = office.try_request(f"LOAD {apartments}-{number}", *plan(apartments), "END")
             if status == "ERR not-saved":
                 break
-            assert status.startswith("OK "), status
-            for _ in range(int(status[3:])):
-                office.line()
         assert status == "ERR not-saved", "memory never filled"
 
 
 def plans_leave_memory_for_a_plumber():
-    with new_broker(megabytes=2 * MEGABYTES) as (_, office):
+    with new_broker(megabytes=128) as (_, office):
         buildings = {"tower": 5_000, "block": 100, "cottage": 1}
         for building, apartments in buildings.items():
             office.request(f"LOAD {building}", *plan(apartments), "END")
@@ -91,13 +69,13 @@ def plans_leave_memory_for_a_plumber():
 
 
 def longer_names_leave_memory_for_a_plumber():
-    with new_broker(megabytes=4 * MEGABYTES) as (_, office):
+    with new_broker(megabytes=256) as (_, office):
         office.request("LOAD elm", *ELM, "END")
         office.request("LOAD tower", *plan(5_000), "END")
         short_names = plan(0) + [f"APARTMENT a{n} b c" for n in range(APARTMENTS)]
         for count in range(2_000):
-            office.send(f"LOAD {count}", *short_names, "END")
-            if (status := office.status()) != f"OK {2 * APARTMENTS}":
+            status = office.try_request(f"LOAD {count}", *short_names, "END")
+            if status != f"OK {2 * APARTMENTS}":
                 break
         assert status == "ERR not-saved", status
 
@@ -112,7 +90,7 @@ def plans_that_come_at_once_leave_as_much_memory():
     """Together they may not go further than they do one after another."""
 
     def count_accepted(at_once):
-        with new_broker(megabytes=2 * MEGABYTES):
+        with new_broker(megabytes=128):
             offices, replies = [signed_in("office") for _ in range(at_once)], []
             while "ERR not-saved" not in replies:
                 for n, office in enumerate(offices):
@@ -129,14 +107,12 @@ def plans_that_come_at_once_leave_as_much_memory():
 
 def bookings_leave_memory_for_a_plumber():
     """The plans fit, but not with warnings for all of their apartments."""
-    with new_broker(megabytes=4 * MEGABYTES) as (_, office):
+    with new_broker(megabytes=256) as (_, office):
         for number in range(46):
             office.request(f"LOAD {number}", *plan(5_000), "END")
         for number in range(46):
             if (status := office.try_request(booking(number, 1))) == "ERR not-saved":
                 break
-            for _ in range(int(status[3:])):
-                office.line()
         assert status == "ERR not-saved", "memory never filled"
         print(f"{number} buildings had room for a booking")
 
@@ -147,9 +123,7 @@ def bookings_leave_memory_for_a_plumber():
 
 def book_at_once(buildings):
     """Returns the buildings whose booking was accepted."""
-    workers = [Client() for _ in buildings]
-    for worker in workers:
-        worker.request(f"AUTH {TOKEN}")
+    workers = [signed_in("office") for _ in buildings]
     for worker, building in zip(workers, buildings):
         worker.send(booking(building, 1))
     replies = [worker.status() for worker in workers]
@@ -161,7 +135,7 @@ def book_at_once(buildings):
 
 def bookings_keep_to_their_share():
     """Most of memory is free. A 32nd of it is enough for 13 of these buildings."""
-    with new_broker(megabytes=4 * MEGABYTES) as (_, office):
+    with new_broker(megabytes=256) as (_, office):
         for number in range(31):
             office.request(f"LOAD {number}", *plan(APARTMENTS), "END")
         booked = book_at_once(range(30))
@@ -177,8 +151,9 @@ def bookings_keep_to_their_share():
 def bookings_plans_and_devices_leave_memory_for_a_plumber():
     """Bookings take all that they may, then plans take just under half of memory, and then warned
     devices stall. The tower has nearly all the valves that it may, so its changes need the most."""
-    with new_broker(megabytes=8 * MEGABYTES) as (server, office):
-        spare_valves = [f"VALVE {name('v', n)} b d" for n in range(19_998)]
+    megabytes = 512
+    with new_broker(megabytes=megabytes) as (server, office):
+        spare_valves = [f"VALVE {long_valve(n)} b d" for n in range(19_998)]
         office.request("LOAD tower", *plan(5_000), "COLD d", *spare_valves, "END")
         office.request(f"LOAD {BUILDING}", *plan(APARTMENTS), "END")
         for hour in [1, 3, 5, 7]:
@@ -189,15 +164,12 @@ def bookings_plans_and_devices_leave_memory_for_a_plumber():
         for number in range(464):  # About 480 of these would take half of memory.
             office.request(f"LOAD {number}", *plan(APARTMENTS), "END")
             for hour in [] if is_booked_out else [1, 3, 5]:
-                office.send(booking(number, hour))
-                is_booked_out = office.status() == "ERR not-saved"
+                is_booked_out = office.try_request(booking(number, hour)) == "ERR not-saved"
         assert is_booked_out
 
         before = peak_megabytes(server)
-        devices = fill_with_devices()
-        for device in devices:
-            device.socket.sendall(SUBSCRIPTIONS)
-            assert [device.status() for _ in range(64)] == ["OK 4"] * 64
+        devices = fill_with_slow_readers()
+        subscribe_to_warnings(devices, BUILDING)
         for building, apartments in [(BUILDING, APARTMENTS), ("tower", 5_000)]:
             for request in [f"CLOSE {building} x v until={at(1)}", f"FINISH {building} x"] * 3:
                 assert len(office.request(request)) == 4 * apartments
@@ -207,7 +179,7 @@ def bookings_plans_and_devices_leave_memory_for_a_plumber():
         # A large change may be stopped once three quarters of memory are in use.
         growth = peak_megabytes(server) - before
         print(f"{len(devices)} stalled devices beside plans and bookings: {growth:.0f} MB")
-        assert growth <= 8 * MEGABYTES * (3 / 4 - 1 / 2 - 1 / 32)
+        assert growth <= megabytes * (3 / 4 - 1 / 2 - 1 / 32)
 
 
 plans_leave_memory_for_a_plumber()
@@ -219,6 +191,6 @@ bookings_plans_and_devices_leave_memory_for_a_plumber()
 
 # Each has all the subscriptions that it may. It then leaves long replies, short ones, refusals or
 # notices unread, the last with the longest line half sent.
-for more in [SUBSCRIPTIONS * 20, b"PING\n" * 40_000, b"AUTH\n" * 40_000, b"P" * 4_096]:
-    stalled_devices_leave_memory_for_a_plumber(SUBSCRIPTIONS + more)
-    warned_devices_leave_memory_for_a_plumber(more)
+for more in [subscriptions(BUILDING) * 20, b"PING\n" * 40_000, b"AUTH\n" * 40_000, b"P" * 4_096]:
+    stalled_devices_leave_memory_for_a_plumber(subscriptions(BUILDING) + more, are_warned=False)
+    stalled_devices_leave_memory_for_a_plumber(more, are_warned=True)

@@ -3,37 +3,38 @@
 repairs, devices and callers take all the memory that they may. Each has to be answered."""
 import time
 
-from broker import Client, fill_with_devices, new_broker, send_without_reading, signed_in
-from samples import at, booking, largest_plan, name, plan
+from broker import Client, new_broker, signed_in
+from crowds import fill_with_slow_readers, send_without_reading, subscribe_to_warnings, subscriptions
+from samples import at, booking, largest_plan, long_valve, name, plan
 
 TOWER = largest_plan(["v"])
-SUBSCRIPTIONS = "".join(f"SUBSCRIBE s {name('a', n)}\n" for n in range(64)).encode()
+
+# A plumber is only sure of memory while plans take under half of it. Beside the tower, about 480
+# blocks of 1,000 apartments would reach that, so this stops a little short.
+BLOCKS = 462
 
 
 def fill_with_plans_and_bookings(office):
     office.request("LOAD s", *plan(64), "END")
     office.request("LOAD t", *TOWER, "END")
-    for number in range(462):
+    for number in range(BLOCKS):
         office.request(f"LOAD {number}", *plan(1_000), "END")
     for hour in [1, 3, 5, 7]:
         for building in "st":
             office.request(booking(building, hour))
-    for number in range(462):
+    for number in range(BLOCKS):
         for hour in [1, 3, 5]:
-            office.send(booking(number, hour))
-            if office.status() == "ERR not-saved":
+            if office.try_request(booking(number, hour)) == "ERR not-saved":
                 return
     raise AssertionError("bookings never filled their share")
 
 
 def flood():
-    ann, devices = signed_in("ann"), fill_with_devices()
-    for device in devices:
-        device.socket.sendall(SUBSCRIPTIONS)
-        assert [device.status() for _ in range(64)] == ["OK 4"] * 64
+    ann, devices = signed_in("ann"), fill_with_slow_readers()
+    subscribe_to_warnings(devices, "s")
     for request in ["CLOSE s leak v", "FINISH s leak"] * 3:
         ann.request(request)
-    send_without_reading(devices, SUBSCRIPTIONS * 20)
+    send_without_reading(devices, subscriptions("s") * 20)
     return devices
 
 
@@ -54,11 +55,11 @@ def wait_until_idle(server):
 def close_at_once(count):
     plumbers = [signed_in("ann") for _ in range(count)]
     for n, ann in enumerate(plumbers):
-        ann.send(f"CLOSE t r{n} {name('v', n)}")
+        ann.send(f"CLOSE t r{n} {long_valve(n)}")
     for n, ann in enumerate(plumbers):
         assert [ann.line(), ann.line()] == ["OK 1", f"TELL {name('a', n)} cold off unknown"]
 
-    repairs = [f"REPAIR r{n} ann unknown {name('v', n)}" for n in range(count)]
+    repairs = [f"REPAIR r{n} ann unknown {long_valve(n)}" for n in range(count)]
     assert sorted(ann.request("REPAIRS t")) == sorted(repairs)
     for n, ann in enumerate(plumbers):
         assert ann.request(f"FINISH t r{n}") == [f"TELL {name('a', n)} cold back"]
@@ -74,7 +75,7 @@ def leave_the_longest_replies_unread():
 
 
 def fill_with_repairs(office):
-    valves = [name("v", n) for n in range(50)]
+    valves = [long_valve(n) for n in range(50)]
     for number in range(20):
         office.request(f"LOAD yard{number}", *plan(1), *[f"VALVE {v} a b" for v in valves], "END")
     requests = (f"CLOSE yard{n // 100} r{n} {' '.join(valves)}" for n in range(2_000))
