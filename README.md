@@ -183,7 +183,7 @@ These are also only tested:
 - That a confirmed change survives a crash or a bad disk.
 - That bookings and repairs keep to their shares of memory, and that devices, strangers, plans, bookings and others' repairs leave a plumber a connection and enough memory.
 
-src/model.tests is a slow model with two buildings, three workers, two devices, bookings, and plans whose mains, valves and apartments come, go and move. src/state.tests compares the saved state with it, and src/main.tests compares the whole broker's replies and notices with it, through power failures. test/largest.py runs the largest building through the built program, test/bookings.py does so with the most bookings, test/crowd.py and test/callers.py fill its connections, and test/memory.py, test/runaways.py and test/together.py fill its memory.
+src/model.tests is a slow model with two buildings, three workers, two devices, bookings, and plans whose mains, valves and apartments come, go and move. src/state.tests compares the saved state with it, and src/main.tests compares the whole broker's replies and notices with it, through power failures. The scripts in test/ run the built program: largest_\*.py give it the largest building, connections_\*.py fill its connections, and memory_\*.py fill its memory.
 
 ## The code
 

@@ -7,7 +7,7 @@ from samples import name
 
 
 def take_every_place(request="PING", reply=(), small_buffers=False):
-    """Connects devices until one is turned away. Each sends the request, and has to get the reply."""
+    """Connects devices until one is turned away. Each has to get this reply to this request."""
     devices = []
     while True:
         device = Client(small_buffers)

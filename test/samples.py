@@ -28,7 +28,7 @@ def plan(apartments):
 
 def largest_plan(feeds, valve=long_valve):
     """Has the most points and apartments that are allowed, and with two feeds the most links too.
-    The valves in `feeds` together feed everything, and valve(n) alone feeds apartment n's cold tap."""
+    The valves in `feeds` together feed everything, and valve(n) alone feeds apartment n."""
     street, riser, *spurs, hot = [name("p", n) for n in range(MAX_POINTS)]
     lines = [f"COLD {point}" for point in [street, riser, *spurs]]
     lines += [f"HOT {hot}", f"MAIN {street}", f"HEATER boiler {riser} {hot}"]

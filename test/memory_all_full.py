@@ -4,7 +4,9 @@ repairs, devices and callers take all the memory that they may. Each has to be a
 import time
 
 from broker import Client, new_broker, signed_in
-from crowds import fill_with_slow_readers, send_without_reading, subscribe_to_warnings, subscriptions
+from crowds import (
+    fill_with_slow_readers, send_without_reading, subscribe_to_warnings, subscriptions
+)
 from samples import at, booking, largest_plan, long_valve, name, plan
 
 TOWER = largest_plan(["v"])

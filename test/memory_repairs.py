@@ -38,10 +38,11 @@ def one_runaway_stops_nobody_else():
 def repairs_keep_to_their_share_across_a_crash():
     """A 64th of 256 MB is enough for 103 repairs of 200 valves."""
     valves = [f"v{n}" for n in range(200)]
+    wider_elm = ELM + [f"VALVE {valve} west east" for valve in valves]
     with broker_in("crashed", megabytes=256) as (_, office):
         ann = signed_in("ann")
         for building, count in [("oak", 100), ("fir", 3)]:
-            office.request(f"LOAD {building}", *ELM, *[f"VALVE {v} west east" for v in valves], "END")
+            office.request(f"LOAD {building}", *wider_elm, "END")
             for number in range(count):
                 assert ann.request(f"CLOSE {building} r{number} {' '.join(valves)}") == []
 
