@@ -6,6 +6,10 @@ import server/scenarios {
 }
 import ./model { Device, Model, Step, as_modeled, likely_steps, opening_steps }
 import ./samples { elm_plan }
+import ./scenes/helpers {
+  at, book, exchange, expect_told, in_full, load, receive, restart, send, sign_in, subscribe, t,
+  tenants, with_elm, with_server, with_tap_booked, with_tenants,
+}
 
 with scenarios
 
@@ -16,38 +20,8 @@ const settings: [Str] = [
   "PLUMBER_TOKENS=ann:token-for-testing-ann,bo:token-for-testing-bo",
 ]
 
-// The scenario begins with three connections signed in: "office" as staff, and "ann" and "bo" as
-// plumbers.
-fn with_server(scenario: fn()) {
-  scenarios.run(main, settings: settings, () => {
-    for name in ["office", "ann", "bo"] { sign_in(name, name) }
-    scenario()
-  })
-}
-
-fn with_elm(scenario: fn()) {
-  with_server(() => {
-    expect load("office", "elm", elm_plan()).first() == "OK 7"
-    scenario()
-  })
-}
-
-fn sign_in(connection: Str, name: Str) {
-  expect send(connection, "AUTH token-for-testing-{name}") == ["OK 0"]
-}
-
-// Sends a request on the named connection, which stays open, and returns the lines that arrive.
-fn send(connection: Str, request: Str) -> List<Text> { exchange(connection, "{request}\n") }
-
-fn receive(connection: Str) -> List<Text> { exchange(connection, "") }
-
-fn exchange(connection: Str, text: Str) -> List<Text> {
-  write_bytes(connection, text, 1s).bytes().utf8_lossy().lines().map(line => copy line)
-}
-
-fn load(connection: Str, building: Str, plan: Str) -> List<Text> {
-  send(connection, "LOAD {building}\n{plan}\nEND")
-}
+// Only this file can name main, so the tests in scenes/ run it through this.
+pub fn run_broker(scenario: fn()) { scenarios.run(main, settings: settings, () => scenario()) }
 
 test "a wrong plan gets one reply, which names its first wrong line" {
   with_server(() => {
@@ -246,11 +220,6 @@ test "a new plan tells just those whose supply it changes" {
   })
 }
 
-// Subscribes on a connection that's named after the apartment.
-fn subscribe(apartment: Str) {
-  expect send(apartment, "SUBSCRIBE elm {apartment}")[0].starts_with("OK")
-}
-
 test "a device is told how things stand, and then only about its own water" {
   with_elm(() => {
     expect load("office", "oak", elm_plan()).first() == "OK 7"
@@ -444,9 +413,6 @@ test "a preview lists the audience, and nobody hears of it" {
   })
 }
 
-// A scene begins just after 09:00 on this day.
-fn at(time: Str) -> Text { "2027-03-01T{time}:00Z" }
-
 test "tenants hear when water should be back, and when that changes" {
   with_elm(() => {
     subscribe("2E")
@@ -584,14 +550,6 @@ test "a device that stops reading delays nobody, and later catches up with what'
 
 // ## Bookings
 
-// That hour, on a day that's years after a scene begins.
-fn t(hour: Int) -> Text { "2040-05-01T{hour.zero_pad(2)}:00:00Z" }
-
-// `job` is the booking's name and its valves.
-fn book(who: Str, job: Str, from: Int, until: Int) -> List<Text> {
-  send(who, "BOOK elm {job} from={t(from)} until={t(until)}")
-}
-
 test "bookings are listed by their start and then by name, and booking again replaces one whole" {
   with_elm(() => {
     expect book("ann", "c tie west-foot tie", 1, 20)[0].starts_with("OK")
@@ -712,73 +670,6 @@ test "a booking that runs out while the broker is down is dropped" {
 
 // ## Warnings
 
-// Words such as "cold planned T09/T12", with each hour written out.
-fn in_full(words: Str) -> Text {
-  var text = copy words
-  for hour in 0..24 { text = text.replace("T{hour.zero_pad(2)}", "<{hour}>") }
-  for hour in 0..24 { text = text.replace("<{hour}>", t(hour)) }
-  text
-}
-
-const tenants: [Str] = ["lodge", "1W", "1E", "2E"]
-
-fn with_tenants(scenario: fn()) {
-  with_elm(() => {
-    for apartment in tenants { subscribe(apartment) }
-    scenario()
-  })
-}
-
-// Previews the request and then sends it. Both replies have just these lines after "TELL". Devices
-// hear nothing of the preview, and then the same lines.
-fn expect_told(who: Str, request: Str, told: [Str]) {
-  lines = told.map(in_full)
-  reply = ["OK {lines.size}"] + lines.map(line => "TELL {line}")
-  expect send(who, "PREVIEW {in_full(request)}") == reply
-  expect tenants.flat_map(apartment => receive(apartment)) == []
-
-  expect send(who, in_full(request)) == reply
-  for apartment in tenants {
-    expect receive(apartment)
-      == lines.filter(line => line.starts_with("{apartment} ")).map(line => "NOTICE elm {line}")
-  }
-}
-
-test "tenants are told of booked work from its booking to the return, across a crash" {
-  with_tenants(() => {
-    expect_told("ann", "BOOK elm flue boiler-feed from=T09 until=T12", [
-      "1W hot planned T09/T12",
-      "1E hot planned T09/T12",
-      "2E hot planned T09/T12",
-    ])
-
-    kill()
-    start([])
-    for name in tenants + ["ann"] { close(name) }
-    sign_in("ann", "ann")
-    for apartment in ["lodge", "1W", "1E"] { subscribe(apartment) }
-    expect send("2E", "SUBSCRIBE elm 2E") == [
-      "OK 3",
-      "NOTICE elm 2E cold on",
-      "NOTICE elm 2E hot on",
-      "NOTICE elm 2E hot planned {t(9)}/{t(12)}",
-    ]
-    expect send("ann", "BOOKINGS elm") == ["OK 1", "BOOKING flue ann {t(9)} {t(12)} boiler-feed"]
-
-    expect_told("ann", "START elm flue", [
-      "1W hot off T12",
-      "1W hot planned none",
-      "1E hot off T12",
-      "1E hot planned none",
-      "2E hot off T12",
-      "2E hot planned none",
-    ])
-    expect send("ann", "BOOKINGS elm") == ["OK 0"]
-    expect send("ann", "REPAIRS elm") == ["OK 1", "REPAIR flue ann {t(12)} boiler-feed"]
-    expect_told("ann", "FINISH elm flue", ["1W hot back", "1E hot back", "2E hot back"])
-  })
-}
-
 test "two bookings on the ring make a spell that neither makes alone" {
   with_tenants(() => {
     expect_told("ann", "BOOK elm leak east-foot from=T09 until=T12", [])
@@ -873,16 +764,32 @@ test "a new plan warns the supplies that it adds, and not those that it removes"
 
 // ## Starting booked work with CLOSE
 
-test "a CLOSE starts work as it was booked, and that survives a crash" {
+fn crash_and_reconnect() {
+  kill()
+  restart(tenants)
+  for apartment in tenants { subscribe(apartment) }
+}
+
+test "tenants are told of booked work from its booking to the return, across a crash" {
   with_tenants(() => {
+    request = each("START elm flue", "CLOSE elm flue boiler-feed")
+    crashes_while_booked = each(true, false)
     expect_told("ann", "BOOK elm flue boiler-feed from=T09 until=T12", [
       "1W hot planned T09/T12",
       "1E hot planned T09/T12",
       "2E hot planned T09/T12",
     ])
-    expect send("ann", "PREVIEW CLOSE elm flue boiler-feed").first() == "OK 6"
+
+    if crashes_while_booked { crash_and_reconnect() }
+    expect send("new", "SUBSCRIBE elm 2E") == [
+      "OK 3",
+      "NOTICE elm 2E cold on",
+      "NOTICE elm 2E hot on",
+      "NOTICE elm 2E hot planned {t(9)}/{t(12)}",
+    ]
+    expect send("ann", "PREVIEW {request}").first() == "OK 6"
     expect send("ann", "BOOKINGS elm") == ["OK 1", "BOOKING flue ann {t(9)} {t(12)} boiler-feed"]
-    expect_told("ann", "CLOSE elm flue boiler-feed", [
+    expect_told("ann", request, [
       "1W hot off T12",
       "1W hot planned none",
       "1E hot off T12",
@@ -891,23 +798,11 @@ test "a CLOSE starts work as it was booked, and that survives a crash" {
       "2E hot planned none",
     ])
 
-    kill()
-    start([])
-    for name in tenants + ["ann"] { close(name) }
-    sign_in("ann", "ann")
-    for apartment in tenants { subscribe(apartment) }
+    if not crashes_while_booked { crash_and_reconnect() }
     expect send("ann", "BOOKINGS elm") == ["OK 0"]
     expect send("ann", "REPAIRS elm") == ["OK 1", "REPAIR flue ann {t(12)} boiler-feed"]
     expect send("ann", "START elm flue") == ["ERR no-booking flue"]
     expect_told("ann", "FINISH elm flue", ["1W hot back", "1E hot back", "2E hot back"])
-  })
-}
-
-// Ann has booked "tap", which cuts off 2E's cold water.
-fn with_tap_booked(scenario: fn()) {
-  with_tenants(() => {
-    expect_told("ann", "BOOK elm tap top-floor from=T09 until=T12", ["2E cold planned T09/T12"])
-    scenario()
   })
 }
 
@@ -1087,9 +982,7 @@ fn take_step(edit expected: Model, step: Step) {
     }
     :interlude => {
       power_loss()
-      start([])
-      for name in ["office", "ann", "bo", "prompt", "slow"] { close(name) }
-      for name in ["office", "ann", "bo"] { sign_in(name, name) }
+      restart(["prompt", "slow"])
       for (device, site, n) in expected.drop_subscriptions() {
         take_step(edit expected, :subscribe(device, site, n))
       }
