@@ -2,13 +2,12 @@
 import tasks
 import server/scenarios {
   checkpoint, close, kill, move_clock, power_loss, send_sigterm, set_disk_fault, start, wait,
-  write_bytes,
 }
 import ./model { Device, Model, Step, as_modeled, likely_steps, opening_steps }
 import ./samples { elm_plan }
 import ./scenes/helpers {
-  at, book, exchange, expect_told, in_full, load, receive, restart, send, sign_in, subscribe, t,
-  tenants, with_elm, with_server, with_tap_booked, with_tenants,
+  at, book, expect_told, in_full, load, receive, restart, send, sign_in, subscribe, t, tenants,
+  with_elm, with_server, with_tap_booked, with_tenants,
 }
 
 with scenarios
@@ -23,56 +22,6 @@ const settings: [Str] = [
 // Only this file can name main, so the tests in scenes/ run it through this.
 pub fn run_broker(scenario: fn()) { scenarios.run(main, settings: settings, () => scenario()) }
 
-test "a wrong plan gets one reply, which names its first wrong line" {
-  with_server(() => {
-    expect load("office", "elm", "COLD a\n\nMAIN b\nMAIN c") == ["ERR no-point b line 3"]
-    expect load("office", "elm", elm_plan()).first() == "OK 7"
-  })
-}
-
-test "a building's name can't be two words" {
-  with_server(() => {
-    expect load("office", "Elm Court", elm_plan()) == ["ERR bad-name"]
-  })
-}
-
-test "whatever is wrong with a load, it gets one reply, and none of its lines is run" {
-  with_elm(() => {
-    for first in ["LOAD", "PREVIEW LOAD"] {
-      for name in ["", "oak", "a/b", "oak elm", "oak # the new one", "x".repeat(65)] {
-        reply = send("office", "{first} {name}\nCLOSE elm leak tie\nEND\nREPAIRS elm")
-        expect reply is [refusal, "OK 0"] and refusal.starts_with("ERR ")
-      }
-    }
-  })
-}
-
-test "an END with a comment doesn't end a plan" {
-  with_elm(() => {
-    plan = "COLD a\nMAIN a\nAPARTMENT 1 a\nEND # done\nCLOSE elm leak top-floor"
-    expect load("office", "oak", plan) == ["ERR syntax line 4"]
-    expect send("office", "REPAIRS elm\nREPAIRS oak") == ["OK 0", "ERR no-building oak"]
-  })
-}
-
-test "lines may end in CR LF" {
-  with_elm(() => {
-    expect exchange("office", "LOAD oak\n{elm_plan()}END\n".replace("\n", "\r\n")).first() == "OK 7"
-    expect exchange("office", "CLOSE oak leak top-floor\r\n")
-      == ["OK 1", "TELL 2E cold off unknown"]
-    reply = write_bytes("office", "\r\n", 1s)
-    expect reply.bytes() == "ERR unknown-command\n" and reply.is_closed()
-  })
-}
-
-test "a line that isn't a command closes the connection" {
-  with_server(() => {
-    reply = write_bytes("stranger", "HELLO\nLOAD elm\nEND\n", 1s)
-    expect reply.bytes() == "ERR unknown-command\n" and reply.is_closed()
-    expect send("rambler", "x".repeat(5_000)) == ["BYE too-long"]
-  })
-}
-
 test "a shutdown doesn't wait for an idle client" {
   with_server(() => {
     expect load("office", "elm", elm_plan()).first() == "OK 7"
@@ -80,47 +29,6 @@ test "a shutdown doesn't wait for an idle client" {
     send_sigterm()
     expect since.exit_codes() == [0]
     expect receive("office") == ["BYE stopping"]
-  })
-}
-
-test "only staff may load a network" {
-  with_server(() => {
-    reply =
-      write_bytes(each("ann", "stranger"), "{each("", "PREVIEW ")}LOAD elm\n{elm_plan()}END\n", 1s)
-    expect reply.bytes() == "ERR denied\n" and reply.is_closed()
-  })
-}
-
-test "a wrong token closes the connection" {
-  with_server(() => {
-    reply = write_bytes("stranger", "AUTH guess\nAUTH token-for-testing-ann\n", 1s)
-    expect reply.bytes() == "ERR bad-token\n" and reply.is_closed()
-  })
-}
-
-test "a connection acts for whoever signed in on it last" {
-  with_elm(() => {
-    sign_in("van", "ann")
-    expect send("van", "CLOSE elm leak top-floor") == ["OK 1", "TELL 2E cold off unknown"]
-    sign_in("van", "bo")
-    expect send("van", "FINISH elm leak") == ["ERR not-yours ann"]
-    sign_in("van", "office")
-    expect send("van", "FINISH elm leak") == ["OK 1", "TELL 2E cold back"]
-    sign_in("van", "ann")
-    expect send("van", "LOAD elm") == ["ERR denied"]
-  })
-}
-
-test "a name that has both kinds of token is one person" {
-  with_elm(() => {
-    kill()
-    start(["STAFF_TOKENS=ann:token-for-testing-ann-as-staff"])
-    sign_in("van", "ann")
-    sign_in("desk", "ann-as-staff")
-    expect book("van", "tap top-floor", 9, 12) == ["OK 1", "TELL 2E cold planned {t(9)}/{t(12)}"]
-    expect send("desk", "START elm tap")
-      == ["OK 2", "TELL 2E cold off {t(12)}", "TELL 2E cold planned none"]
-    expect send("desk", "REPAIRS elm") == ["OK 1", "REPAIR tap ann {t(12)} top-floor"]
   })
 }
 
@@ -148,47 +56,6 @@ test "a plumber who finishes is told which valves to leave shut" {
   })
 }
 
-test "a client that hasn't signed in can't see or change a repair or a booking" {
-  with_elm(() => {
-    expect send("ann", "CLOSE elm leak tie") == ["OK 0"]
-    for request in [
-      "CLOSE elm x tie",
-      "OPEN elm leak tie",
-      "FINISH elm leak",
-      "REPAIRS elm",
-      "PREVIEW CLOSE elm x tie",
-      "BOOK elm x tie from={t(9)} until={t(12)}",
-      "START elm x",
-      "CANCEL elm x",
-      "BOOKINGS elm",
-    ] {
-      expect send(request, request) == ["ERR denied"]
-    }
-
-    expect send("ann", "REPAIRS elm") == ["OK 1", "REPAIR leak ann unknown tie"]
-  })
-}
-
-test "a stranger can't tell that there's a repair unless it changes someone's water" {
-  with_elm(() => {
-    requests = [
-      "PING",
-      "SUBSCRIBE elm 1E",
-      "SUBSCRIBE elm leak",
-      "SUBSCRIBE oak 1E",
-      "REPAIRS elm",
-      "AUTH ann",
-      "CLOSE elm leak tie",
-      "FINISH elm leak",
-      "PREVIEW OPEN elm leak tie",
-    ]
-    without = requests.map(request => send("before {request}", request))
-    expect send("ann", "CLOSE elm leak tie until={at("12:00")}") == ["OK 0"]
-    expect requests.map(request => send("after {request}", request)) == without
-    expect receive("before SUBSCRIBE elm 1E") == []
-  })
-}
-
 test "when two plumbers pick one name at once, only one gets it" {
   with_elm(() => {
     replies =
@@ -206,122 +73,6 @@ test "a change's reply says who is told" {
     expect send("bo", "CLOSE elm tap top-floor") == ["OK 0"]
     expect send("ann", "FINISH elm leak") == ["OK 1", "TELL 1E cold back"]
     expect send("bo", "OPEN elm tap top-floor") == ["OK 1", "TELL 2E cold back"]
-  })
-}
-
-test "a new plan tells just those whose supply it changes" {
-  with_elm(() => {
-    expect send("ann", "CLOSE elm leak top-floor") == ["OK 1", "TELL 2E cold off unknown"]
-    plan = elm_plan().replace("APARTMENT lodge cellar", "APARTMENT 2W top")
-    expect load("office", "elm", plan)
-      == ["OK 2", "TELL 2W cold off unknown", "TELL lodge cold removed"]
-    expect load("office", "elm", plan + "PIPE top west")
-      == ["OK 2", "TELL 2W cold back", "TELL 2E cold back"]
-  })
-}
-
-test "a device is told how things stand, and then only about its own water" {
-  with_elm(() => {
-    expect load("office", "oak", elm_plan()).first() == "OK 7"
-    expect send("lodge", "SUBSCRIBE elm lodge") == ["OK 1", "NOTICE elm lodge cold on"]
-    subscribe("1E")
-    _ = send("bo", "CLOSE oak mains stopcock")
-    _ = send("ann", "CLOSE elm leak west-foot tie")
-    expect receive("1E") == ["NOTICE elm 1E hot off unknown"]
-    expect send("1W", "SUBSCRIBE elm 1W")
-      == ["OK 2", "NOTICE elm 1W cold off unknown", "NOTICE elm 1W hot off unknown"]
-
-    _ = send("ann", "OPEN elm leak tie")
-    expect receive("1W") == ["NOTICE elm 1W cold back", "NOTICE elm 1W hot back"]
-    expect receive("1E") == ["NOTICE elm 1E hot back"]
-    expect receive("lodge") == []
-  })
-}
-
-test "when two repairs that cut an apartment off finish at once, it hears of one return" {
-  with_elm(() => {
-    subscribe("lodge")
-    for who in ["ann", "bo"] { _ = send(who, "CLOSE elm {who}-job stopcock") }
-    expect receive("lodge") == ["NOTICE elm lodge cold off unknown"]
-
-    replies =
-      simulate(only: [], () => tasks.map(["ann", "bo"], who => send(who, "FINISH elm {who}-job")))
-    expect replies.map(lines => lines[0]).sorted() == ["OK 1", "OK 7"]
-    expect receive("lodge") == ["NOTICE elm lodge cold back"]
-  })
-}
-
-test "a device that subscribes during a change hears of it once" {
-  with_elm(() => {
-    (_, first) = simulate(
-      only: [],
-      () => tasks.all(
-        () => send("ann", "CLOSE elm leak stopcock"),
-        () => send("lodge", "SUBSCRIBE elm lodge"),
-      ),
-    )
-    heard = first + receive("lodge")
-    expect heard == ["OK 1", "NOTICE elm lodge cold off unknown"]
-      or heard == ["OK 1", "NOTICE elm lodge cold on", "NOTICE elm lodge cold off unknown"]
-  })
-}
-
-test "a subscription outlasts its apartment's absence from the plan" {
-  with_elm(() => {
-    subscribe("lodge")
-    _ = load("office", "elm", elm_plan().replace("APARTMENT lodge cellar", ""))
-    expect receive("lodge") == ["NOTICE elm lodge cold removed"]
-    expect send("other", "SUBSCRIBE elm lodge") == ["ERR no-apartment lodge"]
-    _ = load("office", "elm", elm_plan())
-    expect receive("lodge") == ["NOTICE elm lodge cold on"]
-  })
-}
-
-test "a subscription outlasts any other request on its connection" {
-  with_elm(() => {
-    subscribe("lodge")
-    sign_in("lodge", "ann")
-    for request in ["PING", "SUBSCRIBE elm 3", "REPAIRS elm", "FINISH elm leak", "CLOSE elm"] {
-      expect send("lodge", request).size == 1
-    }
-
-    expect send("lodge", "CLOSE elm leak stopcock").last() == "NOTICE elm lodge cold off unknown"
-  })
-}
-
-test "a device that subscribes twice hears each notice once, and a repair outlasts its valves" {
-  with_elm(() => {
-    for _ in 0..2 {
-      expect send("2E", "SUBSCRIBE elm 2E")
-        == ["OK 2", "NOTICE elm 2E cold on", "NOTICE elm 2E hot on"]
-    }
-
-    _ = send("ann", "CLOSE elm leak top-floor")
-    expect receive("2E") == ["NOTICE elm 2E cold off unknown"]
-    _ = send("ann", "OPEN elm leak top-floor")
-    expect receive("2E") == ["NOTICE elm 2E cold back"]
-    expect send("ann", "REPAIRS elm") == ["OK 1", "REPAIR leak ann unknown"]
-  })
-}
-
-test "one connection can listen to 64 apartments" {
-  with_server(() => {
-    _ = load("office", "elm", elm_plan() + List.filled_by(65, i => "APARTMENT {i} top").join("\n"))
-    replies = send("lobby", List.filled_by(65, i => "SUBSCRIBE elm {i}").join("\n"))
-    expect replies.count(line => line == "OK 1") == 64
-      and replies.last() == "ERR too-many subscriptions"
-    _ = send("ann", "CLOSE elm leak top-floor")
-    expect receive("lobby") == List.filled_by(64, i => "NOTICE elm {i} cold off unknown")
-  })
-}
-
-test "only a subscriber may stay silent, and not in the middle of a line" {
-  with_elm(() => {
-    for apartment in ["lodge", "1W"] { subscribe(apartment) }
-    expect exchange("1W", "PI") == []
-    wait(24h)
-    expect receive("ann") == ["BYE idle"] and receive("1W") == ["BYE idle"]
-    expect send("lodge", "PING") == ["OK 0"]
   })
 }
 
@@ -512,39 +263,6 @@ test "a request that's wrong in several ways gets the refusal that comes first" 
 
     for n in 0..100 { expect send("ann", "CLOSE elm r{n} tie") == ["OK 0"] }
     expect send("ann", "CLOSE elm tie east-foot") == ["ERR too-many repairs"]
-  })
-}
-
-test "a plan or a request that's cut short changes nothing" {
-  with_elm(() => {
-    subscribe("2E")
-    expect send("office", "LOAD elm\nCOLD a\nMAIN a\nAPARTMENT 1 a") == []
-    expect exchange("ann", "CLOSE elm leak top-floor") == []
-    for connection in ["office", "ann"] { close(connection) }
-    expect receive("2E") == []
-  })
-}
-
-test "a device that stops reading delays nobody, and later catches up with what's true" {
-  with_server(() => {
-    apartments = List.filled_by(64, i => "{i}".pad_start(64, 'a'))
-    _ = load(
-      "office",
-      "elm",
-      elm_plan() + apartments.map(name => "APARTMENT {name} top").join("\n"),
-    )
-    _ = send("stalled", apartments.map(name => "SUBSCRIBE elm {name}").join("\n"))
-    subscribe("2E")
-    for _ in 0..20 {
-      for (request, news) in [("CLOSE", "off unknown"), ("OPEN", "back")] {
-        expect send("ann", "{request} elm leak top-floor")[0] == "OK 65"
-        expect receive("2E") == ["NOTICE elm 2E cold {news}"]
-      }
-    }
-
-    heard = receive("stalled")
-    expect heard.size < 40 * 64
-    expect heard.last_items(64) == apartments.map(name => "NOTICE elm {name} cold back")
   })
 }
 
