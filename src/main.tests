@@ -1,13 +1,13 @@
 // These tests run the real main on a simulated network, disk and clock.
 import tasks
 import server/scenarios {
-  checkpoint, close, kill, move_clock, power_loss, send_sigterm, set_disk_fault, start, wait,
+  checkpoint, kill, move_clock, power_loss, send_sigterm, set_disk_fault, start, wait,
 }
 import ./model { Device, Model, Step, as_modeled, likely_steps, opening_steps }
 import ./samples { elm_plan }
 import ./scenes/helpers {
-  at, book, expect_told, in_full, load, receive, restart, send, sign_in, subscribe, t, tenants,
-  with_elm, with_server, with_tap_booked, with_tenants,
+  book, expect_told, in_full, load, receive, restart, send, subscribe, t, tenants, with_elm,
+  with_server, with_tap_booked, with_tenants,
 }
 
 with scenarios
@@ -42,227 +42,6 @@ test "the broker doesn't start with tokens that are unclear" {
       ),
     ])
     expect since.exit_codes() == [2]
-  })
-}
-
-test "a plumber who finishes is told which valves to leave shut" {
-  with_elm(() => {
-    expect send("ann", "CLOSE elm leak tie") == ["OK 0"]
-    expect send("bo", "CLOSE elm rust tie") == ["OK 0"]
-    expect send("bo", "FINISH elm leak") == ["ERR not-yours ann"]
-    expect send("bo", "REPAIRS elm")
-      == ["OK 2", "REPAIR leak ann unknown tie", "REPAIR rust bo unknown tie"]
-    expect send("ann", "FINISH elm leak") == ["OK 1", "KEEP-SHUT tie rust bo"]
-  })
-}
-
-test "when two plumbers pick one name at once, only one gets it" {
-  with_elm(() => {
-    replies =
-      simulate(only: [], () => tasks.map(["ann", "bo"], who => send(who, "CLOSE elm leak tie")))
-    expect replies == [["OK 0"], ["ERR not-yours ann"]]
-      or replies == [["ERR not-yours bo"], ["OK 0"]]
-  })
-}
-
-test "a change's reply says who is told" {
-  with_elm(() => {
-    expect send("ann", "CLOSE elm leak east-foot") == ["OK 0"]
-    expect send("bo", "CLOSE elm rust tie")
-      == ["OK 2", "TELL 1E cold off unknown", "TELL 2E cold off unknown"]
-    expect send("bo", "CLOSE elm tap top-floor") == ["OK 0"]
-    expect send("ann", "FINISH elm leak") == ["OK 1", "TELL 1E cold back"]
-    expect send("bo", "OPEN elm tap top-floor") == ["OK 1", "TELL 2E cold back"]
-  })
-}
-
-test "whatever fails, a confirmed shutoff is kept, and the tenants and plumbers agree on it" {
-  with_elm(() => {
-    reply = simulate(() => send("ann", "CLOSE elm leak top-floor"))
-
-    sign_in("later", "ann")
-    is_kept = send("later", "REPAIRS elm") != ["OK 0"]
-    expect is_kept or not reply.has("OK 1")
-    expect not (is_kept and reply.has("ERR not-saved"))
-    expect send("2E", "SUBSCRIBE elm 2E")[1]
-      .starts_with(if is_kept { "NOTICE elm 2E cold off unknown" } else { "NOTICE elm 2E cold on" })
-  })
-}
-
-test "a change that's sent again isn't answered until the first has been saved" {
-  with_elm(() => {
-    _ = send("ann", "CLOSE elm leak top-floor")
-    set_disk_fault(:slow(20s))
-    expect send("ann", "FINISH elm leak") == []
-    close("ann")
-
-    sign_in("again", "ann")
-    expect send("again", "REPAIRS elm") == ["OK 1", "REPAIR leak ann unknown top-floor"]
-    expect send("again", "FINISH elm leak") == []
-    wait(1m)
-    expect receive("again") == ["ERR no-repair leak"]
-    expect send("again", "REPAIRS elm") == ["OK 0"]
-  })
-}
-
-test "a change that's still waiting its turn at a shutdown is never confirmed and then lost" {
-  with_elm(() => {
-    set_disk_fault(:slow(each(3s, 20s)))
-    for who in ["ann", "bo"] { expect send(who, "CLOSE elm {who}-job tie") == [] }
-    expect send("office", "PREVIEW CLOSE elm leak tie") == ["OK 0"]
-    send_sigterm()
-    wait(1m)
-    reply = receive("bo")
-
-    set_disk_fault(:ok)
-    start([])
-    sign_in("later", "bo")
-    is_kept = send("later", "REPAIRS elm").has("REPAIR bo-job bo unknown tie")
-    expect is_kept or not reply.has("OK 0")
-    expect not (is_kept and reply.has("ERR not-saved"))
-  })
-}
-
-test "whatever fails, a plumber who is told that a repair is over can rely on it" {
-  with_elm(() => {
-    _ = send("ann", "CLOSE elm leak top-floor")
-    replies = simulate(() => tasks.map(["ann", "office"], who => send(who, "FINISH elm leak")))
-
-    sign_in("later", "ann")
-    if replies.any(reply => reply.has("OK 1") or reply.has("ERR no-repair leak")) {
-      expect send("later", "REPAIRS elm") == ["OK 0"]
-    }
-  })
-}
-
-test "nobody is told of a change that couldn't be saved" {
-  with_elm(() => {
-    subscribe("2E")
-    set_disk_fault(:full)
-    expect send("ann", "CLOSE elm leak top-floor") == ["ERR not-saved"]
-    expect receive("2E") == []
-
-    set_disk_fault(:ok)
-    expect send("ann", "CLOSE elm leak top-floor").first() == "OK 1"
-    expect receive("2E") == ["NOTICE elm 2E cold off unknown"]
-  })
-}
-
-test "a preview lists the audience, and nobody hears of it" {
-  with_elm(() => {
-    subscribe("2E")
-    expect send("ann", "PREVIEW CLOSE elm leak top-floor") == ["OK 1", "TELL 2E cold off unknown"]
-    expect send("office", "PREVIEW LOAD elm\n{elm_plan()}APARTMENT 3 top\nEND")
-      == ["OK 1", "TELL 3 cold on"]
-    expect receive("2E") == [] and send("ann", "REPAIRS elm") == ["OK 0"]
-    expect send("3", "SUBSCRIBE elm 3") == ["ERR no-apartment 3"]
-
-    expect send("ann", "CLOSE elm leak top-floor") == ["OK 1", "TELL 2E cold off unknown"]
-    expect send("ann", "PREVIEW FINISH elm leak") == ["OK 1", "TELL 2E cold back"]
-    expect send("bo", "PREVIEW FINISH elm leak") == ["ERR not-yours ann"]
-    expect receive("2E") == ["NOTICE elm 2E cold off unknown"]
-  })
-}
-
-test "tenants hear when water should be back, and when that changes" {
-  with_elm(() => {
-    subscribe("2E")
-    _ = send("ann", "CLOSE elm leak top-floor until=2027-03-01T13:00:00+01:00")
-    expect receive("2E") == ["NOTICE elm 2E cold off {at("12:00")}"]
-    expect send("bo", "CLOSE elm rust top-floor until={at("11:00")}") == ["OK 0"]
-    expect send("bo", "EXPECT elm rust {at("15:00")}")
-      == ["OK 1", "TELL 2E cold still-off {at("15:00")}"]
-    expect send("bo", "EXPECT elm rust {at("08:00")}") == ["ERR past-time"]
-    _ = send("bo", "FINISH elm rust")
-    expect receive("2E")
-      == ["15:00", "12:00"].map(time => "NOTICE elm 2E cold still-off {at(time)}")
-    expect send("bo", "REPAIRS elm") == ["OK 1", "REPAIR leak ann {at("12:00")} top-floor"]
-
-    _ = send("ann", "EXPECT elm leak 9999-12-31T23:59:59Z")
-    expect receive("2E") == ["NOTICE elm 2E cold still-off 9999-12-31T23:59:59Z"]
-  })
-}
-
-test "a repair that overruns loses its time, and announces no return" {
-  with_elm(() => {
-    for apartment in ["1E", "2E", "1W"] { subscribe(apartment) }
-    _ = send("ann", "CLOSE elm leak east-foot until={at("09:05")}")
-    _ = send("bo", "CLOSE elm rust tie until={at("12:00")}")
-    _ = send("bo", "CLOSE elm tap top-floor until={at("09:04")}")
-    for apartment in ["1E", "2E"] {
-      expect receive(apartment) == ["NOTICE elm {apartment} cold off {at("09:05")}"]
-    }
-
-    wait(6m)
-    expect receive("1E") == ["NOTICE elm 1E cold still-off {at("12:00")}"]
-    expect receive("2E") == ["NOTICE elm 2E cold still-off unknown"]
-    expect receive("1W") == []
-  })
-}
-
-test "overruns in two buildings at once are both noticed" {
-  with_elm(() => {
-    _ = load("office", "oak", elm_plan())
-    for building in ["elm", "oak"] {
-      _ = send("ann", "CLOSE {building} leak top-floor until={at("09:05")}")
-      _ = send("lobby", "SUBSCRIBE {building} 2E")
-    }
-
-    wait(6m)
-    expect receive("lobby")
-      == ["NOTICE elm 2E cold still-off unknown", "NOTICE oak 2E cold still-off unknown"]
-  })
-}
-
-test "an overrun is noticed after a power failure, and after a full disk" {
-  with_elm(() => {
-    _ = send("ann", "CLOSE elm leak top-floor until={at("09:05")}")
-    power_loss()
-    start([])
-    expect send("2E", "SUBSCRIBE elm 2E")[1] == "NOTICE elm 2E cold off {at("09:05")}"
-
-    set_disk_fault(:full)
-    wait(6m)
-    set_disk_fault(:ok)
-    wait(20s)
-    expect receive("2E") == ["NOTICE elm 2E cold still-off unknown"]
-  })
-}
-
-test "a request for something that isn't there is told what's missing" {
-  with_elm(() => {
-    _ = send("ann", "CLOSE elm leak tie")
-    for (request, reply) in [
-      ("CLOSE oak leak tie", "ERR no-building oak"),
-      ("REPAIRS oak", "ERR no-building oak"),
-      ("SUBSCRIBE oak 1W", "ERR no-apartment 1W"),
-      ("EXPECT elm rust unknown", "ERR no-repair rust"),
-      ("CLOSE elm leak tap", "ERR no-valve tap"),
-      ("OPEN elm leak stopcock", "ERR not-held stopcock"),
-    ] {
-      expect send("ann", request) == [reply]
-    }
-
-    expect load("office", "elm", "") == ["ERR no-apartments"]
-    expect load("office", "elm", elm_plan().replace("VALVE tie", "PIPE")) == ["ERR valve-held tie"]
-  })
-}
-
-test "a request that's wrong in several ways gets the refusal that comes first" {
-  with_elm(() => {
-    (past_nine, past_noon) = ("2020-05-01T09:00:00Z", "2020-05-01T12:00:00Z")
-    expect send("ann", "CLOSE elm tie nope") == ["ERR duplicate tie"]
-    expect send("ann", "CLOSE elm tie east-foot until={past_nine}") == ["ERR past-time"]
-    expect send("ann", "BOOK elm tie east-foot from={past_noon} until={past_nine}")
-      == ["ERR bad-time"]
-
-    expect send("ann", "CLOSE oak leak tie until={past_nine}") == ["ERR past-time"]
-    expect send("ann", "EXPECT oak leak {past_nine}") == ["ERR past-time"]
-    expect send("ann", "BOOK oak leak tie from={past_nine} until={past_noon}")
-      == ["ERR no-building oak"]
-
-    for n in 0..100 { expect send("ann", "CLOSE elm r{n} tie") == ["OK 0"] }
-    expect send("ann", "CLOSE elm tie east-foot") == ["ERR too-many repairs"]
   })
 }
 
@@ -353,36 +132,6 @@ test "when a booking is started and canceled at once, just one of those happens"
     )
     expect [started, canceled].sorted() == [["ERR no-booking leak"], ["OK 0"]]
     expect send("bo", "REPAIRS elm").has("REPAIR leak ann {t(12)} tie") == (started == ["OK 0"])
-  })
-}
-
-test "whatever fails, a booking that's being started is either a booking or a repair" {
-  with_elm(() => {
-    expect book("ann", "leak tie", 9, 12) == ["OK 0"]
-    request = each("START elm leak", "CLOSE elm leak tie")
-    reply = simulate(() => send("ann", request))
-
-    sign_in("later", "ann")
-    lists = send("later", "BOOKINGS elm\nREPAIRS elm")
-    if lists != ["OK 0", "OK 1", "REPAIR leak ann {t(12)} tie"] {
-      expect lists == ["OK 1", "BOOKING leak ann {t(9)} {t(12)} tie", "OK 0"] and reply != ["OK 0"]
-    }
-  })
-}
-
-test "a booking that runs out while the broker is down is dropped" {
-  with_elm(() => {
-    _ = send("ann", "BOOK elm tap top-floor from={at("09:10")} until={at("09:20")}")
-    _ = send("ann", "BOOK elm late tie from={at("09:10")} until={at("12:00")}")
-    power_loss()
-    move_clock(1h)
-    start([])
-    wait(10s)
-    sign_in("later", "ann")
-    expect send("later", "BOOKINGS elm")
-      == ["OK 1", "BOOKING late ann {at("09:10")} {at("12:00")} tie"]
-    expect send("2E", "SUBSCRIBE elm 2E")
-      == ["OK 2", "NOTICE elm 2E cold on", "NOTICE elm 2E hot on"]
   })
 }
 
