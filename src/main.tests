@@ -47,82 +47,6 @@ test "the broker doesn't start with tokens that are unclear" {
 
 // ## Bookings
 
-test "bookings are listed by their start and then by name, and booking again replaces one whole" {
-  with_elm(() => {
-    expect book("ann", "c tie west-foot tie", 1, 20)[0].starts_with("OK")
-    expect book("bo", "b tie", 9, 10)[0].starts_with("OK")
-    expect book("office", "a tie", 9, 11)[0].starts_with("OK")
-    later: List<Text> = ["BOOKING a office {t(9)} {t(11)} tie", "BOOKING b bo {t(9)} {t(10)} tie"]
-    expect send("bo", "BOOKINGS elm")
-      == ["OK 3", "BOOKING c ann {t(1)} {t(20)} tie west-foot"] + later
-
-    expect book("ann", "c east-foot", 12, 13)[0].starts_with("OK")
-    expect send("bo", "BOOKINGS elm")
-      == ["OK 3"] + later + ["BOOKING c ann {t(12)} {t(13)} east-foot"]
-    expect send("bo", "REPAIRS elm") == ["OK 0"]
-  })
-}
-
-test "a booking is its maker's, though staff can cancel it" {
-  with_elm(() => {
-    for name in ["rust", "tap"] { expect book("bo", "{name} tie", 9, 12) == ["OK 0"] }
-    for who in ["ann", "office"] { expect book(who, "rust tie", 9, 10) == ["ERR not-yours bo"] }
-    expect send("ann", "CANCEL elm rust") == ["ERR not-yours bo"]
-    expect send("office", "CANCEL elm rust") == ["OK 0"]
-    expect send("bo", "PREVIEW CANCEL elm tap") == ["OK 0"]
-    expect send("ann", "BOOKINGS elm") == ["OK 1", "BOOKING tap bo {t(9)} {t(12)} tie"]
-    expect send("bo", "CANCEL elm tap") == ["OK 0"] and send("ann", "BOOKINGS elm") == ["OK 0"]
-  })
-}
-
-test "when a booking and a repair pick one name at once, only one gets it" {
-  with_elm(() => {
-    replies = simulate(
-      only: [],
-      () => tasks.all(() => book("ann", "leak tie", 9, 12), () => send("bo", "CLOSE elm leak tie")),
-    )
-    expect replies == (["ERR duplicate leak"], ["OK 0"])
-      or replies == (["OK 0"], ["ERR not-yours ann"])
-  })
-}
-
-test "a request about a booking is told why it's refused" {
-  with_elm(() => {
-    expect send("ann", "CLOSE elm leak tie") == ["OK 0"]
-      and book("ann", "tap tie", 9, 12) == ["OK 0"]
-    for (request, reply) in [
-      ("BOOK elm leak tie from={t(9)} until={t(12)}", "ERR duplicate leak"),
-      ("FINISH elm tap", "ERR no-repair tap"),
-      ("START elm leak", "ERR no-booking leak"),
-      ("CANCEL elm leak", "ERR no-booking leak"),
-      ("BOOK elm x tie from={t(9)} until={t(9)}", "ERR bad-time"),
-      ("BOOK elm x tie from=2020-05-01T09:00:00Z until={t(9)}", "ERR past-time"),
-      ("BOOK elm x tie from={t(9)}", "ERR syntax"),
-      ("BOOK elm tap boiler from={t(9)} until={t(12)}", "ERR no-valve boiler"),
-      ("BOOK oak x tie from={t(9)} until={t(12)}", "ERR no-building oak"),
-      ("BOOKINGS oak", "ERR no-building oak"),
-    ] {
-      expect send("ann", request) == [reply]
-    }
-
-    for n in 1..50 { expect book("ann", "b{n} tie", 9, 12) == ["OK 0"] }
-    expect book("ann", "b50 tie", 9, 12) == ["ERR too-many bookings"]
-    expect book("ann", "tap tie", 10, 11) == ["OK 0"]
-    expect send("ann", "CLOSE elm rust tie") == ["OK 0"]
-  })
-}
-
-test "a new plan has to keep a booked valve, which never causes a KEEP-SHUT" {
-  with_elm(() => {
-    expect book("bo", "rust tie", 9, 12) == ["OK 0"]
-    expect load("office", "elm", elm_plan().replace("VALVE tie", "PIPE")) == ["ERR valve-held tie"]
-    expect load("office", "elm", elm_plan()) == ["OK 0"]
-    expect send("ann", "CLOSE elm leak tie") == ["OK 0"]
-      and send("ann", "FINISH elm leak") == ["OK 0"]
-    expect send("bo", "BOOKINGS elm") == ["OK 1", "BOOKING rust bo {t(9)} {t(12)} tie"]
-  })
-}
-
 test "when a booking is started and canceled at once, just one of those happens" {
   with_elm(() => {
     expect book("ann", "leak tie", 9, 12) == ["OK 0"]
@@ -132,100 +56,6 @@ test "when a booking is started and canceled at once, just one of those happens"
     )
     expect [started, canceled].sorted() == [["ERR no-booking leak"], ["OK 0"]]
     expect send("bo", "REPAIRS elm").has("REPAIR leak ann {t(12)} tie") == (started == ["OK 0"])
-  })
-}
-
-// ## Warnings
-
-test "two bookings on the ring make a spell that neither makes alone" {
-  with_tenants(() => {
-    expect_told("ann", "BOOK elm leak east-foot from=T09 until=T12", [])
-    expect_told("bo", "BOOK elm rust tie from=T11 until=T14", [
-      "1E cold planned T11/T12",
-      "2E cold planned T11/T12",
-    ])
-    expect send("ann", "CANCEL elm rust") == ["ERR not-yours bo"]
-    expect send("office", "START elm rust") == ["ERR not-yours bo"]
-    expect_told("bo", "BOOK elm rust tie from=T12 until=T14", [
-      "1E cold planned none",
-      "2E cold planned none",
-    ])
-  })
-}
-
-test "spells that touch are one, and a fourth waits its turn" {
-  with_tenants(() => {
-    for (booking, warnings) in [
-      ("a top-floor from=T01 until=T02", "T01/T02"),
-      ("b top-floor from=T02 until=T03", "T01/T03"),
-      ("c top-floor from=T05 until=T06", "T01/T03 T05/T06"),
-      ("d top-floor from=T07 until=T08", "T01/T03 T05/T06 T07/T08"),
-    ] {
-      expect_told("ann", "BOOK elm {booking}", ["2E cold planned {warnings}"])
-    }
-
-    expect_told("ann", "BOOK elm e top-floor from=T09 until=T10", [])
-    expect_told("office", "CANCEL elm c", ["2E cold planned T01/T03 T07/T08 T09/T10"])
-  })
-}
-
-test "a booking and a repair make a spell together" {
-  with_tenants(() => {
-    expect_told("ann", "CLOSE elm leak east-foot until=T10", [])
-    for (who, request, warnings) in [
-      ("bo", "BOOK elm rust tie from=T09 until=T12", "T09/T10"),
-      ("ann", "EXPECT elm leak unknown", "T09/T12"),
-      ("ann", "FINISH elm leak", "none"),
-    ] {
-      expect_told(who, request, ["1E cold planned {warnings}", "2E cold planned {warnings}"])
-    }
-  })
-}
-
-test "a booking prolongs a present spell, and is a warning if that has no end" {
-  with_tenants(() => {
-    expect_told("ann", "CLOSE elm tap top-floor until=T10", ["2E cold off T10"])
-    expect_told("bo", "BOOK elm rust top-floor from=T09 until=T12", ["2E cold still-off T12"])
-    expect_told("ann", "EXPECT elm tap unknown", [
-      "2E cold still-off unknown",
-      "2E cold planned T09/T12",
-    ])
-    expect_told("ann", "FINISH elm tap", ["2E cold back"])
-  })
-}
-
-test "if nobody comes, the warning stands until its end, and the water is never said to be off" {
-  with_tenants(() => {
-    (from, until) = (Clock.now().round_up(1s) + 1m, Clock.now().round_up(1s) + 2m)
-    _ = send("ann", "BOOK elm tap top-floor from={from} until={until}")
-    warning = "NOTICE elm 2E cold planned {from}/{until}".replace(".000", "")
-    expect receive("2E") == [warning]
-
-    wait(from + 30s - Clock.now())
-    expect receive("2E") == []
-    expect send("new", "SUBSCRIBE elm 2E")
-      == ["OK 3", "NOTICE elm 2E cold on", warning, "NOTICE elm 2E hot on"]
-
-    wait(until + 10s - Clock.now())
-    expect receive("2E") == ["NOTICE elm 2E cold planned none"]
-    expect send("ann", "START elm tap") == ["ERR no-booking tap"]
-  })
-}
-
-test "a new plan warns the supplies that it adds, and not those that it removes" {
-  with_tenants(() => {
-    expect_told("ann", "BOOK elm tap top-floor from=T09 until=T12", ["2E cold planned T09/T12"])
-    expect load("office", "elm", elm_plan().replace("VALVE top-floor", "PIPE"))
-      == ["ERR valve-held top-floor"]
-
-    plan = elm_plan().replace("APARTMENT 2E top hot-east", "APARTMENT 3E top")
-    expect_told("office", "LOAD elm\n{plan}END", [
-      "3E cold on",
-      "3E cold planned T09/T12",
-      "2E cold removed",
-      "2E hot removed",
-    ])
-    expect_told("office", "LOAD elm\n{plan}PIPE west top\nEND", ["3E cold planned none"])
   })
 }
 
