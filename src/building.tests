@@ -1,15 +1,21 @@
-import ./samples { elm_plan, network_of }
-
-const ann = Worker { name: "ann", role: :plumber }
-const bo = Worker { name: "bo", role: :plumber }
-const office = Worker { name: "office", role: :staff }
+import ./samples { ann, bo, elm_court, elm_plan, hour, network_of, office }
 
 // Elm Court, with Ann's repair "leak" holding two valves.
 fn elm_with_leak() -> Building {
-  var elm = Building(network_of(elm_plan()))
+  var elm = elm_court()
   _ = elm.act(ann, "leak", :close(["tie", "east-foot"], none), hour(0))
   elm
 }
+
+fn numbered_valves(count: Int) -> List<Name> { List.filled_by(count, i => names.parse("v{i}")) }
+
+// That's one more than a repair or a booking may have.
+fn elm_with_201_more_valves() -> Building {
+  lines = numbered_valves(201).map(valve => "VALVE {valve} west east")
+  Building(network_of(elm_plan() + lines.join("\n")))
+}
+
+// ## Repairs
 
 test "a valve stays shut until every repair has let it go" {
   var elm = elm_with_leak()
@@ -61,24 +67,25 @@ test "a new network keeps the repairs, and has to have the valves that they hold
 }
 
 test "a building has room for 100 repairs, and a repair for 200 valves" {
-  valves = List.filled_by(201, i => names.parse("v{i}"))
-  var elm =
-    Building(network_of(elm_plan() + valves.map(valve => "VALVE {valve} west east").join("\n")))
+  var elm = elm_with_201_more_valves()
   for i in 0..100 { _ = elm.act(ann, "r{i}", :close(["v0"], none), hour(0)) }
   expect elm.act(ann, "r100", :close(["v0"], none), hour(0)) fails :too_many(:repairs)
-  expect elm.act(ann, "r0", :close(copy valves[..200], none), hour(0)) == []
+  expect elm.act(ann, "r0", :close(numbered_valves(200), none), hour(0)) == []
   expect elm.act(ann, "r0", :close(["v200"], none), hour(0)) fails :too_many(:valves)
 }
 
-fn hour(n: Int) -> Moment { Moment.epoch() + 1h * n }
+// ## Bookings
 
 test "a booking has room for 200 valves, however often they're named" {
-  valves = List.filled_by(201, i => names.parse("v{i}"))
-  var elm =
-    Building(network_of(elm_plan() + valves.map(valve => "VALVE {valve} west east").join("\n")))
-  elm.arrange(ann, "tap", :book(valves[..200] + ["v0"], hour(9), hour(12)), hour(0))
-  expect elm.arrange(ann, "tap", :book(valves, hour(9), hour(12)), hour(0)) fails :too_many(:valves)
-  expect elm.bookings["tap"].valves.keys() == valves[..200]
+  var elm = elm_with_201_more_valves()
+  elm.arrange(ann, "tap", :book(numbered_valves(200) + ["v0"], hour(9), hour(12)), hour(0))
+  expect elm.arrange(
+    ann,
+    "tap",
+    :book(numbered_valves(201), hour(9), hour(12)),
+    hour(0),
+  ) fails :too_many(:valves)
+  expect elm.bookings["tap"].valves.keys() == numbered_valves(200)
 }
 
 test "a booking can't be made from this very moment" {
@@ -87,8 +94,10 @@ test "a booking can't be made from this very moment" {
   elm.arrange(ann, "tap", :book(["tie"], hour(9), hour(12)), hour(9) - 1us)
 }
 
+// ## Starting a booking
+
 test "a booking can be started early or late, but not once its end has come" {
-  var elm = Building(network_of(elm_plan()))
+  var elm = elm_court()
   elm.arrange(ann, "tap", :book(["tie", "stopcock"], hour(9), hour(12)), hour(0))
   expect elm.shut_valves().is_empty()
   expect elm.arrange(ann, "tap", :start, hour(12)) fails :past_time
@@ -110,7 +119,7 @@ test "a booking can't be started as a 101st repair" {
 }
 
 test "a close starts a booking early or late, and needs a new time once its end has come" {
-  var elm = Building(network_of(elm_plan()))
+  var elm = elm_court()
   elm.arrange(ann, "tap", :book(["tie"], hour(9), hour(12)), hour(0))
   expect elm.act(ann, "tap", :close(["tie"], none), hour(12)) fails :past_time
   expect elm.bookings.has("tap") and elm.repairs.is_empty()
@@ -124,11 +133,9 @@ test "a close starts a booking early or late, and needs a new time once its end 
 }
 
 test "a close can't start a booking with 201 valves" {
-  valves = List.filled_by(201, i => names.parse("v{i}"))
-  var elm =
-    Building(network_of(elm_plan() + valves.map(valve => "VALVE {valve} west east").join("\n")))
-  elm.arrange(ann, "tap", :book(copy valves[..200], hour(9), hour(12)), hour(0))
-  expect elm.act(ann, "tap", :close(valves, none), hour(9)) fails :too_many(:valves)
+  var elm = elm_with_201_more_valves()
+  elm.arrange(ann, "tap", :book(numbered_valves(200), hour(9), hour(12)), hour(0))
+  expect elm.act(ann, "tap", :close(numbered_valves(201), none), hour(9)) fails :too_many(:valves)
   expect elm.bookings.has("tap") and elm.repairs.is_empty()
-  expect elm.act(ann, "tap", :close(copy valves[..200], none), hour(9)) == []
+  expect elm.act(ann, "tap", :close(numbered_valves(200), none), hour(9)) == []
 }

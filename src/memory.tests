@@ -2,7 +2,7 @@
 import ./model { Model, Person, likely_steps, moment, opening_steps }
 import ./plan { CheckedPlan }
 import ./protocol
-import ./samples { plan_of }
+import ./samples { office, plan_of }
 import ./state { answer, empty_state }
 
 // ## Plans
@@ -46,7 +46,7 @@ test "a plan grows just when it has more of something, or longer names" (
   other: Sketch,
 ) {
   var state = empty_state()
-  _ = state.apply(Worker { name: "office", role: :staff }, "elm", :load(last.plan()), moment(0))
+  _ = state.apply(office, "elm", :load(last.plan()), moment(0))
   for next in [
     last,
     other,
@@ -68,7 +68,6 @@ test "a plan grows just when it has more of something, or longer names" (
 // ## Bookings
 
 test "bookings in all buildings have one share, and only a booking that needs more is refused" {
-  office = Worker { name: "office", role: :staff }
   plan = plan_of("COLD a b\nMAIN a\nVALVE v a b\nVALVE w a b\nAPARTMENT 1 b")
   small = Change.arrange("job", :book(["v", "v"], moment(1), moment(2)))
   large = Change.arrange("job", :book(["v", "w"], moment(1), moment(2)))

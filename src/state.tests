@@ -1,13 +1,11 @@
-// Compares the saved state and two devices with the slow model, without a network or a disk.
+// Tests the saved state without a network or a disk.
 import ./model {
   Device, Model, Person, Step, as_modeled, booked_steps, likely_steps, moment, opening_steps,
 }
 import ./names
 import ./protocol
-import ./samples { plan_of }
+import ./samples { ann, office, plan_of }
 import ./subscriptions { Address, Subscriptions }
-
-type Steps = List<Step> where it.size <= 25
 
 pub fn empty_state() -> State { State {} }
 
@@ -94,6 +92,10 @@ fn check_against_model(steps: [Step]) {
   }
 }
 
+// ## The state and two devices, against the slow model
+
+type Steps = List<Step> where it.size <= 25
+
 test "what devices are told agrees with the model" (steps: Steps) { check_against_model(steps) }
 
 test "the model agrees through a long day's work" (seed: u64) {
@@ -121,20 +123,20 @@ test "the model agrees however the valves are shared out between two repairs" {
   }
 }
 
+// ## Loading buildings
+
 test "there's room for 10,000 buildings, which can still be loaded again" {
-  worker = Worker { name: "office", role: :staff }
   change = Change.load(plan_of("COLD a\nMAIN a\nAPARTMENT 1 a"))
   var state = State {}
-  for n in 0..10_000 { _ = state.apply(worker, "{n}", change, moment(0)) }
-  expect state.apply(worker, "one-more", change, moment(0)) fails :too_many(:buildings)
-  expect state.apply(worker, "0", change, moment(0)).audience == []
+  for n in 0..10_000 { _ = state.apply(office, "{n}", change, moment(0)) }
+  expect state.apply(office, "one-more", change, moment(0)) fails :too_many(:buildings)
+  expect state.apply(office, "0", change, moment(0)).audience == []
 }
 
 test "a plumber can't load a building, or preview that" {
-  ann = Worker { name: "ann", role: :plumber }
   change = Change.load(plan_of("COLD a\nMAIN a\nAPARTMENT 1 a"))
   var state = State {}
-  _ = state.apply(Worker { name: "office", role: :staff }, "elm", change, moment(0))
+  _ = state.apply(office, "elm", change, moment(0))
   for building in ["elm", "oak"] {
     expect state.preview(ann, building, change, moment(0)) fails :denied
     expect state.apply(ann, building, change, moment(0)) fails :denied
