@@ -28,7 +28,7 @@ pub fn Building.arrange(edit self, worker: Worker, name: Name, action: Arrangeme
   match action {
     :book(valves, from, until) => {
       if until <= from { fail Refusal.bad_time }
-      if from <= now { fail Refusal.past_time }
+      check_not_past(from, now)
       if @repairs.has(name) { fail Refusal.duplicate(name) }
       match @bookings.get(name) {
         some(earlier) => earlier.check_made_by(worker)
@@ -42,16 +42,12 @@ pub fn Building.arrange(edit self, worker: Worker, name: Name, action: Arrangeme
     }
     :start => {
       booking = @booking(name)
-      booking.check_may_start(worker, none, now)
-      if @repairs.size >= max_repairs { fail Refusal.too_many(:repairs) }
-      repair = Repair { plumber: booking.plumber, valves: booking.valves, until: booking.until }
-      @bookings.retain((other, _) => other != name)
-      @repairs[name] = repair
+      @put_repair(name, Repair { ..@new_repair(worker, name, none, now), valves: booking.valves })
     }
     :cancel => {
       booking = @booking(name)
       if worker.role is not :staff { booking.check_made_by(worker) }
-      @bookings.retain((other, _) => other != name)
+      @drop_booking(name)
     }
   }
 }
@@ -67,14 +63,10 @@ fn Building.booking(self, name: Name) -> Booking {
   @bookings.get(name) else fail Refusal.no_booking(name)
 }
 
+fn Building.drop_booking(edit self, name: Name) { @bookings.retain((other, _) => other != name) }
+
 fn Booking.check_made_by(self, worker: Worker) {
   if @plumber != worker.name { fail Refusal.not_yours(@plumber) }
-}
-
-// `until` is the time that the worker gives in place of the booking's, if any.
-fn Booking.check_may_start(self, worker: Worker, until: Moment?, now: Moment) {
-  @check_made_by(worker)
-  if (until else @until) <= now { fail Refusal.past_time }
 }
 
 // ## What each change has to do

@@ -22,12 +22,12 @@ pub type Action =
   | reschedule(until: Moment?)
   | finish
 
-// The time at which this action says that its repair will end, if it gives one.
-pub fn Action.until(self) -> Moment? {
-  match self {
-    :close(_, until) | :reschedule(until) => until
-    :open(_) | :finish => none
-  }
+pub fn Action.check_time(self, now: Moment) {
+  if self is :close(_, some(end)) | :reschedule(some(end)) { check_not_past(end, now) }
+}
+
+fn check_not_past(time: Moment, now: Moment) {
+  if time <= now { fail Refusal.past_time }
 }
 
 // A valve, and a repair that holds it shut.
@@ -157,8 +157,7 @@ pub fn Building.act(
       repair.valves.extend(valves)
       repair.until = until else repair.until
       if repair.valves.size > max_valves_per_repair { fail Refusal.too_many(:valves) }
-      if @bookings.has(name) { @bookings.retain((other, _) => other != name) }
-      @repairs[name] = repair
+      @put_repair(name, repair)
       []
     }
     :open(valves) => {
@@ -186,11 +185,7 @@ pub fn Building.act(
 fn Building.repair_for(self, worker: Worker, name: Name, action: Action, now: Moment) -> Repair {
   repair = @repairs.get(name) else {
     :close(_, until) = action else fail Refusal.no_repair(name)
-    if @bookings.get(name) is some(booking) { booking.check_may_start(worker, until, now) }
-    if @repairs.size >= max_repairs { fail Refusal.too_many(:repairs) }
-
-    // A booking gives it a time but no valves, since the plumber says which have really been shut.
-    return Repair { plumber: worker.name, until: @bookings.get(name)?.until }
+    return @new_repair(worker, name, until, now)
   }
 
   // Staff can wind up a repair whose plumber has left. But they can't close a valve in it, or two
@@ -198,6 +193,27 @@ fn Building.repair_for(self, worker: Worker, name: Name, action: Action, now: Mo
   is_standing_in = worker.role is :staff and action is not :close(_, _)
   if repair.plumber != worker.name and not is_standing_in { fail Refusal.not_yours(repair.plumber) }
   repair
+}
+
+// Every repair begins here, by a `close` or a `start`. If a booking has its name, this starts that,
+// and takes its time unless `until` gives another. The caller says which valves have been shut.
+fn Building.new_repair(self, worker: Worker, name: Name, until: Moment?, now: Moment) -> Repair {
+  var repair = Repair { plumber: worker.name, until }
+  if @bookings.get(name) is some(booking) {
+    booking.check_made_by(worker)
+    end = until else booking.until
+    check_not_past(end, now)
+    repair.until = end
+  }
+
+  if @repairs.size >= max_repairs { fail Refusal.too_many(:repairs) }
+  repair
+}
+
+// The repair takes the place of any booking that has its name.
+fn Building.put_repair(edit self, name: Name, take repair: Repair) {
+  if @bookings.has(name) { @drop_booking(name) }
+  @repairs[name] = repair
 }
 
 // Checks the valves that are listed for the repair or the booking of this name.

@@ -203,7 +203,7 @@ pub fn State.apply(edit self, worker: Worker, name: Name, change: Change, now: M
       Outcome { audience: @save(name, building) }
     }
     :act(repair, action) => {
-      if action.until() is some(end) and end <= now { fail Refusal.past_time }
+      action.check_time(now)  // A past time is refused even if the building isn't there.
       var building = @building(name)
       holds = building.act(worker, repair, action, now)
       Outcome { audience: @save(name, building), holds }
