@@ -35,9 +35,9 @@ pub fn Building.arrange(edit self, worker: Worker, name: Name, action: Arrangeme
         none => if @bookings.size >= max_bookings { fail Refusal.too_many(:bookings) }
       }
 
-      @check_valves(name, valves)
+      @check_name_and_valves(name, valves)
       booking = Booking { plumber: worker.name, valves: Set.of(valves), from, until }
-      if booking.valves.size > max_valves_per_repair { fail Refusal.too_many(:valves) }
+      if booking.valves.size > max_valves_per_job { fail Refusal.too_many(:valves) }
       @bookings[name] = booking
     }
     :start => {

@@ -9,7 +9,7 @@ import ./refusal { Refusal }
 import ./roster { Worker }
 
 const max_repairs = 100
-const max_valves_per_repair = 200
+const max_valves_per_job = 200  // A job is a repair or a booking.
 
 // `until` is when the plumber expects to finish, if they know.
 pub data Repair { plumber: Name, valves: Set<Name> = Set(), until: Moment? = none }
@@ -153,10 +153,10 @@ pub fn Building.act(
   var repair = @repair_for(worker, name, action, now)
   match action {
     :close(valves, until) => {
-      @check_valves(name, valves)
+      @check_name_and_valves(name, valves)
       repair.valves.extend(valves)
       repair.until = until else repair.until
-      if repair.valves.size > max_valves_per_repair { fail Refusal.too_many(:valves) }
+      if repair.valves.size > max_valves_per_job { fail Refusal.too_many(:valves) }
       @put_repair(name, repair)
       []
     }
@@ -216,8 +216,8 @@ fn Building.put_repair(edit self, name: Name, take repair: Repair) {
   @repairs[name] = repair
 }
 
-// Checks the valves that are listed for the repair or the booking of this name.
-fn Building.check_valves(self, name: Name, valves: [Name]) {
+// A job's valves have to be in the plan, and a new job can't be named after one that it leaves out.
+fn Building.check_name_and_valves(self, name: Name, valves: [Name]) {
   known = @network.valves()
 
   // If the sender forgot the name, this is her first valve.

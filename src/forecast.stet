@@ -30,17 +30,17 @@ pub fn of_taps(building: Building, scope: Scope) -> Map<Point, Forecast> {
     forecasts[point] = Forecast { supply: if wet_now.has(point) { :on } else { :off(none) } }
   }
 
-  turns = timetable.turns(building, scope)
+  boundaries = timetable.boundaries(building, scope)
   prove every point, forecast in forecasts {
-    forecast.is_right_before(building, scope, point, turns.get(0))
+    forecast.is_right_before(building, scope, point, boundaries.get(0))
   } by {
-    begins_right(building, scope, turns, point, forecast)
+    begins_right(building, scope, boundaries, point, forecast)
   }
 
-  for at, time in turns {
+  for at, time in boundaries {
     invariant every _, point in building.network.taps { forecasts.has(point) }
     invariant every point, forecast in forecasts {
-      forecast.is_right_before(building, scope, point, turns.get(at))
+      forecast.is_right_before(building, scope, point, boundaries.get(at))
     }
 
     wet = timetable.wet_points_at(building, scope, time)
@@ -51,12 +51,12 @@ pub fn of_taps(building: Building, scope: Scope) -> Map<Point, Forecast> {
           building,
           scope,
           place,
-          if _rest.has(place) { some(time) } else { turns.get(at + 1) },
+          if _rest.has(place) { some(time) } else { boundaries.get(at + 1) },
         )
       }
 
-      proof turns_make_stretches(building, scope, turns, point, at)
-      forecast.add_stretch(time, turns.get(at + 1), wet.has(point))
+      proof boundaries_make_stretches(building, scope, boundaries, point, at)
+      forecast.add_stretch(time, boundaries.get(at + 1), wet.has(point))
     }
   }
 
@@ -69,15 +69,15 @@ pub fn of_taps(building: Building, scope: Scope) -> Map<Point, Forecast> {
   forecasts
 }
 
-// Adds the time from one turn to the next. If there's no next turn, a point can only be dry if it
-// has been all along.
-fn Forecast.add_stretch(edit self, start: Moment, next_turn: Moment?, is_wet: Bool) {
+// Adds the time from one boundary to the next. If there's no next boundary, a point can only be dry
+// if it has been all along.
+fn Forecast.add_stretch(edit self, start: Moment, next_boundary: Moment?, is_wet: Bool) {
   claim every building: Building {
     every scope: Scope {
       every point: Point {
         if (old self).is_right_before(building, scope, point, start)
-            and is_stretch(building, scope, point, start, next_turn, is_wet) {
-          @is_right_before(building, scope, point, next_turn)
+            and is_stretch(building, scope, point, start, next_boundary, is_wet) {
+          @is_right_before(building, scope, point, next_boundary)
         }
       }
     }
@@ -85,7 +85,7 @@ fn Forecast.add_stretch(edit self, start: Moment, next_turn: Moment?, is_wet: Bo
 
   if @supply is :off(none) {
     if is_wet { @supply = :off(start) }
-  } else if not is_wet and next_turn is some(end) {
+  } else if not is_wet and next_boundary is some(end) {
     if edit @spells.last() is some(last) and last.end == start {
       last.end = end
     } else if @spells.size < max_spells {
@@ -199,60 +199,61 @@ spec fn is_stretch(
     }
 }
 
-spec fn are_turns(building: Building, scope: Scope, turns: [Moment]) -> Bool {
-  timetable.has_all_turns(building, scope, turns) and every later in 0..turns.size {
-    every earlier in 0..later { turns[earlier] < turns[later] }
+spec fn are_boundaries(building: Building, scope: Scope, boundaries: [Moment]) -> Bool {
+  timetable.has_all_boundaries(building, scope, boundaries) and every later in 0..boundaries.size {
+    every earlier in 0..later { boundaries[earlier] < boundaries[later] }
   }
 }
 
 proof fn begins_right(
   building: Building,
   scope: Scope,
-  turns: [Moment],
+  boundaries: [Moment],
   point: Point,
   forecast: Forecast,
 ) {
-  require are_turns(building, scope, turns), forecast.spells.is_empty()
+  require are_boundaries(building, scope, boundaries), forecast.spells.is_empty()
   require forecast.supply
     == if has_route_now(building, scope, point) { Supply.on } else { Supply.off(none) }
-  claim forecast.is_right_before(building, scope, point, turns.get(0))
+  claim forecast.is_right_before(building, scope, point, boundaries.get(0))
 
   prove every time: Moment {
-    if is_before(time, turns.get(0)) {
+    if is_before(time, boundaries.get(0)) {
       has_route_at(building, scope, point, time) == has_route_now(building, scope, point)
     }
   } by {
-    timetable.same_before_first_turn(building, scope, turns, point, time)
+    timetable.same_before_first_boundary(building, scope, boundaries, point, time)
   }
 }
 
-proof fn turns_make_stretches(
+proof fn boundaries_make_stretches(
   building: Building,
   scope: Scope,
-  turns: [Moment],
+  boundaries: [Moment],
   point: Point,
   at: Int,
 ) {
-  require are_turns(building, scope, turns), 0 <= at < turns.size
+  require are_boundaries(building, scope, boundaries), 0 <= at < boundaries.size
   claim is_stretch(
     building,
     scope,
     point,
-    turns[at],
-    turns.get(at + 1),
-    has_route_at(building, scope, point, turns[at]),
+    boundaries[at],
+    boundaries.get(at + 1),
+    has_route_at(building, scope, point, boundaries[at]),
   )
 
   prove every time: Moment {
-    if turns[at] <= time and is_before(time, turns.get(at + 1)) {
-      has_route_at(building, scope, point, time) == has_route_at(building, scope, point, turns[at])
+    if boundaries[at] <= time and is_before(time, boundaries.get(at + 1)) {
+      has_route_at(building, scope, point, time)
+        == has_route_at(building, scope, point, boundaries[at])
     }
   } by {
-    timetable.same_between_turns(building, scope, turns, point, turns[at], time)
+    timetable.same_between_boundaries(building, scope, boundaries, point, boundaries[at], time)
   }
 
-  if at + 1 == turns.size and not has_route_at(building, scope, point, turns[at]) {
-    timetable.best_after_last_turn(building, scope, turns, point, turns[at])
+  if at + 1 == boundaries.size and not has_route_at(building, scope, point, boundaries[at]) {
+    timetable.best_after_last_boundary(building, scope, boundaries, point, boundaries[at])
   }
 }
 

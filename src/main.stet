@@ -13,7 +13,7 @@ import server/listener
 import server/saved_state
 import ./building
 import ./changes
-import ./guests { Guests, Room }
+import ./guests { Guests, Places }
 import ./intake
 import ./memory { Gauge, GaugeState }
 import ./overruns
@@ -63,9 +63,9 @@ fn main() {
   options = cli.read<Options>("water-notices")
   workers = roster.from_env()
   data: Path = options.data?.path() else "data"
-  room = Room(talk.options.effective_max_connections(), runtime.read(:memory_limit))
+  places = Places(talk.options.effective_max_connections(), runtime.read(:memory_limit))
   with saved_state.Store = database.open_in(data),
-      Guests = room,
+      Guests = places,
       Gauge = GaugeState(workers.size),
       Turns = semaphore.Semaphore(1) {
     database.upkeep().run(() => serve(options.listen, workers))

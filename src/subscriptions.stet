@@ -234,7 +234,7 @@ spec fn Subscriptions.is_news(self, state: State, address: Address, notice: Noti
     )
 }
 
-// So a turn for each number leaves no apartment out.
+// So taking the news for each number leaves no apartment out.
 pub proof fn each_has_a_number(device: Subscriptions, address: Address) {
   require device.listens_to(address)
   claim any number in 0..device.size() { device.address(number) == address }

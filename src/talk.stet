@@ -83,7 +83,7 @@ fn Session.next_request(edit self, edit connection: listener.Connection) -> List
 }
 
 fn send_news(edit connection: listener.Connection, edit subscriptions: Subscriptions) {
-  // Each subscription has one turn, and nothing else is sent.
+  // Each subscription's news is sent once, and nothing else is sent.
   claim never uses listener.Connection.send except [send_news_of]
   claim before send_news_of(_, _, number) { number == send_news_of.calls.size }
   claim if succeeds {

@@ -60,7 +60,7 @@ pub spec fn has_route_at(building: Building, scope: Scope, point: Point, time: M
   has_route(building.network, valves_at(building, scope, time), point)
 }
 
-// Only a repair really shuts a valve, so this is how things stand before the first turn.
+// Only a repair really shuts a valve, so this is how things stand before the first boundary.
 pub spec fn has_route_now(building: Building, scope: Scope, point: Point) -> Bool {
   match scope {
     :all_work => has_route(building.network, building.held_valves(), point)
@@ -122,13 +122,14 @@ fn shut_at(building: Building, scope: Scope, time: Moment) -> Set<Name> {
   shut
 }
 
-// The times at which a valve may be turned, in order. Only then can a supply come or go.
-pub fn turns(building: Building, scope: Scope) -> List<Moment> {
+// A boundary is a time at which a valve may be shut or opened. Only then can a supply come or go.
+// This returns them in order.
+pub fn boundaries(building: Building, scope: Scope) -> List<Moment> {
   claim every later in 0..result.size {
     every earlier in 0..later { result[earlier] < result[later] }
   }
 
-  claim has_all_turns(building, scope, result)
+  claim has_all_boundaries(building, scope, result)
 
   var times = building.bookings.map((_, booking) => booking.from)
     + building.bookings.map((_, booking) => booking.until)
@@ -141,23 +142,23 @@ pub fn turns(building: Building, scope: Scope) -> List<Moment> {
   times
 }
 
-// ## Why it's enough to trace at each turn
+// ## Why it's enough to trace at each boundary
 
-pub spec fn has_all_turns(building: Building, scope: Scope, times: [Moment]) -> Bool {
+pub spec fn has_all_boundaries(building: Building, scope: Scope, times: [Moment]) -> Bool {
   (every _, booking in building.bookings { times.has(booking.from) and times.has(booking.until) })
     and every _, repair in building.repairs {
       if scope is :all_work and repair.until is some(end) { times.has(end) }
     }
 }
 
-pub proof fn same_before_first_turn(
+pub proof fn same_before_first_boundary(
   building: Building,
   scope: Scope,
   times: [Moment],
   point: Point,
   time: Moment,
 ) {
-  require has_all_turns(building, scope, times), every turn in times { time < turn }
+  require has_all_boundaries(building, scope, times), every boundary in times { time < boundary }
   claim has_route_at(building, scope, point, time) == has_route_now(building, scope, point)
 
   if scope is :all_work {
@@ -171,7 +172,7 @@ pub proof fn same_before_first_turn(
   }
 }
 
-pub proof fn same_between_turns(
+pub proof fn same_between_boundaries(
   building: Building,
   scope: Scope,
   times: [Moment],
@@ -179,8 +180,8 @@ pub proof fn same_between_turns(
   start: Moment,
   time: Moment,
 ) {
-  require has_all_turns(building, scope, times), start <= time
-  require every turn in times { turn <= start or time < turn }
+  require has_all_boundaries(building, scope, times), start <= time
+  require every boundary in times { boundary <= start or time < boundary }
   claim has_route_at(building, scope, point, time) == has_route_at(building, scope, point, start)
 
   same_valves_same_routes(
@@ -190,15 +191,15 @@ pub proof fn same_between_turns(
   )
 }
 
-// After the last turn, only valves that have been shut all along are still shut.
-pub proof fn best_after_last_turn(
+// After the last boundary, only valves that have been shut all along are still shut.
+pub proof fn best_after_last_boundary(
   building: Building,
   scope: Scope,
   times: [Moment],
   point: Point,
   last: Moment,
 ) {
-  require has_all_turns(building, scope, times), every turn in times { turn <= last }
+  require has_all_boundaries(building, scope, times), every boundary in times { boundary <= last }
   require not has_route_at(building, scope, point, last)
   claim not has_route_now(building, scope, point)
   claim every time: Moment { not has_route_at(building, scope, point, time) } by {
