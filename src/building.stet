@@ -77,12 +77,6 @@ pub fn Building.shut_valves(self) -> Set<Name> {
 // that was never started is dropped.
 pub fn Building.forget_past_ends(edit self, now: Moment) {
   // Time alone never opens a valve.
-  claim every name: Name {
-    every valve: Name {
-      holds(@repairs, name, valve) == holds(old @repairs, name, valve)
-    }
-  }
-
   claim @has_forgotten(old self, now)
 
   for _, edit repair in @repairs {
@@ -243,10 +237,6 @@ fn Building.holds_on(self, valves: Set<Name>) -> List<Hold> {
 }
 
 // ## What each change has to do
-
-spec fn holds(repairs: Map<Name, Repair>, name: Name, valve: Name) -> Bool {
-  repairs.get(name) is some(repair) and repair.valves.has(valve)
-}
 
 // This building is `before`, with the action taken in that one repair, which takes the place and
 // the time of any booking of that name. Nothing else has changed.

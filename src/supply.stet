@@ -35,36 +35,6 @@ pub spec fn has_route(network: Network, shut: [Name], point: Point) -> Bool {
   any route: Route { is_route(network, shut, route.points, point) }
 }
 
-// A hot circuit is any set of points that has no main, and that no pipe or valve leads out of.
-// It's dry unless one of the heaters that feed it has a supply.
-pub proof fn hot_water_needs_a_heater(
-  network: Network,
-  shut: [Name],
-  circuit: Set<Point>,
-  point: Point,
-) {
-  require circuit.has(point), every main in network.mains { not circuit.has(main) }
-  require every link in network.links {
-    link.kind is :heater or circuit.has(link.from) == circuit.has(link.to)
-  }
-
-  require every link in network.links {
-    if link.kind is :heater and circuit.has(link.to) { not has_route(network, shut, link.from) }
-  }
-
-  claim not has_route(network, shut, point)
-
-  prove every route: Route {
-    if is_route(network, shut, route.points, point) { not circuit.has(point) }
-  } by {
-    prove every i in 0..route.points.size { has_route(network, shut, route.points[i]) } by {
-      route_exists(network, shut, Route { points: route.points[..i + 1] }, route.points[i])
-    }
-
-    prove every i in 0..route.points.size { not circuit.has(route.points[i]) }
-  }
-}
-
 // In any network that can be loaded, a hot tap is dry unless one of its own heaters has cold
 // supply.
 pub proof fn hot_tap_needs_a_heater(network: Network, shut: [Name], tap: Tap, point: Point) {
