@@ -1,50 +1,93 @@
 # Who Loses Water Notices
 
-A broker that works out from a building's pipes and valves which tenants should hear about a shutoff, and when their supply returns. Staff load each building's plan, plumbers book shutoffs and publish the valves that they turn, and tenants' devices subscribe by apartment. It speaks lines of text over TCP, and keeps its data on disk.
+Tenants ignore notices about the water when most of them concern somebody else's apartment. This broker tells just the tenants whom a shutoff really cuts off, and tells them again when their water is back.
+
+A housing association's staff load each building's *plan* of pipes, valves and water heaters. Tenants' devices subscribe by apartment. Plumbers publish the valves that they shut for each *repair*, and the broker traces the cold and hot supply to see who is affected. A plumber can also preview who would be told, or make a *booking* so that tenants are warned ahead. The broker speaks lines of text over TCP, and keeps its data on disk.
 
 ## Running it
 
-    stet build
-    export STAFF_TOKENS=office:demo-token-for-the-office
-    export PLUMBER_TOKENS=ann:demo-token-for-ann,bo:demo-token-for-bo
-    tmp/main --listen 127.0.0.1:7400 --data data
+Build the broker and start it, with a token for the office and one for a plumber called Ann. It's ready when it prints `listening on 127.0.0.1:7400`.
 
-In real use, make each token from 16 random bytes, written as one word. The broker has no TLS, so keep it on a trusted network or behind a tunnel.
+```bash
+stet build
+export STAFF_TOKENS=office:demo-token-for-the-office
+export PLUMBER_TOKENS=ann:demo-token-for-ann
+STET_MEMORY=512M tmp/main --listen 127.0.0.1:7400 --data data
+```
 
-**Saved data that has been cut short opens without its last changes, and only the log says so.** Read the log after you copy or restore the data folder.
+Run the rest in a second terminal, in bash, from the same folder. First open a connection each for the office, a tenant and Ann. `show` prints what has arrived on one of them.
 
-Then, in bash, load the sample building and listen as apartment 2E:
+```bash
+office=3 tenant=4 ann=5
+exec 3<>/dev/tcp/127.0.0.1/7400 4<>/dev/tcp/127.0.0.1/7400 5<>/dev/tcp/127.0.0.1/7400
+show() { while read -r -t 1 line; do echo "$line"; done <&"$1"; }
+```
 
-    exec 3<> /dev/tcp/127.0.0.1/7400
-    { echo AUTH demo-token-for-the-office; echo LOAD elm; cat demo/elm.plan; echo END; } >&3
-    echo SUBSCRIBE elm 2E >&3
-    cat <&3
+The office signs in and loads the sample building, Elm Court. Here the comments are what's printed.
 
-Elm Court's ring main feeds its east riser from either end. Here a plumber is on another connection, and `>` marks what she sends:
+```bash
+echo AUTH demo-token-for-the-office >&$office
+{ echo LOAD elm; cat demo/elm.plan; echo END; } >&$office
+show $office
+# OK 0
+# OK 7
+# TELL lodge cold on
+# TELL 1W cold on
+# TELL 1W hot on
+# TELL 1E cold on
+# TELL 1E hot on
+# TELL 2E cold on
+# TELL 2E hot on
+```
 
-    > AUTH demo-token-for-ann
-    OK 0
-    > CLOSE elm leak east-foot until=2040-05-01T15:00:00Z
-    OK 0
-    > PREVIEW CLOSE elm rust tie
-    OK 2
-    TELL 1E cold off 2040-05-01T15:00:00Z
-    TELL 2E cold off 2040-05-01T15:00:00Z
-    > CLOSE elm rust tie top-floor until=2040-05-01T17:00:00Z
-    OK 2
-    TELL 1E cold off 2040-05-01T15:00:00Z
-    TELL 2E cold off 2040-05-01T17:00:00Z
-    > FINISH elm leak
-    OK 1
-    TELL 1E cold back
-    > FINISH elm rust
-    OK 1
-    TELL 2E cold back
+The tenant of apartment 2E subscribes, and learns that she has water.
 
-Through all of that, 2E hears just this:
+```bash
+echo SUBSCRIBE elm 2E >&$tenant
+show $tenant
+# OK 2
+# NOTICE elm 2E cold on
+# NOTICE elm 2E hot on
+```
 
-    NOTICE elm 2E cold off 2040-05-01T17:00:00Z
-    NOTICE elm 2E cold back
+Ann signs in, and previews a repair that she calls leak. Shutting the valve east-foot would cut nobody off, since the ring main also feeds the east side through the valve tie.
+
+```bash
+echo AUTH demo-token-for-ann >&$ann
+echo PREVIEW CLOSE elm leak east-foot >&$ann
+show $ann
+# OK 0
+# OK 0
+```
+
+She has to shut both. Her reply says who is told, and the tenant hears that her water is off and when it should be back.
+
+```bash
+echo CLOSE elm leak east-foot tie until=2040-05-01T15:00:00Z >&$ann
+show $ann
+# OK 2
+# TELL 1E cold off 2040-05-01T15:00:00Z
+# TELL 2E cold off 2040-05-01T15:00:00Z
+show $tenant
+# NOTICE elm 2E cold off 2040-05-01T15:00:00Z
+```
+
+Ann finishes, and the tenant hears that her water is back.
+
+```bash
+echo FINISH elm leak >&$ann
+show $tenant
+# NOTICE elm 2E cold back
+```
+
+Press Ctrl-C in the first terminal to stop the broker.
+
+### In real use
+
+- `STAFF_TOKENS` and `PLUMBER_TOKENS` each hold `name:token` pairs, with commas between them. Make each token from 16 random bytes, written as one word. Anyone who has one is called a *worker*.
+- The broker has no TLS, and anyone who can reach its port may subscribe to any apartment. Keep it on a trusted network or behind a tunnel.
+- Give it enough memory, as [Limits](#limits) explains.
+- **Saved data that has been cut short opens without its last changes, and only the log says so.** Read the log after you copy or restore the data folder.
 
 ## The protocol
 
