@@ -129,11 +129,9 @@ A device gets `NOTICE building apartment side news` between replies, and never i
 | `removed` | The building's plan no longer has this supply, so forget its warnings too |
 | `planned start/end…`, `planned none` | Its earliest three warnings, which replace the last such list. This comes after any other notice for the supply. On subscribing, or when a plan adds the supply, it's left out if there are none |
 
-src/refusal.stet lists the errors, as in `ERR no-valve tap`, and a refused request changes nothing. If the disk fails or memory is short, the reply is `ERR not-saved` or `ERR maybe-saved`. After the second, or no reply, send the change again until it's accepted or refused. Don't go by `REPAIRS` or `BOOKINGS` until then, since they leave out a change that's still being saved. The broker closes the connection after `ERR unknown-command`, `bad-token`, `too-many tries` and `denied`, and after `BYE` and a reason. A device should then wait 30 to 60 seconds, chosen at random, before it connects and subscribes again. It should do the same if its connection drops.
-
 ### Warnings
 
-Picture each repair's valves shut until its time, or for ever if that's unknown, and each booking's shut from its `from` up to its `until`. A *spell* is an unbroken stretch in which a supply would then have no route. So two bookings, or a booking and a repair, may make a spell that neither makes alone:
+Picture each repair's valves shut until its time, or for ever if that's unknown, and each booking's shut from its `from` up to its `until`. A *spell* is an unbroken stretch in which a supply would then have no route. So two bookings, or a booking and a repair, may make a spell that neither makes alone. Here `>` marks what a plumber sends:
 
     > BOOK elm leak east-foot from=2040-05-01T09:00:00Z until=2040-05-01T12:00:00Z
     OK 0
@@ -157,27 +155,127 @@ demo/elm.plan is an example. A `#` at the start of a word begins a comment.
 | `HEATER name cold-point hot-point` | Water runs only from cold to hot |
 | `APARTMENT name cold-point [hot-point]` | Where an apartment draws its water |
 
-### Limits
+### Errors
 
-A line that a client sends has up to 4,096 bytes, though a `REPAIR` line can reach about 13,200. A connection has up to 64 subscriptions. There may be 10,000 buildings, each with 20,000 points, 20,000 pipes, valves and heaters, 5,000 apartments, 100 repairs of 200 valves and 50 bookings of 200 valves. A `BOOK` has to fit in one line. In a building at all of those limits, a change takes about 0.7 s, or 0.4 s with no bookings, and other clients wait for it. Changes that are sent at the same time are made and saved one after another.
+A request that gets an error has changed nothing, unless the error is `ERR maybe-saved`.
 
-The number of connections is 4,096 for each GB of memory, or about 70% of the limit on open files if that's fewer. Devices have 2,048 places for each GB, or three quarters of the connections if that's fewer. Once those are taken, a new client gets `BYE full` unless its first request is `AUTH`. A place needs no token, so **strangers can take every device's place,** and tenants who are kept out hear nothing.
+| After `ERR` | Meaning |
+|-|-|
+| `syntax` | The line doesn't have the words that it should |
+| `bad-name` | A name is empty or too long, or has a character that isn't allowed |
+| `bad-time` | A time can't be read, or a booking's `until` isn't after its `from` |
+| `past-time` | A time that was given has passed. Or the booking that's being started has reached its `until`, and no new one was given |
+| `duplicate name` | A `BOOK` has a repair's name, or new work has the name of a valve that it doesn't list |
+| `no-building name` | No such building has been loaded |
+| `no-apartment name` | A `SUBSCRIBE` names an apartment, or a building, that isn't there |
+| `no-repair name`, `no-booking name`, `no-valve name` | The building has no such repair, booking or valve |
+| `not-held valve` | An `OPEN` names a valve that its repair doesn't hold |
+| `not-yours plumber` | The repair or the booking is that worker's. Staff get this too, for a `CLOSE`, a `BOOK` or a `START` |
+| `too-many what` | It would pass the [limit](#sizes) on `buildings`, `repairs`, `bookings`, `valves` or `subscriptions`. Starting a booking adds a repair |
+| `not-saved` | The disk has failed or is full, the broker is stopping, or [memory is short](#changes-that-are-refused-for-memory). The log says which |
+| `maybe-saved` | The broker can't tell whether the change was saved |
 
-The other connections are shared by workers, callers who have yet to send a request, and callers who are being turned away, which takes up to 8 s if they go on sending. **A plumber gets in so long as those don't fill them.** In 512 MB, with at least 3,000 open files, that allows a crowd of about 1,000 at once. A larger one can get her `BYE full` too, though a worker who's already signed in can still publish. One public Internet address is turned away sooner, once it has half of the connections and three quarters are in use.
+**After `ERR maybe-saved`, or no reply, send the change again until it's accepted or refused.** Don't go by `REPAIRS` or `BOOKINGS` until then, since they leave out a change that's still being saved.
 
-Every plan is kept in memory. Give the broker more once its log warns that half is used, since beyond that a crowd of stalled clients can make a plumber's change fail. A change to a building with thousands of apartments briefly needs 10 to 20 MB of its own, so give a broker that has one at least 512 MB. With 256 MB or less, devices that flood it can stop such a change while plans are still under half, even if nothing is booked.
+A plan is refused whole, with one reply after its `END`. If a line is wrong, the reply ends with the number of the first such line, counting from the one after `LOAD`, as in `ERR no-point attic line 3`.
 
-Once saved data is within 32 MB of 70% of memory, a new plan gets `ERR not-saved`, and so does one that's larger in any way than the building's last. That's more points, mains, valves, apartments or hot supplies, or more pipes, valves and heaters together. It's also a longer name for a valve, an apartment or a hot supply, comparing the longest with the last plan's longest, and so on down. Any other plan can still be loaded. The refusals last until a megabyte more than that is free.
+| After `ERR` | Meaning |
+|-|-|
+| `syntax line n`, `bad-name line n` | As above |
+| `duplicate name line n` | The name is already in use, or the line joins a point to itself |
+| `no-point name line n` | The point hasn't been declared |
+| `wrong-side name line n` | The point is hot where a cold one belongs, or the reverse |
+| `too-many what line n` | The plan has too many `points`, `links` or `apartments` |
+| `no-apartments` | The plan has no apartment |
+| `unconnected point` | The point would be dry with every valve open |
+| `valve-held valve` | The plan leaves out a valve that a repair holds, or that's booked |
 
-A plan also takes memory from its first line until it's saved, and a reply until it's been read: about 15 MB and 4 MB for the largest. With all else at its limit, 512 MB has room for one such plan or about five such replies. More at once can get a worker's connection reset, so load large plans one at a time.
+### When a connection ends
 
-Bookings and their warnings may take a 32nd of memory, and those of one building a 64th. A `BOOK` that would go past either gets `ERR not-saved`. A building with any booking counts 300 bytes for each of its supplies, warned or not, and each booking counts 512 and 200 for each valve. So with 1 GB, buildings with about 50,000 apartments in all can have bookings at once, and a building at every limit needs about 320 MB.
+The broker closes the connection after each of these lines.
 
-The warnings that a later repair causes are already counted. But **a new plan that adds apartments to a booked building can take warnings past their share,** and isn't refused for that. If many do, a crowd can make a change fail before plans reach half. The same goes for bookings that were made with more memory, or by an older build. None are dropped, and no more fit until enough have ended.
+| Line | Meaning |
+|-|-|
+| `ERR unknown-command` | The line isn't a request. Nor is a blank line, which only a plan may have |
+| `ERR bad-token` | Nobody has that token |
+| `ERR too-many tries` | Too many wrong tokens have come from this address |
+| `ERR denied` | The client hasn't signed in, or only staff may do that |
+| `BYE full` | There's no [place or connection](#connections) for this client |
+| `BYE too-long` | A line was too long |
+| `BYE idle` | The client was silent for a minute in the middle of a request, or for ten minutes with no subscription |
+| `BYE stopping` | The broker is shutting down |
 
-Each repair counts 512 bytes, and 200 for each valve. **A `CLOSE` or `START` gets `ERR not-saved` if it would take all repairs past a 64th of memory, and its sender's own past an equal part of that 64th.** There's a part for each name that has a token, so nobody can use up another's. In 512 MB, one worker alone can have about 200 repairs of 200 valves or 11,000 of one. Each of 20 workers is sure of 10 or 589, whatever the rest do. Nothing that ends a repair or adds no valve is refused by this rule.
+A device should then wait 30 to 60 seconds, chosen at random, before it connects and subscribes again. It should do the same if its connection drops.
 
-Repairs that were opened with more memory, or by an older build, are all kept. If they've filled memory so that a `FINISH` gets no reply, run the broker with a quarter more until they're finished.
+## Limits
+
+### How much memory to give it
+
+Set the broker's memory with the environment variable `STET_MEMORY`, as in `STET_MEMORY=512M` or `STET_MEMORY=2G`. Otherwise it goes by its container's limit, or by the whole machine's memory. Below, *memory* means that amount.
+
+**Give it at least 512 MB,** and more if any of these needs it.
+
+| For | Give it |
+|-|-|
+| Plans, which are all kept in memory | More than twice what they take. A plan with 1,000 apartments and few pipes takes about 0.5 MB, and the largest about 5 MB |
+| Devices | 1 GB for every 2,048 that stay connected |
+| Bookings | 1 GB for about every 50,000 apartments in the buildings that have bookings at one time |
+
+**Give it more once its log warns that half of memory is used.** Beyond that, a crowd of stalled clients can make a plumber's change fail.
+
+### Sizes
+
+| What | The most |
+|-|-|
+| Bytes in a line that a client sends | 4,096. A `BOOK` has to fit in one line |
+| Bytes in a `REPAIR` line that the broker sends | About 13,200 |
+| Subscriptions on a connection | 64 |
+| Buildings | 10,000 |
+| Points in a building | 20,000 |
+| Links in a building, which are its pipes, valves and heaters together | 20,000 |
+| Apartments in a building | 5,000 |
+| Repairs in a building | 100 |
+| Bookings in a building | 50 |
+| Valves in a repair or a booking | 200 |
+
+In a building at all of those limits, a change takes about 0.7 s, or 0.4 s with no bookings, and other clients wait for it. Changes that are sent at the same time are made and saved one after another.
+
+### Connections
+
+The broker has 4,096 connections for each GB of memory, or about 70% of the limit on open files if that's fewer.
+
+- **Devices** have 2,048 *places* for each GB, or three quarters of the connections if that's fewer. Once those are taken, a new client gets `BYE full` unless its first request is `AUTH`.
+- **Strangers can take every device's place,** since a place needs no token. Tenants who are kept out hear nothing.
+- **The other connections** are shared by workers, callers who have yet to send a request, and callers who are being turned away. Turning one away takes up to 8 s if it goes on sending.
+- **A plumber gets in so long as those aren't full.** In 512 MB, with at least 3,000 open files, that allows a crowd of about 1,000 at once. A larger one can get her `BYE full` too, though a worker who's already signed in can still publish.
+- **One public Internet address** is turned away sooner, once it has half of the connections and three quarters are in use.
+
+### Changes that are refused for memory
+
+These rules keep memory free for a plumber's change. A request that breaks one gets `ERR not-saved`.
+
+| Request | It's refused if |
+|-|-|
+| `LOAD` of a new building or a larger plan | Saved data is within 32 MB of 70% of memory. The refusals last until a megabyte more than that is free |
+| Any `BOOK` | The same |
+| A `BOOK` that needs more memory | It would take all bookings past a 32nd of memory, or its building's past a 64th, however much is free |
+| `CLOSE` or `START`, even from staff | It would take all repairs past a 64th of memory, and also its sender's own past an equal part of that 64th |
+
+**A plan is larger** than the building's last if it has more points, mains, valves, links, apartments or hot supplies. It's also larger if it has a longer name for a valve, an apartment or a hot supply, comparing the longest with the last plan's longest, and so on down. Any other plan can still be loaded.
+
+**A booking counts** 512 bytes, and 200 for each valve. A building with any booking also counts 512 bytes, and 300 for each of its supplies, warned or not. So the warnings that a later repair causes are already counted, and booking a building to every limit needs a broker with about 320 MB. These shares never stop a booking being replaced by one that's no larger.
+
+**A repair counts** 512 bytes, and 200 for each valve. There's an equal part for each name that has a token, so nobody can use up another's. In 512 MB, one worker alone can have about 200 repairs of 200 valves, or 11,000 of one. Each of 20 workers is sure of 10 or 589, whatever the rest do. This rule refuses nothing that ends a repair or adds no valve.
+
+### When memory can still run out
+
+| When | What can happen | What to do |
+|-|-|-|
+| Devices flood a broker that has 256 MB or less | A change to a building with thousands of apartments briefly needs 10 to 20 MB of its own. It can be stopped while plans are under half, even if nothing is booked | Give the broker at least 512 MB |
+| Several large plans are being sent, or large replies are left unread | A worker's connection can be reset. The largest plan takes about 15 MB from its first line until it's saved, and the largest reply 4 MB until it's been read. With all else at its limit, 512 MB has room for one such plan or about five such replies | Load large plans one at a time |
+| New plans add apartments to booked buildings | **They can take warnings past their share,** and aren't refused for that. If many do, a crowd can make a change fail before plans reach half. No booking is dropped, and no more fit until enough have ended | Give the broker more memory, or let bookings end |
+| Bookings were made with more memory, or by an older build | The same | The same |
+| Repairs were opened with more memory, or by an older build | They're all kept, and may have filled memory so that a `FINISH` gets no reply | Run the broker with a quarter more memory until they're finished |
 
 ## What's proved
 
