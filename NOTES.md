@@ -31,7 +31,7 @@ For a plumber:
 - A booking whose `from` has passed stays as it is, so a warning may start in the past. If it hasn't been started by its `until`, it's dropped within about ten seconds, as if canceled, even if the broker was down at that time.
 
 ### Which refusal comes first
-- A refusal for memory comes before any other that a well-formed change from a worker could get.
+- A refusal for memory comes before those for a change's times, names, valves or owner.
 - A `CLOSE` or an `EXPECT` that gives a past time gets `ERR past-time`, even if its building isn't there. A `BOOK` gets `ERR no-building` first, and `ERR bad-time` if its times are both past and out of order.
 - A new name that's a valve's gets `ERR duplicate` ahead of `ERR no-valve`, but after the refusals for a wrong time or for too many repairs or bookings.
 

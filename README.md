@@ -279,7 +279,13 @@ These rules keep memory free for a plumber's change. A request that breaks one g
 
 ## What's proved
 
-A *route* runs from a main to an apartment's cold or hot water, and passes no shut valve.
+A *route* runs from a main to an apartment's cold or hot water, and passes no shut valve. The three rules in SPEC.md are proved, for every plan that can be loaded and any repairs in it:
+
+1. **An apartment that still has a route is never told that its water is off.**
+2. **Hot water counts as off when its heater loses cold supply.** If several heaters lead to it, it's off once they all have.
+3. **Finishing one repair never announces a return while another still cuts the apartment off.**
+
+The proofs are about the notices that the broker works out from its saved data. That it reads a plan or a request correctly, words a notice correctly and sends it promptly is [only tested](#whats-only-tested). Here is all that's proved.
 
 **What tenants hear**
 - No notice says that water is off where there's a route, or that it's on or back where there's none. So no return is announced while any repair's valves still cut the apartment off.
@@ -305,9 +311,9 @@ A *route* runs from a main to an apartment's cold or hot water, and passes no sh
 **What's saved**
 - Whatever code writes to the store, each building's saved supplies and warnings are right for its saved plan, repairs and bookings, and there are none for an apartment that isn't in the plan. This is proved of a new store and of every change to one. It isn't checked as the broker runs, or when it reads its data back.
 
-### Where the proofs stop
+## What's only tested
 
-They rest on what Stet's libraries say of the store, and leave out a request that panics or runs out of memory or time. A notice is proved true of the saved data from which it was made, so one that waits behind a slow reader may be out of date until the next arrives.
+The proofs rest on what Stet's libraries say of the store, and leave out a request that panics or runs out of memory or time. A notice is proved true of the saved data from which it was made, so one that waits behind a slow reader may be out of date until the next arrives.
 
 **It isn't proved that a fair change gets through.** It also has to pass the checks on memory under Limits, which are only tested, and then be saved. Those checks can refuse a `BOOK`, a `CLOSE` or a `START` while most of memory is free. Limits also gives the cases in which a change can run out of memory while plans are under half.
 
@@ -324,12 +330,30 @@ These are also only tested:
 - That a confirmed change survives a crash or a bad disk.
 - That bookings and repairs keep to their shares of memory, and that devices, strangers, plans, bookings and others' repairs leave a plumber a connection and enough memory.
 
-src/model.tests is a slow model with two buildings, three workers, two devices, bookings, and plans whose mains, valves and apartments come, go and move. src/state.tests compares the saved state with it, and src/main.tests compares the whole broker's replies and notices with it, through power failures. The scripts in test/ run the built program: largest_\*.py give it the largest building, connections_\*.py fill its connections, and memory_\*.py fill its memory.
+## The files
 
-## The code
+SPEC.md is the owner's brief, and NOTES.md has the rules that must always hold. demo/ has the sample building. Stet writes saved/ and proofs/, which record the saved types and the slowest proofs.
 
+The code is in src/:
+- **main** reads the settings and starts the broker.
 - **network** is a building's plumbing, and **plan** reads it.
 - **building** has the repairs, its part **bookings** has the bookings, and each says who may do what.
 - **supply** traces water, **timetable** says which valves should be shut when, **forecast** finds each tap's spells, **outlook** picks its return time and warnings, and **notices** turns a difference into news.
-- **state** is what's saved, **memory** has every rule on memory, **footprint** is what repairs and bookings count for, **subscriptions** is what one device has heard, and **overruns** withdraws times that have passed and bookings that have run out.
-- **talk** handles a connection, **protocol** has its words, **roster** has the tokens, **guests** keeps some connections for workers, **intake** limits what a device can send ahead, **changes** previews or publishes a change, and **turns** lets one change run at a time.
+- **state** is what's saved, **changes** previews or publishes a worker's change, **turns** lets one change run at a time, and **overruns** withdraws times that have passed and bookings that have run out.
+- **memory** has every rule for sharing out memory, and **footprint** says how many bytes a repair or a booking counts for.
+- **talk** handles a connection, and **subscriptions** is what its device has heard. **protocol** has the words of requests and replies, **refusal** has the errors, and **names** says what a name may be.
+- **roster** has the tokens, **guests** counts the devices' places, and **intake** limits what a device can send ahead.
+
+`stet prove --thorough` checks the proofs, and `stet test --thorough --scripts` runs all of these tests:
+
+| Where | What it does |
+|-|-|
+| A module's own .tests file | It tests that module by itself. src/samples.tests has the workers and buildings that they share |
+| src/scenes/ | These run the whole broker on a simulated network, disk and clock, with a file for each subject |
+| src/model.tests | This is a slow model with two buildings, three workers, two devices, bookings, and plans whose mains, valves and apartments come, go and move. src/state.tests compares the saved state with it |
+| src/main.tests | It starts and stops the whole broker, and compares its replies and notices with the model, through power failures |
+| test/largest_\*.py | These run the largest building through the built program, with the most repairs and the most bookings |
+| test/connections_\*.py | These fill its connections, with clients that hold them and with callers who are turned away |
+| test/memory_\*.py | These fill its memory with plans, bookings, repairs or devices, and with all of those at once |
+
+The scripts share test/broker.py, which starts the broker, test/samples.py, which has their buildings, and test/crowds.py, which connects their devices.

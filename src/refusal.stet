@@ -1,4 +1,4 @@
-// Why a request was refused. A refused request changes nothing.
+// Why a request was refused. A refused request changes nothing. README.md lists these for clients.
 import ./names { Name }
 
 pub type Quota =
