@@ -1,5 +1,6 @@
 // Previews or publishes a worker's change. One that's published gets its reply only once it's
 // safely on disk.
+import error
 import server/rules
 import server/saved_state
 import ./memory
@@ -33,21 +34,33 @@ pub fn run(mode: Mode, worker: Worker, building: Name, change: Change) -> List<T
     last State.preview returned foreseen and result == protocol.outcome_lines(foreseen)
   }
 
-  outcome = match mode {
-    :preview => {
-      state = database.state()
-      memory.read_budget().check(state, worker, building, change)
-      state.preview(worker, building, change, Clock.now())
-    }
-    :publish => turns.run(() => {
-      // Memory is read and checked in this change's turn, so that all earlier ones are counted.
-      budget = memory.read_budget()
-      database.change(rules.no_caller(), (state, tx) => {
-        budget.check(state, worker, building, change)
+  outcome = in_turn(mode, () => {
+    memory.check_reserve(building, change)
+
+    // Shares are checked against the very state that's changed, so that none is given twice.
+    shares = memory.shares()
+    match mode {
+      :preview => {
+        state = database.state()
+        shares.check(state, worker, building, change)
+        state.preview(worker, building, change, Clock.now())
+      }
+      :publish => database.change(rules.no_caller(), (state, tx) => {
+        shares.check(state, worker, building, change)
         state.apply(worker, building, change, tx.now)
       })
-    })
-  }
+    }
+  })
 
   protocol.outcome_lines(outcome)
+}
+
+// A change that's published waits its turn, so that its checks count all that were sent before it.
+// A preview doesn't wait.
+fn in_turn<E>(mode: Mode, work: fn() -> Outcome fails E | error.Error) -> Outcome
+    fails E | error.Error {
+  match mode {
+    :preview => work()
+    :publish => turns.run(() => work())
+  }
 }

@@ -15,7 +15,7 @@ import ./building
 import ./changes
 import ./guests { Guests, Places }
 import ./intake
-import ./memory { Gauge, GaugeState }
+import ./memory { Budget, Memory }
 import ./overruns
 import ./roster { Roster }
 import ./state { database }
@@ -66,7 +66,7 @@ fn main() {
   places = Places(talk.options.effective_max_connections(), runtime.read(:memory_limit))
   with saved_state.Store = database.open_in(data),
       Guests = places,
-      Gauge = GaugeState(workers.size),
+      Memory = Budget { worker_count: workers.size },
       Turns = semaphore.Semaphore(1) {
     database.upkeep().run(() => serve(options.listen, workers))
   }

@@ -9,7 +9,7 @@ import ./footprint
 import ./names { Name }
 import ./network { Network, Side }
 import ./roster { Worker }
-import ./state { Change, State }
+import ./state { Change, State, database }
 
 // ## Connections
 
@@ -18,7 +18,7 @@ import ./state { Change, State }
 pub const bytes_per_place = 512 << 10
 pub const bytes_per_connection = bytes_per_place / 4
 
-// ## What a change may take
+// ## Why a change is refused
 
 // Once memory is full the store refuses repairs too, so plans and bookings stop this far short of
 // that. It's enough for a change to the largest building.
@@ -28,27 +28,29 @@ const reserve_bytes = 32 << 20
 // was refused.
 const slack_bytes = 1 << 20
 
-fn bookings_share(limit: Int) -> Int { limit / 32 }
-fn repairs_share(limit: Int) -> Int { limit / 64 }
-
-// What the rules go by, besides the saved state. The store's changes can't call ports, so this is
-// read beforehand.
-pub type Budget {
-  limit: Int?,     // the broker's memory in bytes, if that's known
-  is_short: Bool,  // Saved data has reached the reserve.
-  worker_count: Size,
-}
-
-pub fn Budget.check(self, state: State, worker: Worker, name: Name, change: Change) {
-  if @is_short and change is :load(plan) and plan_would_grow(state, name, plan.network) {
+// Refuses a larger plan, or any booking, once saved data has reached the reserve.
+pub fn check_reserve(name: Name, change: Change) {
+  is_short = not config.has_memory_for_growth(Memory.bytes_to_keep_free())
+  Memory.record(is_short)
+  if not is_short { return }
+  if change is :load(plan) and plan_would_grow(database.state(), name, plan.network) {
     fail shortage("there's no memory for a new or larger plan")
   }
 
   // Its warnings can take more than half as much as the plan does.
-  if @is_short and change is :arrange(_, :book(_, _, _)) {
-    fail shortage("there's no memory for a booking")
-  }
+  if change is :arrange(_, :book(_, _, _)) { fail shortage("there's no memory for a booking") }
+}
 
+// `limit` is the broker's memory in bytes, if that's known.
+pub type Shares { limit: Int?, worker_count: Size }
+
+// These are read beforehand, since a change to the store can't call a port.
+pub fn shares() -> Shares {
+  Shares { limit: runtime.read(:memory_limit), worker_count: Memory.count_workers() }
+}
+
+// Refuses a change that would take bookings or repairs past their share, however much is free.
+pub fn Shares.check(self, state: State, worker: Worker, name: Name, change: Change) {
   limit = @limit else return
   if would_overbook(state, name, change, bookings_share(limit)) {
     fail shortage("bookings have taken their share of memory")
@@ -59,36 +61,26 @@ pub fn Budget.check(self, state: State, worker: Worker, name: Name, change: Chan
   }
 }
 
+fn bookings_share(limit: Int) -> Int { limit / 32 }
+fn repairs_share(limit: Int) -> Int { limit / 64 }
+
 // 507 is HTTP's "Insufficient Storage", with which the store itself fails when it's full. Either
 // way the client gets `ERR not-saved`, and the reason goes to the log.
 fn shortage(take reason: error.Sentence) -> error.Error { error.new(507, reason) }
 
-// ## Reading the budget
+// ## What the checks keep between changes
 
-pub shared port Gauge = GaugeState { last_budget, record }
+pub shared port Memory = Budget { bytes_to_keep_free, record, count_workers }
 
-pub type GaugeState { last: Budget }
+pub data Budget { worker_count: Size, was_short: Bool = false }
 
-pub fn GaugeState.new(worker_count: Size) -> GaugeState {
-  GaugeState { last: Budget { limit: none, is_short: false, worker_count } }
+fn Budget.bytes_to_keep_free(self) -> Int {
+  reserve_bytes + (if @was_short { slack_bytes } else { 0 })
 }
 
-fn GaugeState.last_budget(self) -> Budget { @last }
+fn Budget.record(edit self, is_short: Bool) { @was_short = is_short }
 
-fn GaugeState.record(edit self, budget: Budget) { @last = budget }
-
-pub fn read_budget() -> Budget {
-  last = Gauge.last_budget()
-  needed = reserve_bytes + (if last.is_short { slack_bytes } else { 0 })
-  budget = Budget {
-    ..last,
-    limit: runtime.read(:memory_limit),
-    is_short: not config.has_memory_for_growth(needed),
-  }
-
-  Gauge.record(budget)
-  budget
-}
+fn Budget.count_workers(self) -> Size { @worker_count }
 
 // ## Plans
 
