@@ -13,9 +13,10 @@ import ./state { Change, State, database }
 
 // ## Connections
 
-// These say how many of each the whole limit allows, and are far more than one really takes. The
-// listener only gives its connections half of memory, so it has two of them for each place.
+// Devices get a place for each this many bytes of memory, most of which is for saved data.
 pub const bytes_per_place = 512 << 10
+
+// The listener divides half of memory by this, which gives two connections for each place.
 pub const bytes_per_connection = bytes_per_place / 4
 
 // ## Why a change is refused
